@@ -1,0 +1,54 @@
+// Recipes, shop prices, trades and rewards all have one shape: a player pays some items and gets
+// others. That shape is an exchange, and doing it once is a batch.
+import json { Json }
+
+pub type ItemId = distinct Int
+pub type ExchangeId = distinct Int
+
+// This limit, with the one on batches, keeps every total exact in an Int.
+pub const max_amount = 10_000_000
+
+pub type Amount = Int where 1 <= it <= max_amount, "must be a whole number from 1 to 10,000,000"
+pub type Bag = Map<ItemId, Amount>
+
+pub table Kind | label: Str {
+  recipe       | "Recipe"
+  shop         | "Shop"
+  trade        | "Trade"
+  reward       | "Reward"
+}
+
+pub data Exchange {
+  key id: ExchangeId,
+  name: Text,
+  kind: Kind,
+  pays: Bag,
+  gets: Bag,
+  daily_limit: Amount? = none,  // This counts batches.
+  is_new: Bool = false,         // It comes with the update that's being checked.
+}
+
+pub Exchange is Json
+
+pub fn count_in(bag: Bag, item: ItemId) -> Int { bag.get(item) else 0 }
+
+// How much one batch changes a player's stock of an item.
+pub fn Exchange.change(self, item: ItemId) -> Int { count_in(@gets, item) - count_in(@pays, item) }
+
+// A gift costs nothing. It's meant to make a player richer, so it's never part of a loop.
+pub fn Exchange.is_gift(self) -> Bool { @pays.is_empty() }
+
+// A tool that's paid and handed back has to come from somewhere else, so this isn't its source.
+pub fn Exchange.is_source_of(self, item: ItemId) -> Bool { @change(item) > 0 }
+
+pub fn Exchange.is_use_of(self, item: ItemId) -> Bool { @pays.has(item) }
+
+pub fn Exchange.mentions(self, item: ItemId) -> Bool { @pays.has(item) or @gets.has(item) }
+
+pub fn Exchange.items(self) -> List<ItemId> { @pays.keys() + @gets.keys() }
+
+// The items that a batch leaves more of.
+pub fn Exchange.products(self) -> List<ItemId> { @gets.keys().filter(item => @change(item) > 0) }
+
+// The items that a batch leaves less of.
+pub fn Exchange.costs(self) -> List<ItemId> { @pays.keys().filter(item => @change(item) < 0) }

@@ -1,0 +1,39 @@
+// Short ways to write the exchanges that the rules' tests need.
+import random
+import ./exchange { Amount, Exchange, ExchangeId, ItemId }
+import ./replay { Batches, Step }
+
+pub const gold = ItemId(0)
+pub const ore = ItemId(1)
+pub const coal = ItemId(2)
+pub const ingot = ItemId(3)
+pub const hammer = ItemId(4)
+
+pub fn trade(
+  id: Int,
+  pays: [(ItemId, Amount)],
+  gets: [(ItemId, Amount)],
+  limit: Amount? = none,
+) -> Exchange {
+  Exchange {
+    id: ExchangeId(id),
+    name: "Trade {id}",
+    kind: :trade,
+    pays: Map.of(pays, pair => pair),
+    gets: Map.of(gets, pair => pair),
+    daily_limit: limit,
+  }
+}
+
+pub fn times(batches: Batches, exchange: Exchange) -> Step { Step { exchange, batches } }
+
+// Makes up an exchange among so few items that loops, tools and by-products are all common.
+pub fn random_trade(id: Int, edit rng: random.Rng) -> Exchange {
+  limit = if rng.below(2) == 0 { Amount.of(1 + rng.below(6)) } else { none }
+  trade(id, random_side(edit rng), random_side(edit rng), limit)
+}
+
+fn random_side(edit rng: random.Rng) -> List<(ItemId, Amount)> {
+  size = [0, 1, 1, 1, 1, 1, 1, 2, 2, 2][rng.below(10)]
+  List.filled_by(size, _ => (ItemId(rng.below(4)), 1 + rng.below(5)))
+}
