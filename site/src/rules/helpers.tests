@@ -1,5 +1,6 @@
 // Short ways to write the exchanges that the rules' tests need.
 import random
+import ./economy { Economy, Item }
 import ./exchange { Amount, Exchange, ExchangeId, ItemId }
 import ./replay { Batches, Step }
 
@@ -36,4 +37,15 @@ pub fn random_trade(id: Int, edit rng: random.Rng) -> Exchange {
 fn random_side(edit rng: random.Rng) -> List<(ItemId, Amount)> {
   size = [0, 1, 1, 1, 1, 1, 1, 2, 2, 2][rng.below(10)]
   List.filled_by(size, _ => (ItemId(rng.below(4)), 1 + rng.below(5)))
+}
+
+// The five items above, of which gold is the currency, with these exchanges.
+pub fn economy_of(exchanges: [Exchange]) -> Economy {
+  var economy = Economy()
+  for id, name in ["Gold", "Ore", "Coal", "Ingot", "Hammer"] {
+    economy.put_item(Item { id: ItemId(id), name, is_currency: id == 0 })
+  }
+
+  for exchange in exchanges { economy.put_exchange(exchange) }
+  economy
 }

@@ -1,0 +1,110 @@
+// A game's items and exchanges, and the changes that a designer can make to them.
+import json { Json }
+import unicode
+import ./exchange { Exchange, ExchangeId, ItemId }
+
+pub const plain_icon = "📦"
+
+// A loop's profit is counted in a currency if it can be.
+pub data Item { key id: ItemId, name: Text, icon: Text = plain_icon, is_currency: Bool = false }
+
+pub Item is Json
+
+pub type Economy {
+  pub readonly items: List<Item> = [],
+  pub readonly exchanges: List<Exchange> = [],
+}
+  // No exchange names an item that isn't there. A file that breaks this can't be opened.
+  // allow(slow-guard): A thousand items and exchanges take only a few million comparisons.
+  claim every exchange in @exchanges { are_known(@items, exchange) }
+
+pub Economy is Json
+
+fn has_id(items: [Item], id: ItemId) -> Bool { items.any(item => item.id == id) }
+
+fn are_known(items: [Item], exchange: Exchange) -> Bool {
+  exchange.pays.all((id, _) => has_id(items, id))
+    and exchange.gets.all((id, _) => has_id(items, id))
+}
+
+pub fn Economy.new() -> Economy { Economy {} }
+
+pub fn Economy.item(self, id: ItemId) -> read Item? { @items.first_where(item => item.id == id) }
+
+pub fn Economy.exchange(self, id: ExchangeId) -> read Exchange? {
+  @exchanges.first_where(exchange => exchange.id == id)
+}
+
+pub fn Economy.item_named(self, name: Str) -> read Item? {
+  wanted = unicode.name_key(name)
+  @items.first_where(item => unicode.name_key(item.name) == wanted)
+}
+
+pub fn Economy.sources_of(self, item: ItemId) -> List<Exchange> {
+  claim result == @exchanges.filter(it => (it.gets.get(item) else 0) > (it.pays.get(item) else 0))
+
+  @exchanges.filter(exchange => exchange.is_source_of(item))
+}
+
+pub fn Economy.uses_of(self, item: ItemId) -> List<Exchange> {
+  claim result == @exchanges.filter(it => (it.pays.get(item) else 0) > 0)
+
+  @exchanges.filter(exchange => exchange.is_use_of(item))
+}
+
+// The currencies, and then the other items.
+pub fn Economy.ranked_items(self) -> List<Item> { @items.sorted_by(item => not item.is_currency) }
+
+fn unused_number(used: [Int]) -> Int {
+  var number = used.size + 1
+  while used.has(number) { number += 1 }
+  number
+}
+
+pub fn Economy.unused_item_id(self) -> ItemId {
+  ItemId(unused_number(@items.map(item => Int(item.id))))
+}
+
+pub fn Economy.unused_exchange_id(self) -> ExchangeId {
+  ExchangeId(unused_number(@exchanges.map(exchange => Int(exchange.id))))
+}
+
+// Replaces the item that has this one's id, or else adds it.
+pub fn Economy.put_item(edit self, item: Item) {
+  claim @items.has(item) and identical(@exchanges, old @exchanges)
+
+  if @items.find_where(other => other.id == item.id) is some(at) {
+    @items[at] = item
+  } else {
+    @items.push(item)
+  }
+}
+
+// Replaces the exchange that has this one's id, or else adds it.
+pub fn Economy.put_exchange(edit self, exchange: Exchange) {
+  require are_known(@items, exchange)
+
+  if @exchanges.find_where(other => other.id == exchange.id) is some(at) {
+    @exchanges[at] = exchange
+  } else {
+    @exchanges.push(exchange)
+  }
+}
+
+// An item takes its exchanges with it. To strike it out of a recipe would make that cheaper, and
+// might open a loop that the game doesn't have.
+pub fn Economy.remove_item(edit self, id: ItemId) {
+  claim @items == (old @items).filter(item => item.id != id)
+  claim @exchanges == (old @exchanges).filter(exchange => not exchange.mentions(id))
+
+  @exchanges.retain(exchange => not exchange.mentions(id))
+  prove every exchange in @exchanges { are_known(@items, exchange) and not exchange.mentions(id) }
+  @items.retain(item => item.id != id)
+  prove every other: ItemId {
+    if other != id and has_id(old @items, other) { has_id(@items, other) }
+  }
+}
+
+pub fn Economy.remove_exchange(edit self, id: ExchangeId) {
+  @exchanges.retain(exchange => exchange.id != id)
+}
