@@ -1,0 +1,116 @@
+// Works out how a player would milk a given group of exchanges: how many batches of each, and in
+// what order.
+import ./exchange { Exchange, ItemId }
+import ./profit { Loop }
+import ./region { Region }
+import ./replay { Batches, Step, max_batches }
+
+// The batch counts were chosen to leave the profit in `prize`. If `may_pay_more`, the best day's
+// batches couldn't be settled, and these are only some that work.
+pub data Plan { found: Loop, prize: ItemId, may_pay_more: Bool = false }
+
+fn changes(group: [Exchange], item: ItemId) -> List<Int> { group.map(it => it.change(item)) }
+
+fn items_of(group: [Exchange]) -> List<ItemId> { Set.of(group.flat_map(it => it.items())).keys() }
+
+// The batch counts that leave less of nothing.
+fn lossless(group: [Exchange]) -> Region {
+  var region = Region(group.size)
+  for item in items_of(group) { region = region.cut(changes(group, item), 0) }
+  region
+}
+
+// Whether any whole batches of these exchanges are a profit, given days enough. Fractions of a
+// batch settle that too, since they can be multiplied up.
+pub fn can_profit(group: [Exchange]) -> Bool {
+  items = items_of(group)
+  not lossless(group).cut(group.map(it => items.sum(item => it.change(item))), 1).is_empty()
+}
+
+// With daily limits, the plan is the best single day. Without them, or if no day can make a profit,
+// it's one round. The prize is the earliest of `ranking` that can be gained. Returns none if
+// there's no profit, or if a round would take more than `max_batches`.
+pub fn plan(group: [Exchange], ranking: [ItemId]) -> Plan? {
+  safe = lossless(group)
+  prizes = ranking.filter(item => group.any(it => it.is_source_of(item)))
+  var is_unsettled = false
+  if group.any(it => it.daily_limit is not none) {
+    day = within_limits(safe, group)
+    for prize in prizes {
+      gains = changes(group, prize)
+      match day.cut(gains, 1).best_whole(gains) {
+        :found(counts) => {
+          found = replay(group, counts, ranking) else continue
+          return Plan { found, prize, may_pay_more: counts.any(is_huge) }
+        }
+        :gave_up => {
+          is_unsettled = true
+          break
+        }
+        :no_point => {}
+      }
+    }
+  }
+
+  for prize in prizes {
+    for round in safe.cut(changes(group, prize), 1).proportions() {
+      found = replay(group, fill_day(group, round), ranking) else continue
+      return Plan { found, prize, may_pay_more: is_unsettled }
+    }
+  }
+
+  none
+}
+
+// A count this large may have been held back by `max_batches`, and not by one of the game's limits.
+fn is_huge(count: Int) -> Bool { count > max_batches / 2 }
+
+fn within_limits(region: Region, group: [Exchange]) -> Region {
+  var day = copy region
+  for axis, exchange in group {
+    day = day.at_most(axis, exchange.daily_limit else max_batches)
+  }
+
+  day
+}
+
+// Repeats a round as often as one day's limits allow, and at least once.
+fn fill_day(group: [Exchange], round: [Int]) -> List<Int> {
+  if group.all(it => it.daily_limit is none) { return round }
+  var repeats = max_batches
+  for i, count in round {
+    if count > 0 {
+      repeats = min(repeats, (group[i].daily_limit else max_batches) / count)
+    }
+  }
+
+  round.map(count => count * max(repeats, 1))
+}
+
+fn replay(group: [Exchange], counts: [Int], ranking: [ItemId]) -> Loop? {
+  var steps = List<Step>()
+  for i, count in counts {
+    if count > 0 {
+      steps.push(Step { exchange: group[i], batches: try Batches.of(count) })
+    }
+  }
+
+  Loop.check(in_playing_order(steps, ranking))
+}
+
+// A player starts with the best ranked item that the loop spends, which is usually its currency.
+// Each step then comes after those that make its other ingredients, as far as that's possible.
+fn in_playing_order(take waiting: List<Step>, ranking: [ItemId]) -> List<Step> {
+  purse = ranking.first_where(item => waiting.any(step => step.exchange.change(item) < 0))
+  var ordered = List<Step>()
+  while not waiting.is_empty() {
+    missing = waiting.map(step => step.exchange.costs().count(item => {
+      if item == purse { return false }
+      waiting.any(other => other.exchange.is_source_of(item))
+    }))
+
+    ordered.push(waiting.remove(missing.find(0) else 0))
+  }
+
+  ordered
+}

@@ -1,0 +1,63 @@
+import ./exchange { Amount }
+import ./helpers { coal, gold, hammer, ingot, ore, trade }
+
+const ranking: List<ItemId> = [gold, ore, coal, ingot, hammer]
+
+// Gives each step as id×batches, then the gains as item+count, and then the pace.
+fn summary(group: [Exchange]) -> Text {
+  Plan { found, may_pay_more, .. } = plan(group, ranking) else return "none"
+  steps = found.steps.map(step => "{Int(step.exchange.id)}×{step.batches}").join(" ")
+  gains = found.gains().map(gain => "{Int(gain.item)}+{gain.net()}").join(" ")
+  pace = if found.pace is :every(days) { "{days}d" } else { "endless" }
+  "{steps}, {gains}, {pace}{if may_pay_more { " or more" } else { "" }}"
+}
+
+fn smithy(coal_price: Amount, sales: Amount? = none) -> List<Exchange> {
+  [
+    trade(1, [(ingot, 1)], [(gold, 9)], limit: sales),
+    trade(2, [(ore, 2), (coal, 1)], [(ingot, 1)]),
+    trade(3, [(gold, 10)], [(ore, 3)]),
+    trade(4, [(gold, coal_price)], [(coal, 1)]),
+  ]
+}
+
+test "a round buys whole bundles and its side ingredient, before it crafts and sells" {
+  expect summary(smithy(2)) == "3×2 4×3 2×3 1×3, 0+1, endless"
+}
+
+test "the side ingredient's price can be all that stops a loop" {
+  expect can_profit(smithy(2)) and not can_profit(smithy(3))
+  expect summary(smithy(3)) == "none"
+}
+
+test "a daily limit caps the gain" {
+  expect summary(smithy(2, sales: 10)) == "3×6 4×9 2×9 1×9, 0+3, 1d"
+}
+
+test "a day too short for a round may still pay, with something left over" {
+  group = [trade(1, [(gold, 10)], [(ore, 7)], limit: 3), trade(2, [(ore, 5)], [(gold, 9)])]
+  expect summary(group) == "1×3 2×4, 0+6 1+1, 1d"
+}
+
+test "a loop that no one day can complete is spread over several" {
+  group = [trade(1, [(gold, 1)], [(ore, 1)], limit: 2), trade(2, [(ore, 5)], [(gold, 20)])]
+  expect summary(group) == "1×5 2×1, 0+15, 3d"
+}
+
+test "a loop that breaks even in gold pays in its by-product" {
+  group = [trade(1, [(ore, 1)], [(gold, 4), (coal, 1)]), trade(2, [(gold, 4)], [(ore, 1)])]
+  expect summary(group) == "2×1 1×1, 2+1, endless"
+}
+
+test "the thinnest margin is told from none" {
+  buy = trade(1, [(gold, 10_000_000)], [(ore, 9_999_999)])
+  sell = trade(2, [(ore, 9_999_998)], [(gold, 9_999_999)])
+  expect summary([buy, sell]) == "1×9999998 2×9999999, 0+1, endless"
+  expect not can_profit([buy, trade(2, [(ore, 9_999_999)], [(gold, 10_000_000)])])
+}
+
+test "a day that can't be settled falls back on whole rounds, and says so" {
+  buy = trade(1, [(gold, 10_000)], [(ore, 9_999)], limit: 25_000)
+  sell = trade(2, [(ore, 9_998)], [(gold, 9_999)])
+  expect summary([buy, sell]) == "1×19996 2×19998, 0+2, 1d or more"
+}

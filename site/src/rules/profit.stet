@@ -1,0 +1,40 @@
+// What it takes for a loop to be called free profit. The search only proposes steps. They become a
+// Loop here, by being replayed, and the page has no other way to get one.
+import ./exchange { ExchangeId }
+import ./replay {
+  Step, Total, days_needed, fits_in, gained_in, is_profit, leaves_richer, paid_in, tally,
+}
+
+// How soon a player can go through a loop's steps again.
+pub type Pace = endless | every(days: Int)
+
+pub type Loop { pub readonly steps: List<Step>, pub readonly pace: Pace }
+  claim leaves_richer(@steps)
+  // The profit isn't a free reward in disguise.
+  claim every step in @steps { step.exchange.pays.size > 0 }
+  claim match @pace {
+    :endless => every step in @steps { step.exchange.daily_limit is none }
+    :every(days) => days >= 1 and fits_in(@steps, days)
+  }
+
+pub fn Loop.check(steps: [Step]) -> Loop? {
+  claim (result is not none)
+    == (leaves_richer(steps) and every step in steps { step.exchange.pays.size > 0 })
+  claim if result is some(found) { identical(found.steps[..], steps) }
+
+  if not is_profit(steps) or steps.any(step => step.exchange.is_gift()) { return none }
+  has_limit = steps.any(step => step.exchange.daily_limit is not none)
+  Loop { steps, pace: if has_limit { :every(days_needed(steps)) } else { :endless } }
+}
+
+// What a player is left with more of, each time through the steps.
+pub fn Loop.gains(self) -> List<Total> {
+  claim every gain in result {
+    gain.gained - gain.paid == gained_in(@steps, gain.item) - paid_in(@steps, gain.item) > 0
+  }
+
+  tally(@steps).filter(total => total.gained > total.paid)
+}
+
+// These tell one loop from another, even after a price has changed.
+pub fn Loop.ids(self) -> List<ExchangeId> { @steps.map(step => step.exchange.id).sorted() }
