@@ -53,13 +53,24 @@ pub fn plan(group: [Exchange], ranking: [ItemId]) -> Plan? {
   }
 
   for prize in prizes {
-    for round in safe.cut(changes(group, prize), 1).proportions() {
-      found = replay(group, fill_day(group, round), ranking) else continue
-      return Plan { found, prize, may_pay_more: is_unsettled }
-    }
+    round = one_round(safe.cut(changes(group, prize), 1), group.size) else continue
+    found = replay(group, fill_day(group, round), ranking) else continue
+    return Plan { found, prize, may_pay_more: is_unsettled }
   }
 
   none
+}
+
+// The neatest round uses up all that it makes. If bundle sizes that don't divide each other make
+// that one enormous, the round with the fewest batches will do.
+fn one_round(region: Region, size: Size) -> List<Int>? {
+  neat = region.proportions().filter(counts => counts.all(count => count <= max_batches))
+  if neat.min_by(counts => counts.sum()) is some(counts) { return counts }
+
+  var bounded = copy region
+  for axis in 0..size { bounded = bounded.at_most(axis, max_batches) }
+  :found(counts) = bounded.best_whole(List.filled(size, -1)) else return none
+  counts
 }
 
 // A count this large may have been held back by `max_batches`, and not by one of the game's limits.

@@ -61,3 +61,12 @@ test "a day that can't be settled falls back on whole rounds, and says so" {
   sell = trade(2, [(ore, 9_998)], [(gold, 9_999)])
   expect summary([buy, sell]) == "1×19996 2×19998, 0+2, 1d or more"
 }
+
+test "bundles that never come out even still make a round" {
+  group = [
+    trade(1, [(gold, 1)], [(ore, 9_999_991)]),
+    trade(2, [(ore, 9_999_973)], [(coal, 9_999_971)]),
+    trade(3, [(coal, 9_999_943)], [(gold, 2)]),
+  ]
+  expect summary(group) == "1×1 2×1 3×1, 0+1 1+18 2+28, endless"
+}

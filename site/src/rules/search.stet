@@ -1,0 +1,129 @@
+// Looks for small groups of exchanges that make a free profit. It tries every group of one, then of
+// two and so on, so a loop that's found never has a shorter one inside it.
+import ./economy { Economy }
+import ./exchange { Exchange, ItemId }
+import ./planning { Plan, can_profit, plan }
+
+// These keep a search to a few seconds, and its answer to a list that someone could read.
+pub data Effort { max_groups: Int = 150_000, max_loops: Int = 60 }
+
+pub data Findings {
+  plans: List<Plan> = [],
+  // These groups would profit, but only with more batches than can be replayed.
+  too_large: List<List<Exchange>> = [],
+  // Every loop of up to this many exchanges has been looked for.
+  searched: Int = 0,
+}
+
+// Positions in the Graph's exchanges, in rising order.
+type Group = List<Int>
+
+data Node { exchange: Exchange, costs: List<ItemId>, products: List<ItemId> }
+
+type Graph { nodes: List<Node>, makers: Map<ItemId, List<Int>>, spenders: Map<ItemId, List<Int>> }
+
+fn Graph.new(economy: Economy) -> Graph {
+  var nodes = economy.exchanges
+    .filter(it => not it.is_gift())
+    .map(it => Node { exchange: it, costs: it.costs(), products: it.products() })
+
+  // `helpers` relies on those with several products coming first.
+  nodes.sort_by(node => node.products.size <= 1)
+  var makers = Map<ItemId, List<Int>>(), spenders = Map<ItemId, List<Int>>()
+  for at, node in nodes {
+    for item in node.products { makers.get_or_insert(item, []).push(at) }
+    for item in node.costs { spenders.get_or_insert(item, []).push(at) }
+  }
+
+  Graph { nodes, makers, spenders }
+}
+
+// A group only takes in exchanges that come after its first, so each loop grows from one seed.
+fn outsiders(index: Map<ItemId, List<Int>>, items: [ItemId], group: Group) -> List<Int> {
+  var found = List<Int>()
+  for item in items {
+    if index.get(item) is some(all) {
+      found.append(all.filter(at => at > group[0] and not group.has(at)))
+    }
+  }
+
+  found
+}
+
+// In a loop, each cost is made by some exchange, and each exchange feeds another. For every place
+// where this group falls short of that, this lists the exchanges that would fill the gap.
+fn Graph.gaps(self, group: Group) -> List<List<Int>> {
+  made = group.flat_map(at => @nodes[at].products)
+  spent = group.flat_map(at => @nodes[at].costs)
+  var gaps = spent.filter(item => not made.has(item)).map(item => outsiders(@makers, [item], group))
+
+  // An exchange that hands back all that it costs is a whole loop by itself.
+  if spent.is_empty() { return gaps }
+  for at in group {
+    products = @nodes[at].products
+    if not products.any(item => spent.has(item)) {
+      gaps.push(outsiders(@spenders, products, group))
+    }
+  }
+
+  gaps
+}
+
+// A group that has no gaps and no profit might be helped by a second maker of something. But if
+// each exchange has one product, the better of two makers does as well alone as both do together.
+fn Graph.helpers(self, group: Group) -> List<Int> {
+  if @nodes[group[0]].products.size <= 1 { return [] }
+  outsiders(@makers, group.flat_map(at => @nodes[at].costs), group)
+}
+
+type Search {
+  graph: Graph,
+  ranking: List<ItemId>,
+  effort: Effort,
+  profitable: List<Group> = [],
+  groups_made: Int = 0,
+  findings: Findings = Findings {},
+}
+
+// Records the group if it's a loop, and otherwise returns the exchanges to try adding to it.
+fn Search.examine(edit self, group: Group) -> List<Int> {
+  if @profitable.any(known => known.all(at => group.has(at))) { return [] }
+
+  // Every gap has to be filled some time, so it's enough to try the one with the fewest choices.
+  if @graph.gaps(group).min_by(choices => choices.size) is some(choices) { return choices }
+  exchanges = group.map(at => @graph.nodes[at].exchange)
+  if not can_profit(exchanges) { return @graph.helpers(group) }
+
+  @profitable.push(group)
+  match plan(exchanges, @ranking) {
+    some(found) => @findings.plans.push(found)
+    none => @findings.too_large.push(exchanges)
+  }
+
+  []
+}
+
+// Examines all the groups of one size, and returns those of the next, or none if that's too much.
+fn Search.next_size(edit self, groups: [Group], longest: Int) -> List<Group>? {
+  var larger = Set<Group>()
+  for group in groups {
+    if @profitable.size >= @effort.max_loops { return none }
+    choices = @examine(group)
+    if group.size == longest or @groups_made + larger.size > @effort.max_groups { continue }
+    for at in choices { larger.add((group + [at]).sorted()) }
+  }
+
+  @findings.searched += 1
+  @groups_made += larger.size
+  if @groups_made > @effort.max_groups { none } else { larger.keys() }
+}
+
+// Loops that nothing limits come first, and then the shorter ones.
+pub fn find_loops(economy: Economy, longest: Int, effort: Effort = Effort {}) -> Findings {
+  ranking = economy.ranked_items().map(item => item.id)
+  var search = Search { graph: Graph(economy), ranking, effort }
+  var groups: List<Group> = List.filled_by(search.graph.nodes.size, at => [at])
+  for _ in 0..longest { groups = search.next_size(groups, longest) else break }
+  search.findings.plans.sort_by(it => it.found.pace is not :endless)
+  search.findings
+}

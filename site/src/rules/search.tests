@@ -1,0 +1,110 @@
+import random
+import ./helpers { coal, economy_of, gold, hammer, ingot, ore, random_trade, trade }
+
+fn id_lists(findings: Findings) -> List<List<Int>> {
+  findings.plans.map(it => it.found.ids().map(id => Int(id)))
+}
+
+fn loops_in(exchanges: [Exchange], longest: Int = 5) -> List<List<Int>> {
+  id_lists(find_loops(economy_of(exchanges), longest))
+}
+
+const buy_ore = trade(1, [(gold, 10)], [(ore, 3)])
+const smelt = trade(2, [(ore, 2), (coal, 1)], [(ingot, 1)])
+const sell_ingot = trade(3, [(ingot, 1)], [(gold, 9)])
+const buy_coal = trade(4, [(gold, 2)], [(coal, 1)])
+
+test "a loop has to get its own side ingredients, and a gift doesn't count" {
+  expect loops_in([buy_ore, smelt, sell_ingot]).is_empty()
+  expect loops_in([buy_ore, smelt, sell_ingot, trade(4, [], [(coal, 9)])]).is_empty()
+  expect loops_in([buy_ore, smelt, sell_ingot, buy_coal]) == [[1, 2, 3, 4]]
+  expect loops_in([buy_ore, smelt, sell_ingot, buy_coal], longest: 3).is_empty()
+}
+
+test "one exchange that hands back more than it takes is a loop" {
+  expect loops_in([trade(1, [(hammer, 1)], [(hammer, 1), (ore, 1)])]) == [[1]]
+  expect loops_in([trade(1, [(hammer, 1)], [(hammer, 1)])]).is_empty()
+}
+
+test "a loop that only pays once its by-product is sold is found" {
+  buy_crate = trade(1, [(gold, 10)], [(ore, 1), (coal, 1)])
+  sales: List<Exchange> = [trade(2, [(ore, 1)], [(gold, 8)]), trade(3, [(coal, 1)], [(gold, 3)])]
+  expect loops_in(sales + [buy_crate]) == [[1, 2, 3]]
+}
+
+test "a search that's cut short says how far it got" {
+  economy = economy_of([buy_ore, smelt, sell_ingot, buy_coal, trade(5, [(gold, 1)], [(coal, 1)])])
+  expect find_loops(economy, 5).searched == 5
+  expect find_loops(economy, 5, effort: Effort { max_groups: 0 }).searched == 1
+  stopped = find_loops(economy, 5, effort: Effort { max_loops: 1 })
+  expect stopped.searched == 3 and stopped.plans.size == 1
+}
+
+test "a loop too large to replay is set apart, and isn't called free profit" {
+  economy = economy_of([
+    trade(1, [(gold, 10_000_000)], [(ore, 10_000_000)]),
+    trade(2, [(ore, 1)], [(coal, 10_000_000)]),
+    trade(3, [(coal, 1)], [(ingot, 1)]),
+    trade(4, [(ingot, 9_999_999)], [(gold, 1)]),
+  ])
+  findings = find_loops(economy, 4)
+  expect findings.plans.is_empty() and findings.too_large.size == 1
+}
+
+fn random_trades(seed: Int, count: Size) -> List<Exchange> {
+  var rng = random.new(u64(seed))
+  List.filled_by(count, id => random_trade(id, edit rng))
+}
+
+test "the search finds the same loops as trying every group of exchanges" {
+  set_time_limit(120s)
+  var total = 0
+  for seed in 0..1000 {
+    exchanges = random_trades(seed, 7)
+    var expected = List<List<Int>>()
+
+    // A group's mask comes after those of all the groups inside it.
+    for mask in 1..128 {
+      group = exchanges.filter(it => (mask >> Int(it.id)) % 2 == 1)
+      ids = group.map(it => Int(it.id))
+      if group.size > 5 or group.any(it => it.pays.is_empty()) { continue }
+      if not expected.any(inner => inner.all(id => ids.has(id))) and can_profit(group) {
+        expected.push(ids)
+      }
+    }
+
+    expect loops_in(exchanges).sorted() == expected.sorted()
+    total += expected.size
+  }
+
+  expect total > 500
+}
+
+test "no small way of playing beats the reported day, or profits where no loop is reported" {
+  set_time_limit(120s)
+  var days_compared = 0
+  for seed in 0..300 {
+    exchanges = random_trades(seed, 3).filter(it => not it.pays.is_empty())
+    plans = find_loops(economy_of(exchanges), 3).plans
+    for n in 0..1000 {
+      counts = [n % 10, n / 10 % 10, n / 100]
+      played = exchanges.filter(it => counts[Int(it.id)] > 0)
+      nets = [gold, ore, coal, ingot].map(item => played.sum(it => {
+        counts[Int(it.id)] * ((it.gets.get(item) else 0) - (it.pays.get(item) else 0))
+      }))
+
+      if nets.any(net => net < 0) or nets.sum() == 0 { continue }
+      ids = played.map(it => it.id)
+      expect plans.any(it => it.found.ids().all(id => ids.has(id)))
+
+      if played.any(it => counts[Int(it.id)] > (it.daily_limit else 9)) { continue }
+      best = plans.first_where(it => it.found.ids() == ids and it.found.pace is not :endless)
+        else continue
+      gain = best.found.gains().first_where(it => it.item == best.prize)?.net() else 0
+      expect best.found.pace == :every(1) and gain >= nets[Int(best.prize)]
+      days_compared += 1
+    }
+  }
+
+  expect days_compared > 100
+}
