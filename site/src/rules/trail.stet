@@ -1,0 +1,69 @@
+// The exchanges that the designer has followed, in order. It holds only their ids, so the tally
+// keeps up when a price is changed.
+import json { Json }
+import ./economy { Economy }
+import ./exchange { ExchangeId }
+import ./replay { Batches, Step, leaves_richer, tally }
+
+// This limit keeps a tally of the largest batches of the largest amounts within an Int.
+pub const max_stops = 500
+
+pub data Stop { key id: u16, exchange: ExchangeId, batches: Batches }
+pub data Trail { stops: List<Stop> = [] } where stops.size <= max_stops
+
+pub Stop is Json
+pub Trail is Json
+
+pub fn Trail.of(steps: [Step]) -> Trail {
+  Trail {
+    stops: List.filled_by(steps.size, i => Stop {
+      id: u16(i),
+      exchange: steps[i].exchange.id,
+      batches: steps[i].batches,
+    }),
+  }
+}
+
+// Adds one batch. Returns false if there's no room for it.
+pub fn Trail.follow(edit self, exchange: ExchangeId) -> Bool {
+  if @stops.last() is some(last)
+      and last.exchange == exchange
+      and Batches.of(last.batches + 1) is some(batches) {
+    @stops[@stops.size - 1].batches = batches
+    return true
+  }
+
+  if @stops.size == max_stops { return false }
+  var id: u16 = 0
+  while @stops.any(stop => stop.id == id) { id += 1 }
+  @stops.push(Stop { id, exchange, batches: 1 })
+  true
+}
+
+pub fn Trail.steps(self, economy: Economy) -> List<Step> {
+  @stops.filter_map(stop => Step {
+    exchange: try economy.exchange(stop.exchange),
+    batches: stop.batches,
+  })
+}
+
+pub type Verdict =
+  | free_profit
+  | rewarded  // Nothing is lost, but that's down to rewards that cost nothing.
+  | even
+  | costly
+
+pub fn judge(steps: [Step]) -> Verdict {
+  claim if result == :free_profit { leaves_richer(steps) }
+  claim if leaves_richer(steps) { result is :free_profit | :rewarded }
+
+  if not replay.is_profit(steps) {
+    return if tally(steps).any(total => total.net() < 0) { :costly } else { :even }
+  }
+
+  if replay.is_profit(steps.filter(step => not step.exchange.is_gift())) {
+    :free_profit
+  } else {
+    :rewarded
+  }
+}
