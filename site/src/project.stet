@@ -1,0 +1,41 @@
+// The designer's work, which is saved in the browser. Every change goes through `change`, so every
+// change can be undone.
+import json { Json }
+import storage
+import extra/undo
+import ./rules/economy { Economy }
+import ./rules/sample
+import ./rules/trail { Trail }
+
+pub data Project { economy: Economy, trail: Trail = Trail {} }
+
+Project is Json
+
+var history = undo.History<Project>.new(max_steps: 200)
+
+// An Undo after another tab's change would erase that change.
+live saved = storage.slot(
+  "gold-project",
+  Project { economy: sample.economy() },
+  on.outside_change: @history.clear(),
+)
+
+pub live game = @saved.value.economy
+pub live can_undo = @history.can_undo()
+pub live can_redo = @history.can_redo()
+
+pub fn change(make_change: fn(edit Project)) {
+  var project = copy @saved.value
+  @history.change(edit project, it => make_change(edit it))
+  @saved.set(project)
+}
+
+pub fn undo_change() {
+  var project = copy @saved.value
+  if @history.undo(edit project) { @saved.set(project) }
+}
+
+pub fn redo_change() {
+  var project = copy @saved.value
+  if @history.redo(edit project) { @saved.set(project) }
+}

@@ -1,0 +1,66 @@
+// One item, with a wire from every way to get it and a wire to every way to spend it.
+import ../project
+import ../rules/economy { Item }
+import ../rules/exchange { Exchange }
+import ./chips { KindIcon, Tags, Terms }
+
+table Side | verb: Str | if_empty: Str {
+  sources  | "get"     | "No source. Nothing gives a player any."
+  uses     | "spend"   | "No use. Nothing takes it as payment."
+}
+
+// The item is level with the middle of this many cards at most, so that it stays in view.
+const max_hub_cards = 6
+
+pub view Crossroads(item: Item) {
+  live sources = project.game.sources_of(item.id)
+  live uses = project.game.uses_of(item.id)
+
+  // A card is two of the grid's rows high, so that a shorter side can be centered on the item.
+  live middle = max(@sources.size, @uses.size).clamp(3, max_hub_cards)
+
+  <div class="crossroads" id="crossroads" tabindex="-1">
+    <div class="hub" style.grid-row-end="{2 * @middle + 2}">
+      <span class="coin emoji" key={item.id} aria-hidden="true" data-icon={item.icon}></span>
+      <div class="caption"><h1>{item.name}</h1></div>
+    </div>
+    <Ways side={:sources} exchanges={@sources} middle={@middle}/>
+    <Ways side={:uses} exchanges={@uses} middle={@middle}/>
+  </div>
+}
+
+view Ways(side: Side, exchanges: [Exchange], middle: Int) {
+  live top = max(middle - max(exchanges.size, 1), 0)
+  live rows = 2 * max(middle, exchanges.size)
+
+  <section class="ways {side.name}">
+    <header>
+      <h2 class="eyebrow">"{exchanges.size.with_noun("way", "ways")} to {side.verb} it"</h2>
+    </header>
+    <div class="wires" style.grid-row-end="{@rows + 2}">
+      <svg viewBox="0 0 10 {@rows}" preserveAspectRatio="none" aria-hidden="true">
+        for i, exchange in exchanges {
+          card = @top + 2 * i + 1
+          (from, to) = if side == :sources { (card, middle) } else { (middle, card) }
+          <path
+            d="M0 {from} C6 {from} 4 {to} 10 {to}"
+            class.limited={exchange.daily_limit is not none}
+          />
+        }
+      </svg>
+    </div>
+    for i, exchange in exchanges {
+      <article class="way" style.grid-row-start="{@top + 2 * i + 2}">
+        <div class="about">
+          <div class="title">
+            <KindIcon kind={exchange.kind}/><h3>{exchange.name}</h3><Tags exchange={exchange}/>
+          </div>
+          <Terms exchange={exchange}/>
+        </div>
+      </article>
+    }
+    if exchanges.is_empty() {
+      <p class="way missing" style.grid-row-start="{@top + 2}">{side.if_empty}</p>
+    }
+  </section>
+}

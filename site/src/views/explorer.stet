@@ -1,0 +1,41 @@
+// The main screen, with the items down one side and one of them in the center.
+import text_search
+import ../place
+import ../project
+import ./crossroads { Crossroads }
+
+pub view Explorer() {
+  <main class="explorer">
+    <ItemRail/>
+    <div class="middle">
+      if place.centered is some(item) { <Crossroads item={item}/> }
+    </div>
+  </main>
+}
+
+view ItemRail() {
+  var search = ""
+  live matches =
+    project.game.ranked_items().filter(item => text_search.contains(item.name, @search))
+
+  <aside class="rail" aria-label="All items">
+    <input type="search" aria-label="Find an item" placeholder="Find an item" value={edit @search}/>
+    <ul>
+      for item in @matches {
+        <li>
+          <a
+            href={place.item_link(item.id)}
+            aria-label="Center {item.name}"
+            aria-current={if place.centered?.id == item.id { "true" }}
+          >
+            <span class="emoji" aria-hidden="true" data-icon={item.icon}></span>
+            <span class="name">{item.name}</span>
+          </a>
+        </li>
+      }
+    </ul>
+    if @matches.is_empty() and not @search.is_empty() {
+      <p class="muted">"No item has that name."</p>
+    }
+  </aside>
+}
