@@ -21,6 +21,7 @@ live saved = storage.slot(
 )
 
 pub live game = @saved.value.economy
+pub live followed = @saved.value.trail
 pub live can_undo = @history.can_undo()
 pub live can_redo = @history.can_redo()
 

@@ -45,6 +45,21 @@
 .title { display: flex; flex-wrap: wrap; align-items: center; gap: 0.1rem 0.4rem; }
 .title h3 { margin: 0; font: 600 0.9rem/1.35 var(--font-sans); overflow-wrap: anywhere; }
 
+.follow {
+  display: grid;
+  flex: none;
+  place-content: center;
+  justify-items: center;
+  gap: 0.1rem;
+  width: 3.2rem;
+  border-inline-start: 1px solid var(--line);
+  border-radius: 0 0.55rem 0.55rem 0;
+  color: var(--tone);
+  font-size: 0.7rem;
+}
+
+.follow:hover { background: color-mix(in srgb, var(--tone) 16%, transparent); }
+
 @container (min-width: 38rem) {
   .crossroads {
     display: grid;

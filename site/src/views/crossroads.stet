@@ -1,4 +1,6 @@
 // One item, with a wire from every way to get it and a wire to every way to spend it.
+import icons { Icon }
+import ../following
 import ../project
 import ../rules/economy { Item }
 import ../rules/exchange { Exchange }
@@ -50,17 +52,28 @@ view Ways(side: Side, exchanges: [Exchange], middle: Int) {
       </svg>
     </div>
     for i, exchange in exchanges {
-      <article class="way" style.grid-row-start="{@top + 2 * i + 2}">
-        <div class="about">
-          <div class="title">
-            <KindIcon kind={exchange.kind}/><h3>{exchange.name}</h3><Tags exchange={exchange}/>
-          </div>
-          <Terms exchange={exchange}/>
-        </div>
-      </article>
+      <Way exchange={exchange} row={@top + 2 * i + 2}/>
     }
     if exchanges.is_empty() {
       <p class="way missing" style.grid-row-start="{@top + 2}">{side.if_empty}</p>
     }
   </section>
+}
+
+view Way(exchange: Exchange, row: Int) {
+  <article class="way" style.grid-row-start="{row}">
+    <div class="about">
+      <div class="title">
+        <KindIcon kind={exchange.kind}/><h3>{exchange.name}</h3><Tags exchange={exchange}/>
+      </div>
+      <Terms exchange={exchange}/>
+    </div>
+    <button
+      class="plain follow"
+      aria-label="Follow {exchange.name}"
+      on.click={following.follow(exchange)}
+    >
+      <Icon name={icons.footprints}/>"Follow"
+    </button>
+  </article>
 }

@@ -3,6 +3,7 @@ import text_search
 import ../place
 import ../project
 import ./crossroads { Crossroads }
+import ./tally { Tally }
 
 pub view Explorer() {
   <main class="explorer">
@@ -10,6 +11,7 @@ pub view Explorer() {
     <div class="middle">
       if place.centered is some(item) { <Crossroads item={item}/> }
     </div>
+    <Tally/>
   </main>
 }
 

@@ -1,0 +1,94 @@
+import test_tabs { BrowserTab, css, open_tab }
+import ../reading { totals }
+
+with test_tabs
+
+fn set_batches(tab: BrowserTab, name: Str, typed: Str) {
+  tab.type("Batches of {name}", typed)
+  tab.press("enter")
+}
+
+fn outcome(tab: BrowserTab) -> List<Text> { tab.texts(css(".outcome p")) }
+
+test "swords look like a profit until their firewood is paid for" {
+  tab = open_tab("/")
+  tab.click("Follow Buy ore")
+  expect tab.texts(css("h1")) == ["Iron ore"]
+  for name in ["Smelt iron", "Forge a sword", "Sell a sword"] { tab.click("Follow {name}") }
+  set_batches(tab, "Buy ore", "6")
+  set_batches(tab, "Smelt iron", "10")
+  set_batches(tab, "Forge a sword", "5")
+  set_batches(tab, "Sell a sword", "5")
+  expect totals(tab) == [
+    "Gold 240 300 +60", "Iron ore 30 30 0", "Firewood 15 0 −15", "Iron bar 10 10 0", "Sword 5 5 0",
+  ]
+  expect outcome(tab) == ["Not free. The player is down 15 Firewood."]
+  expect tab.is_visible("In this order, a player needs 240 Gold and 15 Firewood to start with.")
+
+  tab.click("Follow Buy firewood")
+  set_batches(tab, "Buy firewood", "8")
+  expect outcome(tab) == ["Not free. The player is down 36 Gold."]
+}
+
+test "a profit past a daily limit is said to take more days" {
+  tab = open_tab("/")
+  tab.click("Follow Buy jars")
+  tab.click("Follow Recycle jars")
+  set_batches(tab, "Buy jars", "4")
+  set_batches(tab, "Recycle jars", "6")
+  expect outcome(tab) == ["Free profit. More of something, and less of nothing."]
+  tab.click("Follow Buy jars")
+  tab.click("Follow Recycle jars")
+  expect totals(tab) == ["Gold 75 77 +2", "Jar 14 15 +1"]
+  expect outcome(tab)[1] == "This takes 2 days. Recycle jars is limited to 6 a day."
+}
+
+test "a free reward isn't called free profit, and leaves its item in the center" {
+  tab = open_tab("/")
+  tab.click("Center Energy")
+  tab.click("Follow Daily login")
+  expect outcome(tab) == ["Ahead, thanks to rewards that cost nothing."]
+  expect tab.texts(css("h1")) == ["Energy"]
+}
+
+test "only a whole number of batches is taken" {
+  tab = open_tab("/")
+  tab.click("Follow Buy ore")
+  for typed in ["1.5", "0", "-2", "", "1000000001"] {
+    set_batches(tab, "Buy ore", typed)
+    expect totals(tab) == ["Gold 40 0 −40", "Iron ore 0 5 +5"]
+  }
+}
+
+test "the order of the steps decides what a player has to start with" {
+  tab = open_tab("/")
+  tab.click("Follow Daily login")
+  tab.click("Follow Buy ore")
+  expect tab.is_visible("In this order, a player needs nothing to start with.")
+  tab.focus(css(".stops li:first-child > button"))
+  for key in ["space", "down", "space"] { tab.press(key) }
+  expect tab.texts(css(".stop > span")) == ["Buy ore", "Daily login"]
+  expect tab.is_visible("In this order, a player needs 40 Gold to start with.")
+}
+
+test "a tally can be shortened, cleared and brought back, and outlasts a reload" {
+  tab = open_tab("/")
+  tab.click("Follow Buy ore")
+  tab.click("Follow Smelt iron")
+  tab.click("Remove Buy ore")
+  tab.click("Clear")
+  expect totals(tab).is_empty()
+  tab.click("Undo")
+  tab.click("Undo")
+  tab.click("Redo")
+  tab.reload()
+  expect totals(tab) == ["Iron ore 3 0 −3", "Firewood 1 0 −1", "Iron bar 0 1 +1"]
+}
+
+test "two tabs add to one tally, and neither can undo the other's step" {
+  (first, second) = (open_tab("/"), open_tab("/"))
+  first.click("Follow Buy ore")
+  second.click("Follow Buy jars")
+  expect totals(first) == ["Gold 55 0 −55", "Iron ore 0 5 +5", "Jar 0 3 +3"]
+  expect first.is_disabled("Undo") and not second.is_disabled("Undo")
+}
