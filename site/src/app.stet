@@ -1,7 +1,11 @@
+import icons { Icon }
 import site
 import widgets/toasts
 import widgets/tooltips
+import ./audit
+import ./place { Screen }
 import ./views/explorer { Explorer }
+import ./views/loops { Loops }
 import ./views/toolbar { Toolbar }
 
 const config = site.Config { base: "./" }
@@ -12,10 +16,36 @@ view Page() {
       <a class="brand" href="?">
         <img src="coin.svg" alt=""/><span>"Where the Gold Comes From"</span>
       </a>
+      <Navigation/>
       <Toolbar/>
     </header>
-    <Explorer/>
+    match place.screen {
+      :explore => <Explorer/>
+      :loops => <Loops/>
+    }
     <toasts.ToastList/>
     <tooltips.Tooltips/>
   </div>
+}
+
+table drawing_of(screen: Screen) -> icons.Drawing {
+  :explore => icons.compass
+  :loops   => icons.refresh_cw
+}
+
+view Navigation() {
+  <nav aria-label="Screens">
+    for screen in Screen.all {
+      <a
+        href={place.screen_link(screen)}
+        aria-label={screen.label}
+        aria-current={if screen == place.screen { "page" }}
+      >
+        <Icon name={drawing_of(screen)}/>{screen.label}
+        if screen == :loops and not audit.findings.plans.is_empty() {
+          <span class="badge danger">"{audit.findings.plans.size}"</span>
+        }
+      </a>
+    }
+  </nav>
 }

@@ -4,7 +4,8 @@ import widgets/toasts
 import ./place
 import ./project
 import ./rules/exchange { Exchange }
-import ./rules/replay { Batches, Step }
+import ./rules/planning { Plan }
+import ./rules/replay { Batches }
 import ./rules/trail { Trail }
 
 pub live steps = project.followed.steps(project.game)
@@ -40,3 +41,8 @@ pub fn reorder(move: sortable.Move<u16>) {
 }
 
 pub fn clear() { project.change(it => it.trail = Trail {}) }
+
+pub fn replay_loop(plan: Plan) {
+  project.change(it => it.trail = Trail.of(plan.found.steps))
+  place.center(plan.prize)
+}

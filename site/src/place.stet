@@ -6,6 +6,7 @@ import ./rules/exchange { ItemId }
 
 pub table Screen | label: Str {
   explore        | "Explore"
+  loops          | "Free profit"
 }
 
 pub live screen = Screen.from_name(router.query("view") else "") else :explore
@@ -17,6 +18,10 @@ pub live centered: Item? = project.game.items.first_where(item => Int(item.id) =
   else project.game.ranked_items().first()
 
 pub fn item_link(id: ItemId) -> Href { "?item={Int(id)}" }
+
+pub fn screen_link(to: Screen) -> Href {
+  if @asked_for is some(item) { "?view={to.name}&item={item}" } else { "?view={to.name}" }
+}
 
 pub fn center(id: ItemId) {
   if @screen != :explore or @centered?.id != id { router.step(item_link(id)) }

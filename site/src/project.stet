@@ -7,7 +7,12 @@ import ./rules/economy { Economy }
 import ./rules/sample
 import ./rules/trail { Trail }
 
-pub data Project { economy: Economy, trail: Trail = Trail {} }
+pub const max_length = 8
+
+// How many exchanges a loop may have, and still be searched for.
+pub type Length = Int where 2 <= it <= max_length
+
+pub data Project { economy: Economy, trail: Trail = Trail {}, longest: Length = 6 }
 
 Project is Json
 
@@ -22,6 +27,7 @@ live saved = storage.slot(
 
 pub live game = @saved.value.economy
 pub live followed = @saved.value.trail
+pub live longest = @saved.value.longest
 pub live can_undo = @history.can_undo()
 pub live can_redo = @history.can_redo()
 

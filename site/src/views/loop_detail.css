@@ -1,0 +1,28 @@
+.detail { container-type: inline-size; padding: 1.25rem clamp(1rem, 2.5vw, 2rem) 2rem; }
+.detail > * { max-width: 72rem; margin-inline: auto; }
+h2 { font-size: 1.8rem; }
+h3 { margin: 0; }
+
+.parts { display: grid; grid-template-columns: minmax(0, 1fr); gap: 1.25rem 2rem; margin-top: 1.25rem; }
+.stack { --gap: 0.7rem; }
+
+.steps { display: grid; gap: 0.7rem; margin: 0; padding: 0; list-style: none; counter-reset: step; }
+.steps li { display: flex; align-items: center; gap: 0.75rem; margin: 0; }
+.steps li > div { flex: 1; min-width: 0; overflow-wrap: anywhere; }
+.steps .row { --gap: 0.4rem; }
+
+.steps li::before {
+  display: grid;
+  place-items: center;
+  width: 1.7rem;
+  height: 1.7rem;
+  border: 1.5px solid var(--gold);
+  border-radius: 50%;
+  font-weight: 700;
+  content: counter(step);
+  counter-increment: step;
+}
+
+@container (min-width: 50rem) {
+  .parts { grid-template-columns: minmax(0, 4fr) minmax(0, 3fr); }
+}

@@ -1,0 +1,88 @@
+// One loop, replayed step by step.
+import icons { Icon }
+import ../audit
+import ../following
+import ../rules/planning { Plan }
+import ../rules/profit { Pace }
+import ./chips { Tags, Terms, name_of }
+import ./totals { Totals }
+import ./words { listed, signed }
+
+pub fn pace_text(pace: Pace) -> Text {
+  match pace {
+    :endless => "a round, without limit"
+    :every(1) => "a day"
+    :every(days) => "every {days.with_commas()} days"
+  }
+}
+
+pub fn headline(plan: Plan) -> Text {
+  gains = plan.found.gains().sorted_by(gain => gain.item != plan.prize)
+  "{listed(gains.map(gain => "{signed(gain.net())} {name_of(gain.item)}"))} {pace_text(plan.found.pace)}"
+}
+
+fn explain_pace(plan: Plan) -> Text {
+  if plan.may_pay_more {
+    return "These batches keep to the daily limits. The best day couldn't be settled, so it may pay more."
+  }
+
+  match plan.found.pace {
+    :endless => "No daily limit touches this loop, so a player can go round it for ever."
+    :every(1) =>
+      "This is the most {name_of(plan.prize)} that whole batches can make within one day's limits."
+    :every(_) =>
+      "One day's limits are too tight for a profit, but a patient player can spread a round out."
+  }
+}
+
+pub view Origin(plan: Plan) {
+  if plan.found.steps.any(step => step.exchange.is_new) {
+    <span class="badge primary">"Uses the update"</span>
+  } else {
+    <span class="badge">"Already live"</span>
+  }
+}
+
+pub view LoopDetail(plan: Plan) {
+  <article class="detail">
+    <header class="row">
+      <hgroup><h2>{headline(plan)}</h2><p>{explain_pace(plan)}</p></hgroup>
+      <button class="end" disabled={audit.is_searching} on.click={following.replay_loop(plan)}>
+        <Icon name={icons.footprints}/>"Replay in the tally"
+      </button>
+    </header>
+    <div class="parts">
+      <section class="stack">
+        <h3 class="eyebrow muted">"The replay"</h3>
+        <ol class="steps">
+          for step in plan.found.steps key step.exchange.id {
+            <li>
+              <div>
+                <div class="row">
+                  <b class="step">"{step.batches.with_commas()} × {step.exchange.name}"</b>
+                  <Tags exchange={step.exchange}/>
+                </div>
+                <Terms exchange={step.exchange}/>
+              </div>
+            </li>
+          }
+        </ol>
+        <Totals steps={plan.found.steps}/>
+        <SharedLimits plan={plan}/>
+      </section>
+    </div>
+  </article>
+}
+
+view SharedLimits(plan: Plan) {
+  live shared = plan.found.steps.filter(step => {
+    step.exchange.daily_limit is not none
+      and audit.findings.plans.count(it => it.found.ids().has(step.exchange.id)) > 1
+  })
+
+  if not @shared.is_empty() {
+    <p class="alert">
+      "Other loops share the limit on {listed(@shared.map(step => step.exchange.name))}, so their gains may not add up."
+    </p>
+  }
+}

@@ -1,0 +1,63 @@
+// The screen that lists the loops of free profit, with one of them open.
+import icons { Icon }
+import ../audit
+import ../project
+import ../rules/planning { Plan }
+import ./loop_detail { LoopDetail, Origin, headline }
+import ./words { listed }
+
+pub view Loops() {
+  <main class="loops" aria-busy={audit.is_searching}>
+    <section class="found" aria-label="Loops found">
+      <h1>"Free profit"</h1>
+      <p class="muted">
+        "Replaying each of these leaves a player with more of something, and less of nothing."
+      </p>
+      <label class="length">
+        "Longest loop to look for"
+        <select value={project.longest} on.change={project.change(it => it.longest = value)}>
+          for size in 2..=project.max_length { <option value="{size}">"{size} exchanges"</option> }
+        </select>
+      </label>
+      if not audit.is_searching { <Caveats/> }
+      for i, plan in audit.findings.plans key i { <LoopButton plan={plan}/> }
+    </section>
+    if audit.shown is some(plan) {
+      <LoopDetail plan={plan}/>
+    } else if audit.is_searching {
+      <p class="empty">"Searching…"</p>
+    } else if audit.is_complete and audit.findings.too_large.is_empty() {
+      <div class="empty all-clear">
+        <Icon name={icons.shield_check}/>
+        <h2>"No free profit found"</h2>
+        <p>"No loop of up to {project.longest} exchanges leaves a player richer for free."</p>
+      </div>
+    }
+  </main>
+}
+
+view Caveats() {
+  if not audit.is_complete {
+    <p class="alert warning">
+      "There was too much to search. Some loops of more than {audit.findings.searched.with_noun("exchange", "exchanges")} may be missing."
+    </p>
+  }
+  for i, group in audit.findings.too_large key i {
+    <p class="alert warning">
+      "Check {listed(group.map(it => it.name))}. Their rates add up to a profit, but no round was found that's small enough to replay."
+    </p>
+  }
+}
+
+view LoopButton(plan: Plan) {
+  <button
+    class="plain loop"
+    class.endless={plan.found.pace is :endless}
+    aria-pressed={audit.shown == plan}
+    on.click={audit.choose(plan)}
+  >
+    <b>{headline(plan)}</b>
+    <span class="muted">{plan.found.steps.map(step => step.exchange.name).join(" → ")}</span>
+    <Origin plan={plan}/>
+  </button>
+}

@@ -1,0 +1,59 @@
+import test_tabs { css, open_tab }
+import ../reading { finish_search, headlines, open_game, totals }
+import ../rules/helpers { economy_of, gold, ore, trade }
+
+with test_tabs
+
+test "the sample's loops are listed with their gains, capped by their limits" {
+  tab = open_tab("/")
+  tab.click("Free profit")
+  expect headlines(tab) == ["+30 Gold a round, without limit", "+6 Gold a day", "+280 Gold a day"]
+  expect tab.texts(css(".loop .badge")) == ["Uses the update", "Already live", "Uses the update"]
+  expect tab.texts(css("nav .badge")) == ["3"]
+  expect totals(tab) == ["Gold 138 168 +30", "Jar 6 6 0", "Moonleaf 12 12 0", "Elixir 6 6 0"]
+}
+
+test "a loop's replay gives the same figures in the tally" {
+  tab = open_tab("/?view=loops")
+  finish_search(tab)
+  tab.click(css(".loop:last-child"))
+  expect tab.texts(css(".step"))
+    == ["8 × Buy fair tickets", "4 × Prize booth", "2 × Buy a sack of gold"]
+  expect tab.is_visible("In this order, a player needs 720 Gold to start with.")
+  expect tab.count(css(".alert")) == 0
+  tab.click("Replay in the tally")
+  expect totals(tab) == ["Gold 720 1,000 +280", "Fair ticket 16 16 0", "Gems 20 20 0"]
+  expect tab.texts(css(".outcome b")) == ["Free profit."]
+}
+
+test "a shorter search leaves out the longer loops" {
+  tab = open_tab("/?view=loops")
+  tab.type("Longest loop to look for", "3 exchanges")
+  expect headlines(tab) == ["+6 Gold a day", "+280 Gold a day"]
+}
+
+test "a sound economy gets an all clear that says how far it was searched" {
+  tab = open_game(economy_of([trade(1, [(gold, 2)], [(ore, 1)])]), "/?view=loops")
+  expect tab.is_visible("No loop of up to 6 exchanges leaves a player richer for free.")
+}
+
+test "a slow loop gives its days, and says when it shares its limit" {
+  game = economy_of([
+    trade(1, [(gold, 1)], [(ore, 1)], limit: 2),
+    trade(2, [(ore, 5)], [(gold, 20)]),
+    trade(3, [(ore, 1)], [(gold, 2)]),
+  ])
+  tab = open_game(game, "/?view=loops")
+  expect headlines(tab) == ["+15 Gold every 3 days", "+2 Gold a day"]
+  expect tab.is_visible("Other loops share the limit on Trade 1, so their gains may not add up.")
+}
+
+test "a search that stops early owns up to it" {
+  buys = List.filled_by(8, id => trade(id, [(gold, 1)], [(ore, 1)]))
+  sales = List.filled_by(8, id => trade(id + 8, [(ore, 1)], [(gold, 2)]))
+  tab = open_game(economy_of(buys + sales), "/?view=loops")
+  expect headlines(tab).size == 60
+  expect tab.is_visible(
+    "There was too much to search. Some loops of more than 1 exchange may be missing."
+  )
+}
