@@ -5,6 +5,7 @@ import ../following
 import ../rules/planning { Plan }
 import ../rules/profit { Pace }
 import ./chips { Tags, Terms, name_of }
+import ./ring { Ring }
 import ./totals { Totals }
 import ./words { listed, signed }
 
@@ -52,6 +53,7 @@ pub view LoopDetail(plan: Plan) {
       </button>
     </header>
     <div class="parts">
+      <Ring plan={plan}/>
       <section class="stack">
         <h3 class="eyebrow muted">"The replay"</h3>
         <ol class="steps">

@@ -57,3 +57,20 @@ test "a search that stops early owns up to it" {
     "There was too much to search. Some loops of more than 1 exchange may be missing."
   )
 }
+
+test "the ring carries each item from its maker to its spender" {
+  tab = open_tab("/?view=loops")
+  finish_search(tab)
+  expect tab.texts(css(".station-name"))
+    == ["Buy jars", "Buy moonleaf", "Brew an elixir", "Sell an elixir"]
+  expect tab.texts(css("figcaption")) == ["+30 Gold"]
+  expect tab.texts(css(".passage text")) == ["🫙", "🌿", "🧪", "🪙", "🪙"]
+  expect List.filled_by(5, i => tab.attribute(css("g:nth-of-type({i + 1})"), "aria-label") else "")
+    == [
+      "Jar from step 1 to step 3",
+      "Moonleaf from step 2 to step 3",
+      "Elixir from step 3 to step 4",
+      "Gold from step 4 to step 1",
+      "Gold from step 4 to step 2",
+    ]
+}
