@@ -13,6 +13,7 @@
   --line: light-dark(#e5dbc6, #3a3227);
 }
 
+tr { --row-background: var(--tile); }
 body { background: var(--table-top); }
 
 h1, h2 { font-family: var(--font-heading); letter-spacing: 0; }

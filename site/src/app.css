@@ -1,3 +1,15 @@
 .shell > header { padding-inline: 1rem; background: var(--panel); border-color: var(--line); }
 .brand { font: 700 1.25rem var(--font-heading); }
 .brand img { width: 1.6rem; }
+
+.count {
+  min-width: 1.2rem;
+  padding-inline: 0.3rem;
+  border-radius: 1rem;
+  background: var(--destructive-fill);
+  color: var(--destructive-foreground);
+  font-size: 0.72rem;
+  font-weight: 700;
+  line-height: 1.2rem;
+  text-align: center;
+}

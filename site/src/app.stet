@@ -43,7 +43,7 @@ view Navigation() {
       >
         <Icon name={drawing_of(screen)}/>{screen.label}
         if screen == :loops and not audit.findings.plans.is_empty() {
-          <span class="badge danger">"{audit.findings.plans.size}"</span>
+          <span class="count">"{audit.findings.plans.size}"</span>
         }
       </a>
     }

@@ -11,7 +11,7 @@
 }
 
 h1, p { margin: 0; }
-.length { grid-template-columns: 1fr auto; align-items: center; font-size: 0.85rem; }
+.length { margin-bottom: 0.4rem; }
 
 .loop {
   display: grid;

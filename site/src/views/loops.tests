@@ -9,7 +9,7 @@ test "the sample's loops are listed with their gains, capped by their limits" {
   tab.click("Free profit")
   expect headlines(tab) == ["+30 Gold a round, without limit", "+6 Gold a day", "+280 Gold a day"]
   expect tab.texts(css(".loop .badge")) == ["Uses the update", "Already live", "Uses the update"]
-  expect tab.texts(css("nav .badge")) == ["3"]
+  expect tab.texts(css("nav .count")) == ["3"]
   expect totals(tab) == ["Gold 138 168 +30", "Jar 6 6 0", "Moonleaf 12 12 0", "Elixir 6 6 0"]
 }
 

@@ -92,3 +92,9 @@ test "two tabs add to one tally, and neither can undo the other's step" {
   expect totals(first) == ["Gold 55 0 −55", "Iron ore 0 5 +5", "Jar 0 3 +3"]
   expect first.is_disabled("Undo") and not second.is_disabled("Undo")
 }
+
+test "the totals fit beside the item" {
+  tab = open_tab("/")
+  for name in ["Buy ore", "Smelt iron", "Forge a dragon shield"] { tab.click("Follow {name}") }
+  expect totals(tab).size == 6 and not tab.overflows_horizontally(css(".totals"))
+}

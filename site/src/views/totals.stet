@@ -25,7 +25,10 @@ pub view Totals(steps: [Step]) {
     column("gained", "Gained", sortable: false),
     column("net", "Net", sortable: false),
   ]
-  live table = data_table.table(@rows, row => "{row.id}", @columns, is_paged: false)
+
+  // An unpaged table has wide, fixed columns. One long page fits them to their numbers.
+  live one_page = data_table.Query { page_size: max(@rows.size, 1) }
+  live table = data_table.table(@rows, row => "{row.id}", @columns, @one_page)
 
   <data_table.Table table={@table} label="Paid and gained" cards={false} class="totals">
     view cell(row, field) {
