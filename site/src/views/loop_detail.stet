@@ -5,6 +5,7 @@ import ../following
 import ../rules/planning { Plan }
 import ../rules/profit { Pace }
 import ./chips { Tags, Terms, name_of }
+import ./fix_list { FixList }
 import ./ring { Ring }
 import ./totals { Totals }
 import ./words { listed, signed }
@@ -72,6 +73,7 @@ pub view LoopDetail(plan: Plan) {
         <Totals steps={plan.found.steps}/>
         <SharedLimits plan={plan}/>
       </section>
+      <FixList plan={plan}/>
     </div>
   </article>
 }

@@ -74,3 +74,25 @@ test "the ring carries each item from its maker to its spender" {
       "Gold from step 4 to step 2",
     ]
 }
+
+test "a suggested fix closes its loop, and can be undone" {
+  tab = open_tab("/?view=loops")
+  finish_search(tab)
+  expect tab.texts(css(".fixes p")) == [
+    "Charge 30 Gold, not 15.",
+    "Charge 46 Gold, not 36.",
+    "Charge 3 Moonleaf, not 2.",
+    "Give 23 Gold, not 28.",
+  ]
+  tab.click("Apply to Sell an elixir")
+  expect tab.is_visible("Sell an elixir now gives 23 Gold.")
+  expect headlines(tab) == ["+6 Gold a day", "+280 Gold a day"]
+  tab.click("Undo")
+  expect headlines(tab).size == 3
+
+  // Dearer jars close the recycling loop too.
+  tab.double_click("Apply to Buy jars")
+  expect headlines(tab) == ["+280 Gold a day"]
+  tab.click("Apply to Prize booth")
+  expect headlines(tab).is_empty() and tab.is_visible("No free profit found")
+}
