@@ -6,7 +6,10 @@ import ../rules/fixes { Fix }
 import ../rules/planning { Plan }
 import ./chips { name_of }
 
-fn apply(fix: Fix) {
+fn apply(fix: Fix, click: PointerEvent) {
+  // By the second half of a double click, the next loop's button may be under the pointer.
+  if click.click_count > 1 { return }
+
   verb = if fix.lever == :charge_more { "costs" } else { "gives" }
   toasts.show(
     "{fix.exchange.name} now {verb} {fix.to.with_commas()} {name_of(fix.item)}.",
@@ -35,7 +38,7 @@ pub view FixList(plan: Plan) {
               class="small"
               aria-label="Apply to {fix.exchange.name}"
               disabled={audit.is_searching}
-              on.click={apply(fix)}
+              on.click={apply(fix, event)}
             >
               "Apply"
             </button>
