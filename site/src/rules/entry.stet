@@ -1,0 +1,107 @@
+// An exchange as it's typed into a form. It names its items in words, so that a recipe can bring
+// new ones with it.
+import unicode
+import ./economy { Economy, Item }
+import ./exchange { Amount, Bag, Exchange, ExchangeId, ItemId, Kind }
+import ./item_icons
+
+pub data Line { key id: Int, count: Amount? = 1, name: Text = "" }
+
+pub data Entry {
+  id: ExchangeId? = none,  // This is none until it has been saved.
+  name: Text = "",
+  kind: Kind = :recipe,
+  pays: List<Line> = [Line { id: 0 }],
+  gets: List<Line> = [Line { id: 0 }],
+  daily_limit: Amount? = none,
+  is_new: Bool = true,
+}
+
+pub data Mistake { message: Text }
+
+pub fn Entry.of(exchange: Exchange, economy: Economy) -> Entry {
+  Entry {
+    id: exchange.id,
+    name: exchange.name,
+    kind: exchange.kind,
+    pays: lines_of(exchange.pays, economy),
+    gets: lines_of(exchange.gets, economy),
+    daily_limit: exchange.daily_limit,
+    is_new: exchange.is_new,
+  }
+}
+
+fn lines_of(bag: Bag, economy: Economy) -> List<Line> {
+  List.filled_by(bag.size, id => Line {
+    id,
+    count: bag.value_at(id),
+    name: economy.item(bag.key_at(id))?.name else "",
+  })
+}
+
+// Returns the economy with this exchange in it, and any items that are new.
+pub fn Entry.saved_in(self, take economy: Economy) -> Economy fails Mistake {
+  pays = read_lines(@pays, edit economy)
+  gets = read_lines(@gets, edit economy)
+  if pays.is_empty() and gets.is_empty() {
+    fail Mistake { message: "Name something that the player pays or gets." }
+  }
+
+  typed = unicode.trim(@name)
+  name = if typed.is_empty() { usual_name(@kind, pays, gets, economy) } else { "{typed}" }
+  id = @id else economy.unused_exchange_id()
+  economy.put_exchange(Exchange {
+    id,
+    name,
+    kind: @kind,
+    pays,
+    gets,
+    daily_limit: @daily_limit,
+    is_new: @is_new,
+  })
+
+  economy
+}
+
+// Only an untouched line is skipped, so an ingredient that's half entered can't go uncharged.
+fn read_lines(lines: [Line], edit economy: Economy) -> Bag {
+  var bag = Bag()
+  for line in lines {
+    name = unicode.trim(line.name)
+    if name.is_empty() {
+      if line.count is some(count) and count != 1 {
+        fail Mistake { message: "Say which item the {count.with_commas()} is for." }
+      }
+
+      continue
+    }
+
+    count = line.count else fail Mistake { message: "Say how many of {name}." }
+    item = find_or_add(name, edit economy)
+    total = Amount.of((bag.get(item) else 0) + count)
+    bag[item] = total else fail Mistake { message: "That comes to more than 10,000,000 of {name}." }
+  }
+
+  bag
+}
+
+fn find_or_add(name: Str, edit economy: Economy) -> ItemId {
+  if economy.item_named(name) is some(item) { return item.id }
+  id = economy.unused_item_id()
+  economy.put_item(Item { id, name, icon: item_icons.guess(name) })
+  id
+}
+
+fn usual_name(kind: Kind, pays: Bag, gets: Bag, economy: Economy) -> Text {
+  paid = main_item(pays, economy)
+  got = main_item(gets, economy) else return "Spend {paid?.name else ""}"
+  match (kind, paid) {
+    (:recipe, _) => "Craft {got.name}"
+    (:shop, some(sold)) if got.is_currency and not sold.is_currency => "Sell {sold.name}"
+    (:shop, some(price)) if price.is_currency => "Buy {got.name}"
+    (:shop | :trade, some(given)) => "{given.name} for {got.name}"
+    else => "Earn {got.name}"
+  }
+}
+
+fn main_item(bag: Bag, economy: Economy) -> Item? { economy.item(try bag.keys().first()) }
