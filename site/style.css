@@ -31,3 +31,9 @@ h2 { font-size: 1.3rem; }
 
 /* An item's icon is decoration, so it stays out of copied text. */
 .emoji::before { content: attr(data-icon); }
+
+.pencil { display: inline-grid; place-content: center; width: 1.5rem; height: 1.5rem; color: var(--muted-foreground); }
+.pencil:hover { color: var(--primary-text); }
+.pencil svg { width: 0.85rem; height: 0.85rem; }
+
+footer > .delete { margin-inline-end: auto; }

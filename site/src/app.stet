@@ -4,6 +4,7 @@ import widgets/toasts
 import widgets/tooltips
 import ./audit
 import ./place { Screen }
+import ./views/exchange_form { ExchangeDialog }
 import ./views/explorer { Explorer }
 import ./views/loops { Loops }
 import ./views/toolbar { Toolbar }
@@ -23,6 +24,7 @@ view Page() {
       :explore => <Explorer/>
       :loops => <Loops/>
     }
+    <ExchangeDialog/>
     <toasts.ToastList/>
     <tooltips.Tooltips/>
   </div>

@@ -33,7 +33,13 @@ pub live can_redo = @history.can_redo()
 
 pub fn change(make_change: fn(edit Project)) {
   var project = copy @saved.value
-  @history.change(edit project, it => make_change(edit it))
+  @history.change(edit project, it => {
+    make_change(edit it)
+
+    // A deleted exchange leaves the tally in the same step, so one Undo brings back both.
+    it.trail.stops.retain(stop => it.economy.exchange(stop.exchange) is not none)
+  })
+
   @saved.set(project)
 }
 

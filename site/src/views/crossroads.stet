@@ -3,8 +3,10 @@ import icons { Icon }
 import ../following
 import ../project
 import ../rules/economy { Item }
+import ../rules/entry { Entry, Line }
 import ../rules/exchange { Exchange }
 import ./chips { KindIcon, Tags, Terms }
+import ./exchange_form { EditButton }
 
 table Side | verb: Str | if_empty: Str {
   sources  | "get"     | "No source. Nothing gives a player any."
@@ -26,18 +28,30 @@ pub view Crossroads(item: Item) {
       <span class="coin emoji" key={item.id} aria-hidden="true" data-icon={item.icon}></span>
       <div class="caption"><h1>{item.name}</h1></div>
     </div>
-    <Ways side={:sources} exchanges={@sources} middle={@middle}/>
-    <Ways side={:uses} exchanges={@uses} middle={@middle}/>
+    <Ways item={item} side={:sources} exchanges={@sources} middle={@middle}/>
+    <Ways item={item} side={:uses} exchanges={@uses} middle={@middle}/>
   </div>
 }
 
-view Ways(side: Side, exchanges: [Exchange], middle: Int) {
+fn add_way(item: Item, side: Side) {
+  lines: List<Line> = [Line { id: 0, name: item.name }]
+  exchange_form.open(if side == :sources { Entry { gets: lines } } else { Entry { pays: lines } })
+}
+
+view Ways(item: Item, side: Side, exchanges: [Exchange], middle: Int) {
   live top = max(middle - max(exchanges.size, 1), 0)
   live rows = 2 * max(middle, exchanges.size)
 
   <section class="ways {side.name}">
     <header>
       <h2 class="eyebrow">"{exchanges.size.with_noun("way", "ways")} to {side.verb} it"</h2>
+      <button
+        class="ghost small"
+        aria-label="Add a way to {side.verb} {item.name}"
+        on.click={add_way(item, side)}
+      >
+        <Icon name={icons.plus}/>"Add"
+      </button>
     </header>
     <div class="wires" style.grid-row-end="{@rows + 2}">
       <svg viewBox="0 0 10 {@rows}" preserveAspectRatio="none" aria-hidden="true">
@@ -65,6 +79,7 @@ view Way(exchange: Exchange, row: Int) {
     <div class="about">
       <div class="title">
         <KindIcon kind={exchange.kind}/><h3>{exchange.name}</h3><Tags exchange={exchange}/>
+        <EditButton id={exchange.id}/>
       </div>
       <Terms exchange={exchange}/>
     </div>

@@ -5,6 +5,7 @@ import ../following
 import ../rules/planning { Plan }
 import ../rules/profit { Pace }
 import ./chips { Tags, Terms, name_of }
+import ./exchange_form { EditButton }
 import ./fix_list { FixList }
 import ./ring { Ring }
 import ./totals { Totals }
@@ -64,6 +65,7 @@ pub view LoopDetail(plan: Plan) {
                 <div class="row">
                   <b class="step">"{step.batches.with_commas()} × {step.exchange.name}"</b>
                   <Tags exchange={step.exchange}/>
+                  <EditButton id={step.exchange.id}/>
                 </div>
                 <Terms exchange={step.exchange}/>
               </div>

@@ -1,0 +1,153 @@
+// The dialog for adding or changing a recipe, a shop price, a trade or a reward.
+import icons { Icon }
+import text_search
+import widgets/combobox { Combobox }
+import widgets/dialog
+import widgets/toasts
+import ../project
+import ../rules/entry { Entry, Line }
+import ../rules/exchange { ExchangeId, Kind }
+
+var opened: Entry? = none
+
+pub fn open(entry: Entry) { @opened = entry }
+
+pub view EditButton(id: ExchangeId) {
+  exchange = project.game.exchange(id) else return
+
+  <button
+    class="plain pencil"
+    aria-label="Edit {exchange.name}"
+    data-tip="Edit"
+    on.click={open(Entry.of(exchange, project.game))}
+  >
+    <Icon name={icons.pencil}/>
+  </button>
+}
+
+// A stray click outside an AlertDialog doesn't throw away what has been typed.
+pub view ExchangeDialog() {
+  if @opened is some(entry) {
+    <dialog.AlertDialog aria-label="Exchange" class="exchange-dialog" on.close={@opened = none}>
+      <Form first={entry}/>
+    </dialog.AlertDialog>
+  }
+}
+
+fn delete(id: ExchangeId) {
+  project.change(it => it.economy.remove_exchange(id))
+  @opened = none
+  toasts.show("The exchange is deleted. Undo brings it back.")
+}
+
+view Form(first: Entry) {
+  var entry = first
+  var mistake = ""
+
+  fn save() {
+    economy = @entry.saved_in(project.game) catch found {
+      @mistake = found.message
+      return
+    }
+
+    project.change(it => it.economy = economy)
+    @opened = none
+  }
+
+  <form on.submit={save()} on.input={@mistake = ""}>
+    <h2>
+      if first.id is none { "New exchange" } else { "Edit exchange" }
+    </h2>
+    <div class="segmented" role="group" aria-label="Kind">
+      for kind in Kind.all {
+        <button type="button" aria-pressed={@entry.kind == kind} on.click={@entry.kind = kind}>
+          {kind.label}
+        </button>
+      }
+    </div>
+    <div class="pair">
+      <Lines title="For each batch, the player pays" side="paid" lines={edit @entry.pays}/>
+      <Lines title="And gets" side="gained" lines={edit @entry.gets}/>
+    </div>
+    <div class="pair">
+      <label>
+        "Name"
+        <input maxlength="60" placeholder="Named for you if left blank" value={edit @entry.name}/>
+      </label>
+      <label>
+        "Daily limit, in batches"
+        <input inputmode="numeric" placeholder="No limit" value={edit @entry.daily_limit}/>
+      </label>
+    </div>
+    <label><input type="checkbox" checked={edit @entry.is_new}/>"New in this update"</label>
+    if not @mistake.is_empty() { <p class="alert danger" role="alert">{@mistake}</p> }
+    <footer>
+      if first.id is some(id) {
+        <button type="button" class="ghost danger delete" on.click={delete(id)}>"Delete"</button>
+      }
+      <button type="button" on.click={@opened = none}>"Cancel"</button>
+      <button class="primary">"Save"</button>
+    </footer>
+  </form>
+}
+
+view Lines(title: Str, side: Literal, edit lines: List<Line>) {
+  fn add_line() {
+    id = (@lines.map(line => line.id).max() else 0) + 1
+    @lines.push(Line { id })
+    Window.focus("{side}-{id}")
+  }
+
+  <div class="side {side}" role="group" aria-label={title}>
+    <h3 class="eyebrow">{title}</h3>
+    for i, line in @lines {
+      <div class="line">
+        <input inputmode="numeric" aria-label="Count {side} {i + 1}" value={edit @lines[i].count}/>
+        <Combobox
+          id="{side}-{line.id}"
+          aria-label="Item {side} {i + 1}"
+          placeholder="Item"
+          maxlength="40"
+          text={line.name}
+          options={names_like(line.name)}
+          mode={:auto_highlight}
+          no_options=""
+          on.input={@lines[i].name = value}
+          on.pick={@lines[i].name = value}
+        >
+          view row(name) {
+            <span
+              class="emoji"
+              aria-hidden="true"
+              data-icon={project.game.item_named(name)?.icon}
+            ></span>
+            {name}
+          }
+        </Combobox>
+        <button
+          type="button"
+          class="ghost icon small"
+          aria-label="Remove item {side} {i + 1}"
+          on.click={@lines.retain(other => other.id != line.id)}
+        >
+          <Icon name={icons.x}/>
+        </button>
+        if not line.name.is_blank() and project.game.item_named(line.name) is none {
+          <small>"This will be a new item."</small>
+        }
+      </div>
+    }
+    <button type="button" class="ghost small" aria-label="Add an item {side}" on.click={add_line()}>
+      <Icon name={icons.plus}/>"Add an item"
+    </button>
+  </div>
+}
+
+// The shortest come first, so that Enter never turns "Jar" into "Jar of honey".
+fn names_like(typed: Str) -> List<Text> {
+  var names = project.game.ranked_items().map(item => item.name)
+  names.retain(name => text_search.contains(name, typed))
+  if not typed.is_blank() { names.sort_by(name => name.size) }
+  names.truncate(min(names.size, 50))
+  names
+}

@@ -1,0 +1,83 @@
+import test_tabs { BrowserTab, css, open_tab }
+import ../reading { headlines, totals }
+
+with test_tabs
+
+fn enter_line(tab: BrowserTab, line: Str, count: Str, item: Str) {
+  tab.type("Item {line}", item)
+  tab.press("tab")
+  tab.type("Count {line}", count)
+}
+
+test "a new recipe opens a loop, and a side ingredient closes it again" {
+  tab = open_tab("/")
+  tab.click("Center Sword")
+  tab.click("Add a way to get Sword")
+  enter_line(tab, "paid 1", "5", "iron ore")
+  tab.type("Daily limit, in batches", "3")
+  tab.click("Save")
+  expect tab.texts(css(".sources h3")) == ["Forge a sword", "Craft Sword"]
+  tab.click("Free profit")
+  expect headlines(tab).has("+60 Gold a day")
+
+  tab.click("Explore")
+  tab.click("Edit Craft Sword")
+  tab.click("Add an item paid")
+  expect tab.is_focused("Item paid 2")
+  enter_line(tab, "paid 2", "1", "Rune dust")
+  expect tab.is_visible("This will be a new item.")
+  tab.click("Save")
+  expect tab.is_visible("Center Rune dust") and tab.count(css(".sources h3")) == 2
+  tab.click("Free profit")
+  expect headlines(tab).size == 3
+}
+
+test "Enter completes an item's name without sending the form" {
+  tab = open_tab("/")
+  tab.click("Add a way to get Gold")
+  tab.type("Item paid 1", "moon")
+  tab.press("enter")
+  expect tab.value("Item paid 1") == "Moonleaf"
+}
+
+test "a form with a mistake isn't saved, and one that's canceled leaves nothing behind" {
+  tab = open_tab("/")
+  tab.click("Add a way to spend Gold")
+  enter_line(tab, "gained 1", "", "Cake")
+  tab.click("Save")
+  expect tab.is_visible("Say how many of Cake.")
+  for typed in ["0", "1.5", "10000001"] {
+    tab.type("Count gained 1", typed)
+    tab.click("Save")
+  }
+
+  tab.type("Count gained 1", "1")
+  tab.type("Daily limit, in batches", "0")
+  tab.click("Save")
+  tab.click("Cancel")
+  expect tab.is_disabled("Undo") and tab.count(css(".rail li")) == 14
+  tab.click("Add a way to spend Gold")
+  expect tab.value("Item gained 1") == "" and tab.value("Item paid 1") == "Gold"
+}
+
+test "removing a line keeps the others' counts" {
+  tab = open_tab("/")
+  tab.click("Edit Daily login")
+  tab.click("Remove item gained 1")
+  expect tab.value("Item gained 1") == "Energy" and tab.value("Count gained 1") == "30"
+}
+
+test "the tally follows a change of price, a deletion and its undoing" {
+  tab = open_tab("/")
+  tab.click("Follow Buy ore")
+  tab.click("Edit Buy ore")
+  tab.type("Count paid 1", "45")
+  tab.click("Save")
+  expect totals(tab) == ["Gold 45 0 −45", "Iron ore 0 5 +5"]
+  tab.click("Follow Clear the old mine")
+  tab.click("Edit Buy ore")
+  tab.click("Delete")
+  expect tab.texts(css(".stop > span")) == ["Clear the old mine"]
+  tab.click("Undo")
+  expect totals(tab) == ["Gold 45 25 −20", "Iron ore 0 9 +9", "Energy 10 0 −10"]
+}
