@@ -1,11 +1,13 @@
 import icons { Icon }
 import site
+import widgets/dialog
 import widgets/toasts
 import widgets/tooltips
 import ./audit
 import ./place { Screen }
 import ./views/exchange_form { ExchangeDialog }
 import ./views/explorer { Explorer }
+import ./views/item_form { ItemDialog }
 import ./views/loops { Loops }
 import ./views/toolbar { Toolbar }
 
@@ -25,6 +27,8 @@ view Page() {
       :loops => <Loops/>
     }
     <ExchangeDialog/>
+    <ItemDialog/>
+    <dialog.ConfirmDialog/>
     <toasts.ToastList/>
     <tooltips.Tooltips/>
   </div>

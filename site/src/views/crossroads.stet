@@ -7,6 +7,7 @@ import ../rules/entry { Entry, Line }
 import ../rules/exchange { Exchange }
 import ./chips { KindIcon, Tags, Terms }
 import ./exchange_form { EditButton }
+import ./item_form
 
 table Side | verb: Str | if_empty: Str {
   sources  | "get"     | "No source. Nothing gives a player any."
@@ -26,7 +27,17 @@ pub view Crossroads(item: Item) {
   <div class="crossroads" id="crossroads" tabindex="-1">
     <div class="hub" style.grid-row-end="{2 * @middle + 2}">
       <span class="coin emoji" key={item.id} aria-hidden="true" data-icon={item.icon}></span>
-      <div class="caption"><h1>{item.name}</h1></div>
+      <div class="caption">
+        <h1>{item.name}</h1>
+        <button
+          class="plain pencil"
+          aria-label="Edit {item.name}"
+          data-tip="Edit"
+          on.click={item_form.open(item)}
+        >
+          <Icon name={icons.pencil}/>
+        </button>
+      </div>
     </div>
     <Ways item={item} side={:sources} exchanges={@sources} middle={@middle}/>
     <Ways item={item} side={:uses} exchanges={@uses} middle={@middle}/>

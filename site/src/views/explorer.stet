@@ -1,8 +1,10 @@
 // The main screen, with the items down one side and one of them in the center.
+import icons { Icon }
 import text_search
 import ../place
 import ../project
 import ./crossroads { Crossroads }
+import ./item_form
 import ./tally { Tally }
 
 pub view Explorer() {
@@ -22,6 +24,7 @@ view ItemRail() {
 
   <aside class="rail" aria-label="All items">
     <input type="search" aria-label="Find an item" placeholder="Find an item" value={edit @search}/>
+    <button on.click={item_form.add()}><Icon name={icons.plus}/>"New item"</button>
     <ul>
       for item in @matches {
         <li>
