@@ -13,3 +13,5 @@
   line-height: 1.2rem;
   text-align: center;
 }
+
+.count.mild { background: var(--warning-soft); color: var(--warning); }

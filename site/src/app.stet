@@ -5,6 +5,7 @@ import widgets/toasts
 import widgets/tooltips
 import ./audit
 import ./place { Screen }
+import ./views/dead_end_lists { DeadEnds }
 import ./views/exchange_form { ExchangeDialog }
 import ./views/explorer { Explorer }
 import ./views/item_form { ItemDialog }
@@ -25,6 +26,7 @@ view Page() {
     match place.screen {
       :explore => <Explorer/>
       :loops => <Loops/>
+      :dead_ends => <DeadEnds/>
     }
     <ExchangeDialog/>
     <ItemDialog/>
@@ -35,8 +37,9 @@ view Page() {
 }
 
 table drawing_of(screen: Screen) -> icons.Drawing {
-  :explore => icons.compass
-  :loops   => icons.refresh_cw
+  :explore   => icons.compass
+  :loops     => icons.refresh_cw
+  :dead_ends => icons.signpost
 }
 
 view Navigation() {
@@ -50,6 +53,9 @@ view Navigation() {
         <Icon name={drawing_of(screen)}/>{screen.label}
         if screen == :loops and not audit.findings.plans.is_empty() {
           <span class="count">"{audit.findings.plans.size}"</span>
+        }
+        if screen == :dead_ends and not audit.dead_end_of.is_empty() {
+          <span class="count mild">"{audit.dead_end_of.size}"</span>
         }
       </a>
     }

@@ -1,8 +1,10 @@
-// Searches for loops again after each change, on another core, so that the page never waits.
+// Checks the economy again after each change. The search for loops runs on another core, so that
+// the page never waits for it.
 import worker
 import ./project
+import ./rules/dead_ends { DeadEnd }
 import ./rules/economy { Economy }
-import ./rules/exchange { ExchangeId }
+import ./rules/exchange { ExchangeId, ItemId }
 import ./rules/planning { Plan }
 import ./rules/search { Findings }
 
@@ -15,11 +17,22 @@ var chosen = List<ExchangeId>()
 pub live is_searching = @searched_for != some((project.game, Int(project.longest)))
 pub live is_complete = @findings.searched >= project.longest
 
+pub live is_all_clear = not @is_searching
+  and @is_complete
+  and @findings.plans.is_empty()
+  and @findings.too_large.is_empty()
+
+pub live dead_end_of: Map<ItemId, DeadEnd> = dead_ends.by_item(project.game)
+
 // The loop that's open. If a change closes it, the first of the others takes its place.
 pub live shown: Plan? =
   @findings.plans.first_where(it => it.found.ids() == @chosen) else @findings.plans.first()
 
 pub fn choose(plan: Plan) { @chosen = plan.found.ids() }
+
+pub fn loop_through(id: ExchangeId) -> Plan? {
+  @findings.plans.first_where(plan => plan.found.steps.any(step => step.exchange.id == id))
+}
 
 task keep_searching {
   restart on project.game, project.longest

@@ -7,6 +7,7 @@ import ./rules/exchange { ItemId }
 pub table Screen | label: Str {
   explore        | "Explore"
   loops          | "Free profit"
+  dead_ends      | "Dead ends"
 }
 
 pub live screen = Screen.from_name(router.query("view") else "") else :explore

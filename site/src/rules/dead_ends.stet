@@ -58,3 +58,13 @@ pub fn DeadEnd.items(self, economy: Economy) -> List<Item> {
     :no_use => without_use(economy)
   }
 }
+
+// Each item that's a dead end, with the first kind that it is.
+pub fn by_item(economy: Economy) -> Map<ItemId, DeadEnd> {
+  var found = Map<ItemId, DeadEnd>()
+  for kind in reverse DeadEnd.all {
+    for item in kind.items(economy) { found[item.id] = kind }
+  }
+
+  found
+}

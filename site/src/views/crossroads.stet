@@ -1,9 +1,10 @@
 // One item, with a wire from every way to get it and a wire to every way to spend it.
 import icons { Icon }
+import ../audit
 import ../following
+import ../place
 import ../project
 import ../rules/economy { Item }
-import ../rules/entry { Entry, Line }
 import ../rules/exchange { Exchange }
 import ./chips { KindIcon, Tags, Terms }
 import ./exchange_form { EditButton }
@@ -45,8 +46,7 @@ pub view Crossroads(item: Item) {
 }
 
 fn add_way(item: Item, side: Side) {
-  lines: List<Line> = [Line { id: 0, name: item.name }]
-  exchange_form.open(if side == :sources { Entry { gets: lines } } else { Entry { pays: lines } })
+  if side == :sources { exchange_form.add_source(item) } else { exchange_form.add_use(item) }
 }
 
 view Ways(item: Item, side: Side, exchanges: [Exchange], middle: Int) {
@@ -90,6 +90,16 @@ view Way(exchange: Exchange, row: Int) {
     <div class="about">
       <div class="title">
         <KindIcon kind={exchange.kind}/><h3>{exchange.name}</h3><Tags exchange={exchange}/>
+        if audit.loop_through(exchange.id) is some(plan) {
+          <a
+            class="badge danger"
+            href={place.screen_link(:loops)}
+            aria-label="Loop through {exchange.name}"
+            on.click={audit.choose(plan)}
+          >
+            "Loop"
+          </a>
+        }
         <EditButton id={exchange.id}/>
       </div>
       <Terms exchange={exchange}/>

@@ -5,12 +5,17 @@ import widgets/combobox { Combobox }
 import widgets/dialog
 import widgets/toasts
 import ../project
+import ../rules/economy { Item }
 import ../rules/entry { Entry, Line }
 import ../rules/exchange { ExchangeId, Kind }
 
 var opened: Entry? = none
 
 pub fn open(entry: Entry) { @opened = entry }
+
+pub fn add_source(item: Item) { open(Entry { gets: [Line { id: 0, name: item.name }] }) }
+
+pub fn add_use(item: Item) { open(Entry { pays: [Line { id: 0, name: item.name }] }) }
 
 pub view EditButton(id: ExchangeId) {
   exchange = project.game.exchange(id) else return

@@ -26,6 +26,7 @@
 
 .rail a:hover { background: var(--secondary); }
 .rail a[aria-current] { background: var(--selected); font-weight: 600; }
+.flag { display: flex; color: var(--warning); }
 .name { flex: 1; overflow: hidden; text-overflow: ellipsis; white-space: nowrap; }
 
 @media screen and (min-width: 75rem) {

@@ -1,17 +1,22 @@
 // The main screen, with the items down one side and one of them in the center.
 import icons { Icon }
 import text_search
+import ../audit
 import ../place
 import ../project
 import ./crossroads { Crossroads }
 import ./item_form
+import ./summary { Summary }
 import ./tally { Tally }
 
 pub view Explorer() {
   <main class="explorer">
     <ItemRail/>
     <div class="middle">
-      if place.centered is some(item) { <Crossroads item={item}/> }
+      if place.centered is some(item) {
+        <Summary/>
+        <Crossroads item={item}/>
+      }
     </div>
     <Tally/>
   </main>
@@ -35,6 +40,9 @@ view ItemRail() {
           >
             <span class="emoji" aria-hidden="true" data-icon={item.icon}></span>
             <span class="name">{item.name}</span>
+            if audit.dead_end_of.get(item.id) is some(kind) {
+              <span class="flag" data-tip={kind.label}><Icon name={icons.signpost}/></span>
+            }
           </a>
         </li>
       }

@@ -26,7 +26,7 @@ pub view Loops() {
       <LoopDetail plan={plan}/>
     } else if audit.is_searching {
       <p class="empty">"Searching…"</p>
-    } else if audit.is_complete and audit.findings.too_large.is_empty() {
+    } else if audit.is_all_clear {
       <div class="empty all-clear">
         <Icon name={icons.shield_check}/>
         <h2>"No free profit found"</h2>

@@ -1,6 +1,6 @@
 import test_tabs { css, open_tab }
 import ../reading { finish_search, headlines, open_game, totals }
-import ../rules/helpers { economy_of, gold, ore, trade }
+import ../rules/helpers { coal, economy_of, gold, ingot, ore, trade }
 
 with test_tabs
 
@@ -9,7 +9,7 @@ test "the sample's loops are listed with their gains, capped by their limits" {
   tab.click("Free profit")
   expect headlines(tab) == ["+30 Gold a round, without limit", "+6 Gold a day", "+280 Gold a day"]
   expect tab.texts(css(".loop .badge")) == ["Uses the update", "Already live", "Uses the update"]
-  expect tab.texts(css("nav .count")) == ["3"]
+  expect tab.texts(css("nav .count:not(.mild)")) == ["3"]
   expect totals(tab) == ["Gold 138 168 +30", "Jar 6 6 0", "Moonleaf 12 12 0", "Elixir 6 6 0"]
 }
 
@@ -35,6 +35,9 @@ test "a shorter search leaves out the longer loops" {
 test "a sound economy gets an all clear that says how far it was searched" {
   tab = open_game(economy_of([trade(1, [(gold, 2)], [(ore, 1)])]), "/?view=loops")
   expect tab.is_visible("No loop of up to 6 exchanges leaves a player richer for free.")
+  tab.click("Explore")
+  expect tab.texts(css(".summary a"))
+    == ["No free profit in loops of up to 6 exchanges", "5 items are dead ends"]
 }
 
 test "a slow loop gives its days, and says when it shares its limit" {
@@ -95,4 +98,28 @@ test "a suggested fix closes its loop, and can be undone" {
   expect headlines(tab) == ["+280 Gold a day"]
   tab.click("Apply to Prize booth")
   expect headlines(tab).is_empty() and tab.is_visible("No free profit found")
+}
+
+test "the explorer sums up the findings, and marks the exchanges that are in loops" {
+  tab = open_tab("/")
+  finish_search(tab)
+  expect tab.texts(css(".summary a"))
+    == ["3 loops make a free profit, 1 without limit", "3 items are dead ends"]
+  expect tab.texts(css(".uses .way:has(.danger) h3"))
+    == ["Buy jars", "Buy moonleaf", "Buy fair tickets"]
+  tab.click("Loop through Recycle jars")
+  expect tab.texts(css(".detail h2")) == ["+6 Gold a day"]
+}
+
+test "there's no all clear while a loop is too large to replay" {
+  game = economy_of([
+    trade(1, [(gold, 10_000_000)], [(ore, 10_000_000)]),
+    trade(2, [(ore, 1)], [(coal, 10_000_000)]),
+    trade(3, [(coal, 1)], [(ingot, 1)]),
+    trade(4, [(ingot, 9_999_999)], [(gold, 1)]),
+  ])
+  tab = open_game(game, "/")
+  tab.click("Some loops couldn't be checked")
+  expect tab.has_text(css(".alert"), "Check Trade 1, Trade 2, Trade 3 and Trade 4.")
+  expect not tab.is_visible("No free profit found")
 }

@@ -1,0 +1,68 @@
+// The screen that lists the items with no source or no use.
+import icons { Icon }
+import ../project
+import ../rules/dead_ends { DeadEnd }
+import ../rules/economy { Item }
+import ../rules/exchange { Exchange }
+import ./chips { ItemChip }
+import ./exchange_form
+import ./words { listed }
+
+pub view DeadEnds() {
+  <main class="flow">
+    <header>
+      <hgroup>
+        <h1>"Dead ends"</h1><p>"Items that a player can't get, or can't do anything with."</p>
+      </hgroup>
+    </header>
+    <div class="kinds">
+      for kind in DeadEnd.all { <DeadEndList kind={kind}/> }
+    </div>
+  </main>
+}
+
+view DeadEndList(kind: DeadEnd) {
+  live items = kind.items(project.game)
+
+  <section class="kind-of-end {kind.name}">
+    <hgroup><h2>{kind.label}</h2><p>{kind.meaning}</p></hgroup>
+    for item in @items {
+      <article>
+        <h3><ItemChip id={item.id}/></h3>
+        <p class="muted">{explain(kind, item)}</p>
+        if kind == :no_use {
+          <button
+            class="small"
+            aria-label="Add a use for {item.name}"
+            on.click={exchange_form.add_use(item)}
+          >
+            "Add a use"
+          </button>
+        } else {
+          <button
+            class="small"
+            aria-label="Add a source for {item.name}"
+            on.click={exchange_form.add_source(item)}
+          >
+            "Add a source"
+          </button>
+        }
+      </article>
+    }
+    if @items.is_empty() {
+      <p class="row gain"><Icon name={icons.check}/>"There are none."</p>
+    }
+  </section>
+}
+
+fn explain(kind: DeadEnd, item: Item) -> Text {
+  (sources, uses) = (project.game.sources_of(item.id), project.game.uses_of(item.id))
+  if sources.is_empty() and uses.is_empty() { return "It isn't part of any exchange." }
+  if kind == :no_source {
+    "It's needed for {names(uses)}."
+  } else {
+    "It comes from {names(sources)}."
+  }
+}
+
+fn names(exchanges: [Exchange]) -> Text { listed(exchanges.map(exchange => exchange.name)) }

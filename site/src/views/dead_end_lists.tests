@@ -1,0 +1,30 @@
+import test_tabs { css, open_tab }
+
+with test_tabs
+
+test "the sample's dead ends are flagged in the explorer, and listed with their exchanges" {
+  tab = open_tab("/")
+  expect tab.texts(css(".rail a:has(.flag)"))
+    == ["Dragon scale", "Dragon shield", "Griffin feather"]
+  tab.click("Dead ends")
+  expect tab.texts(css(".no_source h3")) == ["Dragon scale"]
+  expect tab.texts(css(".blocked h3")) == ["Dragon shield"]
+  expect tab.texts(css(".no_use h3")) == ["Griffin feather"]
+  expect tab.texts(css("article p")) == [
+    "It's needed for Forge a dragon shield.",
+    "It comes from Forge a dragon shield.",
+    "It comes from Griffin hunt.",
+  ]
+}
+
+test "a source for the scales unblocks the shield too" {
+  tab = open_tab("/?view=dead_ends")
+  tab.click("Add a source for Dragon scale")
+  tab.click("Reward")
+  tab.click("Save")
+  expect tab.texts(css("h3")) == ["Griffin feather"] and tab.texts(css("nav .mild")) == ["1"]
+  tab.click("Add a use for Griffin feather")
+  tab.click("Save")
+  tab.click("Explore")
+  expect tab.is_visible("Every item has a source and a use")
+}

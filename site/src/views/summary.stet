@@ -1,0 +1,41 @@
+// A line above the explorer that says what the checks have found.
+import icons { Icon }
+import ../audit
+import ../place
+import ../project
+
+pub view Summary() {
+  live loops = audit.findings.plans.size
+  live endless = audit.findings.plans.count(plan => plan.found.pace is :endless)
+  live stranded = audit.dead_end_of.size
+
+  <div class="summary" aria-busy={audit.is_searching}>
+    <a href={place.screen_link(:loops)} class.leaking={@loops > 0} class.sound={audit.is_all_clear}>
+      <Icon name={icons.refresh_cw}/>
+      <span>
+        if @loops > 0 {
+          <b>"{@loops.with_noun("loop makes", "loops make")} a free profit"</b>
+          if @endless > 0 { ", {@endless} without limit" }
+        } else if audit.is_searching {
+          "Searching for loops…"
+        } else if audit.is_all_clear {
+          "No free profit in loops of up to {project.longest} exchanges"
+        } else {
+          "Some loops couldn't be checked"
+        }
+      </span>
+      <Icon name={icons.chevron_right}/>
+    </a>
+    <a href={place.screen_link(:dead_ends)} class.sound={@stranded == 0}>
+      <Icon name={icons.signpost}/>
+      <span>
+        if @stranded == 0 {
+          "Every item has a source and a use"
+        } else {
+          <b>{@stranded.with_noun("item is a dead end", "items are dead ends")}</b>
+        }
+      </span>
+      <Icon name={icons.chevron_right}/>
+    </a>
+  </div>
+}
