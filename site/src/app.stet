@@ -5,6 +5,7 @@ import widgets/toasts
 import widgets/tooltips
 import ./audit
 import ./place { Screen }
+import ./views/catalog { Catalog }
 import ./views/dead_end_lists { DeadEnds }
 import ./views/exchange_form { ExchangeDialog }
 import ./views/explorer { Explorer }
@@ -27,6 +28,7 @@ view Page() {
       :explore => <Explorer/>
       :loops => <Loops/>
       :dead_ends => <DeadEnds/>
+      :exchanges => <Catalog/>
     }
     <ExchangeDialog/>
     <ItemDialog/>
@@ -40,6 +42,7 @@ table drawing_of(screen: Screen) -> icons.Drawing {
   :explore   => icons.compass
   :loops     => icons.refresh_cw
   :dead_ends => icons.signpost
+  :exchanges => icons.scroll_text
 }
 
 view Navigation() {

@@ -8,6 +8,7 @@ pub table Screen | label: Str {
   explore        | "Explore"
   loops          | "Free profit"
   dead_ends      | "Dead ends"
+  exchanges      | "Exchanges"
 }
 
 pub live screen = Screen.from_name(router.query("view") else "") else :explore
