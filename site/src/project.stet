@@ -28,6 +28,7 @@ live saved = storage.slot(
 pub live game = @saved.value.economy
 pub live followed = @saved.value.trail
 pub live longest = @saved.value.longest
+pub live is_unreadable = @saved.is_unreadable
 pub live can_undo = @history.can_undo()
 pub live can_redo = @history.can_redo()
 

@@ -10,10 +10,7 @@ pub data Item { key id: ItemId, name: Text, icon: Text = plain_icon, is_currency
 
 pub Item is Json
 
-pub type Economy {
-  pub readonly items: List<Item> = [],
-  pub readonly exchanges: List<Exchange> = [],
-}
+pub type Economy { pub readonly items: List<Item>, pub readonly exchanges: List<Exchange> }
   // No exchange names an item that isn't there. A file that breaks this can't be opened.
   // allow(slow-guard): A thousand items and exchanges take only a few million comparisons.
   claim every exchange in @exchanges { are_known(@items, exchange) }
@@ -27,7 +24,7 @@ fn are_known(items: [Item], exchange: Exchange) -> Bool {
     and exchange.gets.all((id, _) => has_id(items, id))
 }
 
-pub fn Economy.new() -> Economy { Economy {} }
+pub fn Economy.new() -> Economy { Economy { items: [], exchanges: [] } }
 
 pub fn Economy.item(self, id: ItemId) -> read Item? { @items.first_where(item => item.id == id) }
 

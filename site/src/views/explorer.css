@@ -1,5 +1,8 @@
 .explorer { display: grid; grid-template-columns: 12.5rem minmax(0, 1fr) auto; }
 .middle { container-type: inline-size; padding: 1rem 1.25rem 2rem; }
+.intro { max-width: 66rem; margin: 0 auto 0.7rem; }
+.welcome { margin-top: 12vh; }
+.welcome img { width: 4rem; }
 
 .rail {
   display: flex;

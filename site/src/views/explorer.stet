@@ -4,7 +4,11 @@ import text_search
 import ../audit
 import ../place
 import ../project
+import ../rules/economy { Economy }
+import ../rules/entry { Entry }
+import ../whole_game
 import ./crossroads { Crossroads }
+import ./exchange_form
 import ./item_form
 import ./summary { Summary }
 import ./tally { Tally }
@@ -13,13 +17,37 @@ pub view Explorer() {
   <main class="explorer">
     <ItemRail/>
     <div class="middle">
+      if project.is_unreadable {
+        <p class="alert warning intro">
+          "The work that was saved in this browser couldn't be read."
+        </p>
+      }
+      if whole_game.is_sample {
+        <p class="intro muted">
+          "This sample game is about to ship an update, and there are leaks in it. "
+          <button class="link" on.click={whole_game.replace_with(Economy())}>
+            "Start your own"
+          </button>
+        </p>
+      }
       if place.centered is some(item) {
         <Summary/>
         <Crossroads item={item}/>
+      } else {
+        <Welcome/>
       }
     </div>
     <Tally/>
   </main>
+}
+
+view Welcome() {
+  <div class="empty welcome">
+    <img src="coin.svg" alt=""/>
+    <h1>"Where does your gold come from?"</h1>
+    <p>"Enter a recipe, a shop price or a reward. The items that it names are added with it."</p>
+    <button class="primary" on.click={exchange_form.open(Entry {})}>"Add an exchange"</button>
+  </div>
 }
 
 view ItemRail() {

@@ -1,6 +1,11 @@
 // The buttons in the top bar, which act on the whole project.
 import icons { Icon }
+import uploads
+import widgets/menus { Menu, MenuItem }
 import ../project
+import ../rules/economy { Economy }
+import ../rules/sample
+import ../whole_game
 
 pub view Toolbar() {
   <div class="row toolbar">
@@ -22,5 +27,31 @@ pub view Toolbar() {
     >
       <Icon name={icons.redo_2}/>
     </button>
+    <uploads.FileButton
+      class="ghost icon"
+      aria-label="Open a file"
+      data-tip="Open a file"
+      accept=".json"
+      multiple={false}
+      on.files={for file in value { whole_game.open_file(file) }}
+    >
+      <Icon name={icons.folder_open}/>
+    </uploads.FileButton>
+    <button
+      class="ghost icon"
+      aria-label="Download"
+      data-tip="Download"
+      on.click={whole_game.download()}
+    >
+      <Icon name={icons.download}/>
+    </button>
+    <Menu class="ghost icon" aria-label="Economy">
+      view label() { <Icon name={icons.ellipsis}/> }
+      <MenuItem on.click={whole_game.replace_with(Economy())}>"Start an empty economy"</MenuItem>
+      <MenuItem on.click={whole_game.replace_with(sample.economy())}>
+        "Load the sample game"
+      </MenuItem>
+      <MenuItem on.click={whole_game.mark_shipped()}>"Mark the update as shipped"</MenuItem>
+    </Menu>
   </div>
 }

@@ -1,0 +1,59 @@
+import test_tabs { css, open_tab, wait }
+import ./reading { headlines, totals }
+import ./rules/helpers { economy_of, gold, ore, trade }
+
+with test_tabs
+
+test "a designer starts from nothing, and finds her first loop" {
+  tab = open_tab("/")
+  tab.click("Start your own")
+  for screen in ["Free profit", "Dead ends", "Exchanges", "Explore"] { tab.click(screen) }
+  tab.click("Add an exchange")
+  tab.type("Item paid 1", "Seed")
+  tab.type("Item gained 1", "Seed")
+  tab.type("Count gained 1", "3")
+  tab.type("Daily limit, in batches", "4")
+  tab.click("Save")
+  expect tab.texts(css("h1")) == ["Seed"]
+  tab.reload()
+  tab.click("Economy")
+  tab.click("Load the sample game")
+  tab.click("Cancel")
+  tab.click("Free profit")
+  expect headlines(tab) == ["+8 Seed a day"]
+  tab.click("Economy")
+  tab.click("Load the sample game")
+  tab.click("Replace")
+  expect headlines(tab).size == 3
+}
+
+test "a bad file changes nothing, and a good one replaces the game and clears the tally" {
+  text = economy_file.write(economy_of([trade(6, [(gold, 2)], [(ore, 1)])]))
+  tab = open_tab("/")
+  tab.click("Follow Buy ore")
+  tab.add_file("bad.json", "application/json", "[1]".bytes)
+  tab.add_file("good.json", "application/json", text.bytes)
+  tab.type(css("input[type=file]"), "bad.json")
+  wait(1s)
+  expect tab.has_text(css(".toast"), "That file wasn't opened") and totals(tab).size == 2
+  tab.type(css("input[type=file]"), "good.json")
+  wait(1s)
+  expect tab.count(css(".rail li")) == 5 and totals(tab).is_empty()
+  tab.click("Download")
+  expect tab.downloads().map(file => file.text()) == [text]
+}
+
+test "once the update has shipped, its loops are live" {
+  tab = open_tab("/?view=loops")
+  tab.click("Economy")
+  tab.click("Mark the update as shipped")
+  expect headlines(tab).size == 3
+  expect tab.texts(css(".loop .badge")) == ["Already live", "Already live", "Already live"]
+}
+
+test "saved work that can't be read is reported" {
+  tab = open_tab("/")
+  tab.store(:local, "gold-project", "damaged")
+  tab.reload()
+  expect tab.has_text(css(".alert"), "couldn't be read")
+}
