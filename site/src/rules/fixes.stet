@@ -36,7 +36,7 @@ fn smallest(others: [Exchange], exchange: Exchange, lever: Lever, item: ItemId) 
 
   while (open - closed).abs() > 1 {
     middle = (open + closed) / 2
-    if can_profit(others + [repriced(exchange, lever, item, middle)]) {
+    if can_profit(others + [repriced(copy exchange, lever, item, middle)]) {
       open = middle
     } else {
       closed = middle

@@ -110,7 +110,7 @@ fn Search.next_size(edit self, groups: [Group], longest: Int) -> List<Group>? {
     if @profitable.size >= @effort.max_loops { return none }
     choices = @examine(group)
     if group.size == longest or @groups_made + larger.size > @effort.max_groups { continue }
-    for at in choices { larger.add((group + [at]).sorted()) }
+    for at in choices { larger.add((copy group + [at]).sorted()) }
   }
 
   @findings.searched += 1

@@ -47,7 +47,12 @@ pub view Catalog() {
         <Icon name={icons.plus}/>"New exchange"
       </button>
     </header>
-    <DataTable table={@table} label="All exchanges" empty="There are no exchanges yet.">
+    <DataTable
+      table={@table}
+      label="All exchanges"
+      class="ledger"
+      empty="There are no exchanges yet."
+    >
       view cell(row, field) {
         exchange = project.game.exchange(ExchangeId(row.id)) else return
         match field {

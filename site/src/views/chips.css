@@ -9,7 +9,7 @@
 
 .item-chip:hover > :last-child { color: var(--primary-text); text-decoration: underline; }
 
-.terms { display: flex; flex-wrap: wrap; gap: 0.1rem 0.5rem; margin: 0; font-size: 0.85rem; }
+.terms, .terms > span { display: flex; flex-wrap: wrap; gap: 0 0.4rem; margin: 0; font-size: 0.85rem; }
 
 .kind { display: inline-flex; color: var(--muted-foreground); }
 .kind :global(svg) { width: 1rem; height: 1rem; }

@@ -26,9 +26,8 @@ pub view BagChips(bag: Bag, if_empty: Str) {
 // What one batch costs, and what it gives.
 pub view Terms(exchange: Exchange) {
   <p class="terms">
-    <BagChips bag={exchange.pays} if_empty="Free"/>
-    <span class="muted">" → "</span>
-    <BagChips bag={exchange.gets} if_empty="Nothing"/>
+    <span><BagChips bag={exchange.pays} if_empty="Free"/></span>
+    <span><span class="muted">" → "</span><BagChips bag={exchange.gets} if_empty="Nothing"/></span>
   </p>
 }
 

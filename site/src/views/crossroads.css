@@ -33,7 +33,8 @@
 
 .way {
   display: flex;
-  margin: 0.25rem 0;
+  position: relative;
+  margin: 0.42rem 0;
   border: 1px solid var(--line);
   border-radius: 0.6rem;
   background: var(--tile);
@@ -41,9 +42,11 @@
 
 .way:is(:hover, :focus-within) { border-color: var(--tone); }
 .way.missing { padding: 0.9rem; border: 1px dashed var(--warning); background: none; color: var(--warning); }
-.about { display: grid; flex: 1; align-content: center; gap: 0.25rem; min-width: 0; padding: 0.55rem 0.7rem; }
-.title { display: flex; flex-wrap: wrap; align-items: center; gap: 0.1rem 0.4rem; }
-.title h3 { margin: 0; font: 600 0.9rem/1.35 var(--font-sans); overflow-wrap: anywhere; }
+.about { display: grid; flex: 1; align-content: center; min-width: 0; padding: 0.45rem 0.7rem; }
+.tags { display: flex; gap: 0.25rem; position: absolute; top: -0.58rem; right: 3.7rem; }
+.tags :global(.badge) { min-height: 0; padding: 0 0.35rem; font-size: 0.7rem; line-height: 1.05rem; text-decoration: none; }
+.title { display: flex; align-items: center; gap: 0.4rem; margin-inline-end: -0.35rem; }
+.title h3 { flex: 1; margin: 0; font: 600 0.9rem/1.35 var(--font-sans); overflow-wrap: anywhere; }
 
 .follow {
   display: grid;

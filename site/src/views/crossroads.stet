@@ -25,7 +25,7 @@ pub view Crossroads(item: Item) {
   // A card is two of the grid's rows high, so that a shorter side can be centered on the item.
   live middle = max(@sources.size, @uses.size).clamp(3, max_hub_cards)
 
-  <div class="crossroads" id="crossroads" tabindex="-1">
+  <div class="crossroads" tabindex="-1">
     <div class="hub" style.grid-row-end="{2 * @middle + 2}">
       <span class="coin emoji" key={item.id} aria-hidden="true" data-icon={item.icon}></span>
       <div class="caption">
@@ -89,19 +89,9 @@ view Way(exchange: Exchange, row: Int) {
   <article class="way" style.grid-row-start="{row}">
     <div class="about">
       <div class="title">
-        <KindIcon kind={exchange.kind}/><h3>{exchange.name}</h3><Tags exchange={exchange}/>
-        if audit.loop_through(exchange.id) is some(plan) {
-          <a
-            class="badge danger"
-            href={place.screen_link(:loops)}
-            aria-label="Loop through {exchange.name}"
-            on.click={audit.choose(plan)}
-          >
-            "Loop"
-          </a>
-        }
-        <EditButton id={exchange.id}/>
+        <KindIcon kind={exchange.kind}/><h3>{exchange.name}</h3><EditButton id={exchange.id}/>
       </div>
+      <div class="tags"><Tags exchange={exchange}/><LoopLink exchange={exchange}/></div>
       <Terms exchange={exchange}/>
     </div>
     <button
@@ -112,4 +102,17 @@ view Way(exchange: Exchange, row: Int) {
       <Icon name={icons.footprints}/>"Follow"
     </button>
   </article>
+}
+
+view LoopLink(exchange: Exchange) {
+  plan = audit.loop_through(exchange.id) else return
+
+  <a
+    class="badge danger"
+    href={place.screen_link(:loops)}
+    aria-label="Loop through {exchange.name}"
+    on.click={audit.choose(plan)}
+  >
+    "In a loop"
+  </a>
 }

@@ -4,7 +4,7 @@
 article {
   display: grid;
   justify-items: start;
-  gap: 0.5rem;
+  gap: 0.75rem;
   padding: 1rem;
   border: 1px solid var(--line);
   border-radius: 0.6rem;

@@ -3,10 +3,8 @@ import icons { Icon }
 import ../project
 import ../rules/dead_ends { DeadEnd }
 import ../rules/economy { Item }
-import ../rules/exchange { Exchange }
-import ./chips { ItemChip }
+import ./chips { ItemChip, Terms }
 import ./exchange_form
-import ./words { listed }
 
 pub view DeadEnds() {
   <main class="flow">
@@ -29,7 +27,7 @@ view DeadEndList(kind: DeadEnd) {
     for item in @items {
       <article>
         <h3><ItemChip id={item.id}/></h3>
-        <p class="muted">{explain(kind, item)}</p>
+        <Connections kind={kind} item={item}/>
         if kind == :no_use {
           <button
             class="small"
@@ -55,14 +53,21 @@ view DeadEndList(kind: DeadEnd) {
   </section>
 }
 
-fn explain(kind: DeadEnd, item: Item) -> Text {
-  (sources, uses) = (project.game.sources_of(item.id), project.game.uses_of(item.id))
-  if sources.is_empty() and uses.is_empty() { return "It isn't part of any exchange." }
-  if kind == :no_source {
-    "It's needed for {names(uses)}."
+// The exchanges that the item does take part in.
+view Connections(kind: DeadEnd, item: Item) {
+  live exchanges = if kind == :no_source {
+    project.game.uses_of(item.id)
   } else {
-    "It comes from {names(sources)}."
+    project.game.sources_of(item.id)
   }
-}
 
-fn names(exchanges: [Exchange]) -> Text { listed(exchanges.map(exchange => exchange.name)) }
+  for exchange in @exchanges {
+    <div>
+      <p class="muted reason">
+        if kind == :no_source { "Needed for " } else { "Comes from " } <b>{exchange.name}</b>
+      </p>
+      <Terms exchange={exchange}/>
+    </div>
+  }
+  if @exchanges.is_empty() { <p class="muted reason">"It isn't part of any exchange."</p> }
+}

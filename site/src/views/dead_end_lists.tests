@@ -10,10 +10,10 @@ test "the sample's dead ends are flagged in the explorer, and listed with their 
   expect tab.texts(css(".no_source h3")) == ["Dragon scale"]
   expect tab.texts(css(".blocked h3")) == ["Dragon shield"]
   expect tab.texts(css(".no_use h3")) == ["Griffin feather"]
-  expect tab.texts(css("article p")) == [
-    "It's needed for Forge a dragon shield.",
-    "It comes from Forge a dragon shield.",
-    "It comes from Griffin hunt.",
+  expect tab.texts(css(".reason")) == [
+    "Needed for Forge a dragon shield",
+    "Comes from Forge a dragon shield",
+    "Comes from Griffin hunt",
   ]
 }
 

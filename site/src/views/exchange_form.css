@@ -17,5 +17,6 @@
 .side > button { justify-self: start; }
 
 .line { display: grid; grid-template-columns: 5.5rem minmax(0, 1fr) auto; align-items: center; gap: 0.2rem 0.35rem; }
+.line > button { grid-area: 1 / 3; }
 .line :global(input) { width: 100%; min-width: 0; }
 .line > :global(small) { grid-column: 1 / -1; order: 1; }

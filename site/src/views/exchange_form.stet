@@ -97,6 +97,10 @@ view Form(first: Entry) {
 }
 
 view Lines(title: Str, side: Literal, edit lines: List<Line>) {
+  fn rename(id: Int, name: Str) {
+    if @lines.find_where(line => line.id == id) is some(at) { @lines[at].name = name }
+  }
+
   fn add_line() {
     id = (@lines.map(line => line.id).max() else 0) + 1
     @lines.push(Line { id })
@@ -117,8 +121,8 @@ view Lines(title: Str, side: Literal, edit lines: List<Line>) {
           options={names_like(line.name)}
           mode={:auto_highlight}
           no_options=""
-          on.input={@lines[i].name = value}
-          on.pick={@lines[i].name = value}
+          on.input={rename(line.id, value)}
+          on.pick={rename(line.id, value)}
         >
           view row(name) {
             <span

@@ -1,6 +1,7 @@
 .ring {
   container-type: inline-size;
   position: relative;
+  align-self: start;
   width: 100%;
   max-width: 36rem;
   margin: 0 auto;
