@@ -4,6 +4,7 @@ import widgets/dialog
 import widgets/toasts
 import widgets/tooltips
 import ./audit
+import ./commands
 import ./place { Screen }
 import ./views/catalog { Catalog }
 import ./views/dead_end_lists { DeadEnds }
@@ -16,7 +17,7 @@ import ./views/toolbar { Toolbar }
 const config = site.Config { base: "./" }
 
 view Page() {
-  <div class="shell">
+  <div class="shell" on.keydown={commands.press(event)}>
     <header>
       <a class="brand" href="?">
         <img src="coin.svg" alt=""/><span>"Where the Gold Comes From"</span>
@@ -32,6 +33,7 @@ view Page() {
     }
     <ExchangeDialog/>
     <ItemDialog/>
+    <commands.Palette/>
     <dialog.ConfirmDialog/>
     <toasts.ToastList/>
     <tooltips.Tooltips/>

@@ -35,3 +35,19 @@ test "an item is centered from the list or from a card, and Back returns to the 
 test "an address that names nothing shows gold" {
   expect open_tab("/?view=nowhere&item=99").texts(css("h1")) == ["Gold"]
 }
+
+test "the keyboard jumps to an item, undoes a step and opens a form" {
+  tab = open_tab("/?view=exchanges")
+  tab.press("ctrl+k")
+  tab.type(css(".palette input"), "moonl")
+  tab.press("enter")
+  expect tab.texts(css("h1")) == ["Moonleaf"]
+  tab.click("Follow Brew an elixir")
+  expect tab.count(css(".stop")) == 1
+  tab.press("ctrl+z")
+  expect tab.count(css(".stop")) == 0
+  tab.press_in("Find an item", "n")
+  expect tab.count(css("dialog")) == 0
+  tab.press_in("Redo", "n")
+  expect tab.texts(css("dialog h2")) == ["New exchange"]
+}

@@ -2,6 +2,7 @@
 import icons { Icon }
 import uploads
 import widgets/menus { Menu, MenuItem }
+import ../commands
 import ../project
 import ../rules/economy { Economy }
 import ../rules/sample
@@ -9,6 +10,14 @@ import ../whole_game
 
 pub view Toolbar() {
   <div class="row toolbar">
+    <button
+      class="ghost icon wide-only"
+      aria-label="Commands"
+      data-tip="Commands and shortcuts"
+      on.click={commands.open_palette()}
+    >
+      <Icon name={icons.command}/>
+    </button>
     <button
       class="ghost icon"
       aria-label="Undo"
