@@ -15,3 +15,14 @@
 }
 
 .count.mild { background: var(--warning-soft); color: var(--warning); }
+
+@media (width < 48rem) {
+  .brand { font-size: 0.95rem; line-height: 1.05; }
+  .brand span { white-space: normal; }
+  nav a { position: relative; }
+  .count { position: absolute; top: 0.15rem; left: 57%; }
+}
+
+@media (48rem <= width < 66rem) {
+  .brand span { position: absolute; clip-path: inset(50%); }
+}

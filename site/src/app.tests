@@ -1,4 +1,5 @@
 import test_tabs { css, open_tab }
+import ./reading { finish_search }
 
 with test_tabs
 
@@ -50,4 +51,25 @@ test "the keyboard jumps to an item, undoes a step and opens a form" {
   expect tab.count(css("dialog")) == 0
   tab.press_in("Redo", "n")
   expect tab.texts(css("dialog h2")) == ["New exchange"]
+}
+
+test "every screen fits a phone, where the tally's changes stay in view" {
+  set_time_limit(120s)
+  tab = open_tab("/")
+  tab.resize(360, 740)
+  tab.click("Follow Daily login")
+  tab.click("Follow Daily login")
+  expect tab.texts(css(".strip > *")) == ["Over 2 days", "🪙 +200", "⚡ +60"]
+  for screen in ["Free profit", "Dead ends", "Exchanges", "Explore"] {
+    tab.click(screen)
+    finish_search(tab)
+    expect not tab.overflows_horizontally(css("html"))
+  }
+}
+
+test "clicking and typing at random never breaks the page" {
+  set_time_limit(180s)
+  for screen in Screen.all {
+    open_tab("/?view={screen.name}", browser: screen.name).run_random_steps(60)
+  }
 }

@@ -13,7 +13,7 @@
 
 .ways h2 { margin: 0; color: var(--tone); }
 
-.hub { display: grid; justify-items: center; text-align: center; }
+.hub { display: grid; justify-items: center; padding-block: 0.6rem; text-align: center; }
 .caption { padding-top: 0.6rem; }
 .caption h1 { margin: 0; font-size: 1.45rem; line-height: 1.1; overflow-wrap: anywhere; }
 

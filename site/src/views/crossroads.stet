@@ -25,9 +25,22 @@ pub view Crossroads(item: Item) {
   // A card is two of the grid's rows high, so that a shorter side can be centered on the item.
   live middle = max(@sources.size, @uses.size).clamp(3, max_hub_cards)
 
+  // The link that led here may have been far down a long list.
+  task show_item {
+    restart on item.id
+
+    Window.scroll_into_view("coin")
+  }
+
   <div class="crossroads" tabindex="-1">
     <div class="hub" style.grid-row-end="{2 * @middle + 2}">
-      <span class="coin emoji" key={item.id} aria-hidden="true" data-icon={item.icon}></span>
+      <span
+        class="coin emoji"
+        id="coin"
+        key={item.id}
+        aria-hidden="true"
+        data-icon={item.icon}
+      ></span>
       <div class="caption">
         <h1>{item.name}</h1>
         <button

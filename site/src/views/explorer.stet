@@ -11,7 +11,7 @@ import ./crossroads { Crossroads }
 import ./exchange_form
 import ./item_form
 import ./summary { Summary }
-import ./tally { Tally }
+import ./tally { Tally, TallyStrip }
 
 pub view Explorer() {
   <main class="explorer">
@@ -33,6 +33,7 @@ pub view Explorer() {
       if place.centered is some(item) {
         <Summary/>
         <Crossroads item={item}/>
+        <TallyStrip/>
       } else {
         <Welcome/>
       }

@@ -47,7 +47,7 @@ pub view Origin(plan: Plan) {
 }
 
 pub view LoopDetail(plan: Plan) {
-  <article class="detail">
+  <article class="detail" id="loop">
     <header class="row">
       <hgroup><h2>{headline(plan)}</h2><p>{explain_pace(plan)}</p></hgroup>
       <button class="end" disabled={audit.is_searching} on.click={following.replay_loop(plan)}>

@@ -54,7 +54,10 @@ view LoopButton(plan: Plan) {
     class="plain loop"
     class.endless={plan.found.pace is :endless}
     aria-pressed={audit.shown == plan}
-    on.click={audit.choose(plan)}
+    on.click={
+      audit.choose(plan)
+      Window.scroll_to("loop")
+    }
   >
     <b>{headline(plan)}</b>
     <span class="muted">{plan.found.steps.map(step => step.exchange.name).join(" → ")}</span>

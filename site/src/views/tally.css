@@ -24,6 +24,22 @@ header { min-height: 2rem; }
 .stop span { flex: 1; overflow-wrap: anywhere; }
 .stop input { width: 4.75rem; }
 
+.strip {
+  display: none;
+  flex-wrap: wrap;
+  gap: 0.2rem 0.8rem;
+  position: sticky;
+  bottom: 4.25rem;
+  width: 100%;
+  margin-top: 1rem;
+  padding: 0.7rem 0.9rem;
+  border: 1px solid var(--gold);
+  border-radius: 0.6rem;
+  background: var(--panel);
+  box-shadow: 0 0.3rem 1.2rem #0005;
+}
+
 @media (width < 48rem) {
+  .strip { display: flex; }
   .tally { width: auto; border-inline-start: 0; border-top: 1px solid var(--line); }
 }

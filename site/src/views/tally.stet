@@ -5,9 +5,9 @@ import ../following
 import ../project
 import ../rules/replay { Step }
 import ../rules/trail { Stop, judge }
-import ./chips { name_of }
+import ./chips { icon_of, name_of }
 import ./totals { Totals }
-import ./words { listed }
+import ./words { listed, signed }
 
 pub view Tally() {
   <aside class="tally" id="tally" aria-label="Running tally" tabindex="-1">
@@ -42,6 +42,25 @@ pub view Tally() {
       </Sortable>
     }
   </aside>
+}
+
+// On a phone the tally is far down the page, so its net changes stay in view here.
+pub view TallyStrip() {
+  live changes = replay.tally(following.steps).filter(total => total.net() != 0)
+  live days = replay.days_needed(following.steps)
+
+  if not following.steps.is_empty() {
+    <button class="plain strip" on.click={Window.scroll_to("tally")}>
+      <b>
+        if @days == 1 { "Tally" } else { "Over {@days.with_commas()} days" }
+      </b>
+      for total in @changes {
+        <span class={if total.net() > 0 { "gain" } else { "cost" }}>
+          "{icon_of(total.item)} {signed(total.net())}"
+        </span>
+      }
+    </button>
+  }
 }
 
 fn stop_name(stop: Stop) -> Text { project.game.exchange(stop.exchange)?.name else "" }
