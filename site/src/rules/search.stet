@@ -5,7 +5,7 @@ import ./exchange { Exchange, ItemId }
 import ./planning { Plan, can_profit, plan }
 
 // These keep a search to a few seconds, and its answer to a list that someone could read.
-pub data Effort { max_groups: Int = 150_000, max_loops: Int = 60 }
+pub data Effort { max_groups: Int = 200_000, max_trials: Int = 15_000, max_loops: Int = 60 }
 
 pub data Findings {
   plans: List<Plan> = [],
@@ -76,12 +76,25 @@ fn Graph.helpers(self, group: Group) -> List<Int> {
   outsiders(@makers, group.flat_map(at => @nodes[at].costs), group)
 }
 
+// Whether this exchange could be a group's last, since together they'd make all that they spend.
+fn Graph.could_finish(self, group: Group, last: Int) -> Bool {
+  @nodes[last].costs.all(item => @makes(group, item))
+    and group.all(
+      at => @nodes[at].costs.all(item => @makes(group, item) or @nodes[last].products.has(item))
+    )
+}
+
+fn Graph.makes(self, group: Group, item: ItemId) -> Bool {
+  group.any(at => @nodes[at].products.has(item))
+}
+
 type Search {
   graph: Graph,
   ranking: List<ItemId>,
   effort: Effort,
   profitable: List<Group> = [],
   groups_made: Int = 0,
+  trials: Int = 0,  // Trying a group for profit costs far more than making it.
   findings: Findings = Findings {},
 }
 
@@ -92,6 +105,7 @@ fn Search.examine(edit self, group: Group) -> List<Int> {
   // Every gap has to be filled some time, so it's enough to try the one with the fewest choices.
   if @graph.gaps(group).min_by(choices => choices.size) is some(choices) { return choices }
   exchanges = group.map(at => @graph.nodes[at].exchange)
+  @trials += 1
   if not can_profit(exchanges) { return @graph.helpers(group) }
 
   @profitable.push(group)
@@ -107,10 +121,13 @@ fn Search.examine(edit self, group: Group) -> List<Int> {
 fn Search.next_size(edit self, groups: [Group], longest: Int) -> List<Group>? {
   var larger = Set<Group>()
   for group in groups {
-    if @profitable.size >= @effort.max_loops { return none }
+    if @profitable.size >= @effort.max_loops or @trials >= @effort.max_trials { return none }
     choices = @examine(group)
     if group.size == longest or @groups_made + larger.size > @effort.max_groups { continue }
-    for at in choices { larger.add((copy group + [at]).sorted()) }
+    for at in choices {
+      if group.size + 1 == longest and not @graph.could_finish(group, at) { continue }
+      larger.add((copy group + [at]).sorted())
+    }
   }
 
   @findings.searched += 1

@@ -36,6 +36,7 @@ test "a search that's cut short says how far it got" {
   economy = economy_of([buy_ore, smelt, sell_ingot, buy_coal, trade(5, [(gold, 1)], [(coal, 1)])])
   expect find_loops(economy, 5).searched == 5
   expect find_loops(economy, 5, effort: Effort { max_groups: 0 }).searched == 1
+  expect find_loops(economy, 5, effort: Effort { max_trials: 1 }).searched == 3
   stopped = find_loops(economy, 5, effort: Effort { max_loops: 1 })
   expect stopped.searched == 3 and stopped.plans.size == 1
 }
@@ -73,7 +74,11 @@ test "the search finds the same loops as trying every group of exchanges" {
       }
     }
 
-    expect loops_in(exchanges).sorted() == expected.sorted()
+    for longest in 2..=5 {
+      expect loops_in(exchanges, longest: longest).sorted()
+        == expected.filter(ids => ids.size <= longest).sorted()
+    }
+
     total += expected.size
   }
 
