@@ -1,6 +1,6 @@
 // What it takes for a loop to be called free profit. The search only proposes steps. They become a
 // Loop here, by being replayed, and the page has no other way to get one.
-import ./exchange { ExchangeId }
+import ./exchange { ExchangeId, ItemId }
 import ./replay {
   Step, Total, days_needed, fits_in, gained_in, is_profit, leaves_richer, paid_in, tally,
 }
@@ -15,6 +15,12 @@ pub type Loop { pub readonly steps: List<Step>, pub readonly pace: Pace }
   claim match @pace {
     :endless => every step in @steps { step.exchange.daily_limit is none }
     :every(days) => days >= 1 and fits_in(@steps, days)
+  }
+  // No reported gain asks a player to do something more often than the game lets them.
+  claim every step in @steps {
+    if step.exchange.daily_limit is some(limit) {
+      @pace is :every(days) and step.batches <= limit * days
+    }
   }
 
 pub fn Loop.check(steps: [Step]) -> Loop? {
@@ -31,6 +37,12 @@ pub fn Loop.check(steps: [Step]) -> Loop? {
 pub fn Loop.gains(self) -> List<Total> {
   claim every gain in result {
     gain.gained - gain.paid == gained_in(@steps, gain.item) - paid_in(@steps, gain.item) > 0
+  }
+
+  claim every item: ItemId {
+    if gained_in(@steps, item) > paid_in(@steps, item) {
+      any gain in result { gain.item == item }
+    }
   }
 
   tally(@steps).filter(total => total.gained > total.paid)

@@ -57,7 +57,7 @@ pub fn tally(steps: [Step]) -> List<Total> {
   // No side ingredient or by-product is left off.
   claim every step in steps {
     every item: ItemId {
-      if step.exchange.mentions(item) {
+      if step.exchange.pays.has(item) or step.exchange.gets.has(item) {
         any total in result { total.item == item }
       }
     }
@@ -94,10 +94,14 @@ pub fn batches_of(steps: [Step], id: ExchangeId) -> Int {
   steps.sum(step => if step.exchange.id == id { step.batches } else { 0 })
 }
 
+pub spec fn times_done(steps: [Step], id: ExchangeId) -> Int {
+  steps.sum(step => if step.exchange.id == id { step.batches } else { 0 })
+}
+
 pub spec fn fits_in(steps: [Step], days: Int) -> Bool {
   every step in steps {
     if step.exchange.daily_limit is some(limit) {
-      batches_of(steps, step.exchange.id) <= limit * days
+      times_done(steps, step.exchange.id) <= limit * days
     }
   }
 }

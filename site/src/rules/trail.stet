@@ -54,7 +54,8 @@ pub type Verdict =
   | costly
 
 pub fn judge(steps: [Step]) -> Verdict {
-  claim if result == :free_profit { leaves_richer(steps) }
+  spec paid_for = steps.filter(step => step.exchange.pays.size > 0)
+  claim (result == :free_profit) == (leaves_richer(steps) and leaves_richer(paid_for))
   claim if leaves_richer(steps) { result is :free_profit | :rewarded }
 
   if not replay.is_profit(steps) {
