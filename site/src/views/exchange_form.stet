@@ -49,6 +49,9 @@ view Form(first: Entry) {
   var entry = first
   var mistake = ""
 
+  live is_outdated = first.id is some(id)
+    and project.game.exchange(id).map(saved => Entry.of(saved, project.game)) != first
+
   fn save() {
     economy = @entry.saved_in(project.game) catch found {
       @mistake = found.message
@@ -85,6 +88,11 @@ view Form(first: Entry) {
       </label>
     </div>
     <label><input type="checkbox" checked={edit @entry.is_new}/>"New in this update"</label>
+    if @is_outdated {
+      <p class="alert warning" role="alert">
+        "Another tab has changed this exchange. Saving will replace its version."
+      </p>
+    }
     if not @mistake.is_empty() { <p class="alert danger" role="alert">{@mistake}</p> }
     <footer>
       if first.id is some(id) {

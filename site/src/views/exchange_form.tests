@@ -81,3 +81,19 @@ test "the tally follows a change of price, a deletion and its undoing" {
   tab.click("Undo")
   expect totals(tab) == ["Gold 45 25 −20", "Iron ore 0 9 +9", "Energy 10 0 −10"]
 }
+
+test "an open form keeps another tab's work, and warns if they overlap" {
+  (first, second) = (open_tab("/"), open_tab("/"))
+  first.click("Edit Buy ore")
+  first.type("Count paid 1", "41")
+  for name in ["Buy jars", "Buy ore"] {
+    expect first.count(css("dialog .alert")) == 0
+    second.click("Edit {name}")
+    second.type("Count paid 1", "77")
+    second.click("Save")
+  }
+
+  expect first.has_text(css("dialog .alert"), "Another tab has changed this exchange.")
+  first.click("Save")
+  expect second.texts(css(".uses .terms > :first-child"))[..3] == ["41 Gold", "12 Gold", "77 Gold"]
+}
