@@ -31,8 +31,7 @@ fn explain_pace(plan: Plan) -> Text {
 
   match plan.found.pace {
     :endless => "No daily limit touches this loop, so a player can go round it for ever."
-    :every(1) =>
-      "This is the most {name_of(plan.prize)} that whole batches can make within one day's limits."
+    :every(1) => "This is the most {name_of(plan.prize)} that these exchanges can make within one day's limits."
     :every(_) =>
       "One day's limits are too tight for a profit, but a patient player can spread a round out."
   }
@@ -55,7 +54,7 @@ pub view LoopDetail(plan: Plan) {
       </button>
     </header>
     <div class="parts">
-      <Ring plan={plan}/>
+      <Ring key={plan.found.ids()} plan={plan}/>
       <section class="stack">
         <h3 class="eyebrow muted">"The replay"</h3>
         <ol class="steps">

@@ -27,10 +27,12 @@ marker path { fill: var(--muted-foreground); fill: context-stroke; }
 
 figcaption { top: 50%; left: 50%; color: inherit; font-size: max(0.75rem, 3cqi); line-height: 1.1; }
 figcaption b { display: block; color: var(--gold); font: 700 7cqi/1.1 var(--font-heading); }
+figcaption .long { font-size: 4cqi; }
 
+/* The beads come to rest after a while, so that an open tab doesn't keep the processor busy. */
 @media (prefers-reduced-motion: no-preference) {
-  .beads { animation: circulate 1.8s linear infinite; }
-  .endless .beads { animation-duration: 0.7s; }
+  .beads { animation: circulate 1.8s linear 10; }
+  .endless .beads { animation-duration: 0.7s; animation-iteration-count: 26; }
 }
 
 @keyframes circulate {

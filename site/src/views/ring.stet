@@ -98,7 +98,8 @@ pub view Ring(plan: Plan) {
       </span>
     }
     <figcaption>
-      <b>{signed(replay.total_of(@steps, plan.prize).net())}</b>
+      gain = replay.total_of(@steps, plan.prize).net()
+      <b class.long={gain >= 100_000}>{signed(gain)}</b>
       " {name_of(plan.prize)}"
     </figcaption>
   </figure>
