@@ -33,6 +33,15 @@ test "an item is centered from the list or from a card, and Back returns to the 
   expect tab.texts(css("h1")) == ["Iron bar"]
 }
 
+test "the wires of a shorter side meet their cards" {
+  tab = open_tab("/")
+  tab.click("Center Elixir")
+
+  // The drawing starts at the grid's second line, so its 3 is the middle of a card on lines 4 to 6.
+  expect (tab.attribute(css(".uses .way"), "style") else "").contains("grid-row-start: 4")
+  expect tab.attribute(css(".uses .wires path"), "d") == "M0 3 C6 3 4 3 10 3"
+}
+
 test "an address that names nothing shows gold" {
   expect open_tab("/?view=nowhere&item=99").texts(css("h1")) == ["Gold"]
 }

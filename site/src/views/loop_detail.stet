@@ -11,7 +11,7 @@ import ./ring { Ring }
 import ./totals { Totals }
 import ./words { listed, signed }
 
-pub fn pace_text(pace: Pace) -> Text {
+fn pace_text(pace: Pace) -> Text {
   match pace {
     :endless => "a round, without limit"
     :every(1) => "a day"
@@ -21,7 +21,9 @@ pub fn pace_text(pace: Pace) -> Text {
 
 pub fn headline(plan: Plan) -> Text {
   gains = plan.found.gains().sorted_by(gain => gain.item != plan.prize)
-  "{listed(gains.map(gain => "{signed(gain.net())} {name_of(gain.item)}"))} {pace_text(plan.found.pace)}"
+  amounts = listed(gains.map(gain => "{signed(gain.net())} {name_of(gain.item)}"))
+  hedge = if plan.may_pay_more { "At least " } else { "" }
+  "{hedge}{amounts} {pace_text(plan.found.pace)}"
 }
 
 fn explain_pace(plan: Plan) -> Text {

@@ -123,3 +123,10 @@ test "there's no all clear while a loop is too large to replay" {
   expect tab.has_text(css(".alert"), "Check Trade 1, Trade 2, Trade 3 and Trade 4.")
   expect not tab.is_visible("No free profit found")
 }
+
+test "a day's gain that couldn't be settled isn't called the most" {
+  buy = trade(1, [(gold, 10_000)], [(ore, 9_999)], limit: 25_000)
+  tab = open_game(economy_of([buy, trade(2, [(ore, 9_998)], [(gold, 9_999)])]), "/?view=loops")
+  expect headlines(tab) == ["At least +2 Gold a day"]
+  expect tab.has_text(css(".detail hgroup"), "it may pay more")
+}
