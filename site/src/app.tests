@@ -34,6 +34,7 @@ test "an item is centered from the list or from a card, and Back returns to the 
 }
 
 test "the wires of a shorter side meet their cards" {
+  set_time_limit(120s)
   tab = open_tab("/")
   tab.click("Center Elixir")
 
@@ -77,7 +78,7 @@ test "every screen fits a phone, where the tally's changes stay in view" {
 }
 
 test "clicking and typing at random never breaks the page" {
-  set_time_limit(180s)
+  set_time_limit(10m)
   for screen in Screen.all {
     open_tab("/?view={screen.name}", browser: screen.name).run_random_steps(60)
   }

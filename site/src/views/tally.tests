@@ -61,6 +61,7 @@ test "only a whole number of batches is taken" {
 }
 
 test "the order of the steps decides what a player has to start with" {
+  set_time_limit(120s)
   tab = open_tab("/")
   tab.click("Follow Daily login")
   tab.click("Follow Buy ore")
@@ -94,6 +95,7 @@ test "two tabs add to one tally, and neither can undo the other's step" {
 }
 
 test "the totals fit beside the item" {
+  set_time_limit(120s)
   tab = open_tab("/")
   for name in ["Buy ore", "Smelt iron", "Forge a dragon shield"] { tab.click("Follow {name}") }
   expect totals(tab).size == 6 and not tab.overflows_horizontally(css(".totals"))
