@@ -22,6 +22,13 @@ pub type Loop { pub readonly steps: List<Step>, pub readonly pace: Pace }
       @pace is :every(days) and step.batches <= limit * days
     }
   }
+  // Nor is a leak made to look slower than it is, by a limit that it lacks or by a day to spare.
+  claim if @pace is :every(_) {
+    any step in @steps { step.exchange.daily_limit is not none }
+  }
+  claim if @pace is :every(days) {
+    every fewer in 1..days { not fits_in(@steps, fewer) }
+  }
 
 pub fn Loop.check(steps: [Step]) -> Loop? {
   claim (result is not none)
