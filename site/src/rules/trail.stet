@@ -2,8 +2,8 @@
 // keeps up when a price is changed.
 import json { Json }
 import ./economy { Economy }
-import ./exchange { ExchangeId }
-import ./replay { Batches, Step, leaves_richer, tally }
+import ./exchange { ExchangeId, ItemId }
+import ./replay { Batches, Step, gained_in, leaves_richer, paid_in, tally }
 
 // This limit keeps a tally of the largest batches of the largest amounts within an Int.
 pub const max_stops = 500
@@ -56,7 +56,14 @@ pub type Verdict =
 pub fn judge(steps: [Step]) -> Verdict {
   spec paid_for = steps.filter(step => step.exchange.pays.size > 0)
   claim (result == :free_profit) == (leaves_richer(steps) and leaves_richer(paid_for))
-  claim if leaves_richer(steps) { result is :free_profit | :rewarded }
+  claim (result == :rewarded) == (leaves_richer(steps) and not leaves_richer(paid_for))
+  claim (result == :even) == every item: ItemId { gained_in(steps, item) == paid_in(steps, item) }
+  claim (result == :costly) == any item: ItemId { gained_in(steps, item) < paid_in(steps, item) }
+
+  // A leak is never put down to rewards that the player didn't take.
+  claim if result == :rewarded {
+    any step in steps { step.exchange.pays.size == 0 }
+  }
 
   if not replay.is_profit(steps) {
     return if tally(steps).any(total => total.net() < 0) { :costly } else { :even }

@@ -1,5 +1,6 @@
 import test_tabs { BrowserTab, css, open_tab }
-import ../reading { totals }
+import ../reading { open_game, totals }
+import ../rules/helpers { economy_of, gold, ore, trade }
 
 with test_tabs
 
@@ -49,6 +50,21 @@ test "a free reward isn't called free profit, and leaves its item in the center"
   tab.click("Follow Daily login")
   expect outcome(tab) == ["Ahead, thanks to rewards that cost nothing."]
   expect tab.texts(css("h1")) == ["Energy"]
+}
+
+test "a round trip is even, and a reward doesn't make up for a loss of something else" {
+  game = economy_of([
+    trade(1, [(gold, 4)], [(ore, 1)]),
+    trade(2, [(ore, 1)], [(gold, 4)]),
+    trade(3, [], [(gold, 3)]),
+  ])
+  tab = open_game(game, "/")
+  tab.click("Follow Trade 1")
+  tab.click("Follow Trade 2")
+  expect outcome(tab) == ["Even. Nothing is gained or lost."]
+  tab.click("Follow Trade 3")
+  tab.click("Follow Trade 1")
+  expect outcome(tab) == ["Not free. The player is down 1 Gold."]
 }
 
 test "only a whole number of batches is taken" {
