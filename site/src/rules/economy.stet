@@ -14,6 +14,15 @@ pub type Economy { pub readonly items: List<Item>, pub readonly exchanges: List<
   // No exchange names an item that isn't there. A file that breaks this can't be opened.
   // allow(slow-guard): A thousand items and exchanges take only a few million comparisons.
   claim every exchange in @exchanges { are_known(@items, exchange) }
+  // Totals and daily limits are counted by id, so two things with one id would be taken for one.
+  // allow(slow-guard): A thousand items take half a million comparisons.
+  claim every at in 0..@items.size {
+    every earlier in 0..at { @items[earlier].id != @items[at].id }
+  }
+  // allow(slow-guard): So do a thousand exchanges.
+  claim every at in 0..@exchanges.size {
+    every earlier in 0..at { @exchanges[earlier].id != @exchanges[at].id }
+  }
 
 pub Economy is Json
 
@@ -29,6 +38,10 @@ pub fn Economy.new() -> Economy { Economy { items: [], exchanges: [] } }
 pub fn Economy.item(self, id: ItemId) -> read Item? { @items.first_where(item => item.id == id) }
 
 pub fn Economy.exchange(self, id: ExchangeId) -> read Exchange? {
+  claim every exchange: Exchange {
+    (result == exchange) == (@exchanges.has(exchange) and exchange.id == id)
+  }
+
   @exchanges.first_where(exchange => exchange.id == id)
 }
 
@@ -59,16 +72,25 @@ fn unused_number(used: [Int]) -> Int {
 }
 
 pub fn Economy.unused_item_id(self) -> ItemId {
+  claim every item in @items { item.id != result }
+
   ItemId(unused_number(@items.map(item => Int(item.id))))
 }
 
 pub fn Economy.unused_exchange_id(self) -> ExchangeId {
+  claim every exchange in @exchanges { exchange.id != result }
+
   ExchangeId(unused_number(@exchanges.map(exchange => Int(exchange.id))))
 }
 
 // Replaces the item that has this one's id, or else adds it.
 pub fn Economy.put_item(edit self, item: Item) {
   claim @items.has(item) and identical(@exchanges, old @exchanges)
+  spec is_new = every other in old @items { other.id != item.id }
+  claim if is_new { @items == old @items + [item] }
+  claim if not is_new {
+    @items == (old @items).map(it => if it.id == item.id { item } else { it })
+  }
 
   if @items.find_where(other => other.id == item.id) is some(at) {
     @items[at] = item
@@ -80,6 +102,12 @@ pub fn Economy.put_item(edit self, item: Item) {
 // Replaces the exchange that has this one's id, or else adds it.
 pub fn Economy.put_exchange(edit self, exchange: Exchange) {
   require are_known(@items, exchange)
+  claim @exchanges.has(exchange) and identical(@items, old @items)
+  spec is_new = every other in old @exchanges { other.id != exchange.id }
+  claim if is_new { @exchanges == old @exchanges + [exchange] }
+  claim if not is_new {
+    @exchanges == (old @exchanges).map(it => if it.id == exchange.id { exchange } else { it })
+  }
 
   if @exchanges.find_where(other => other.id == exchange.id) is some(at) {
     @exchanges[at] = exchange
@@ -92,7 +120,7 @@ pub fn Economy.put_exchange(edit self, exchange: Exchange) {
 // might open a loop that the game doesn't have.
 pub fn Economy.remove_item(edit self, id: ItemId) {
   claim @items == (old @items).filter(item => item.id != id)
-  claim @exchanges == (old @exchanges).filter(exchange => not exchange.mentions(id))
+  claim @exchanges == (old @exchanges).filter(it => not it.pays.has(id) and not it.gets.has(id))
 
   @exchanges.retain(exchange => not exchange.mentions(id))
   prove every exchange in @exchanges { are_known(@items, exchange) and not exchange.mentions(id) }
@@ -103,5 +131,8 @@ pub fn Economy.remove_item(edit self, id: ItemId) {
 }
 
 pub fn Economy.remove_exchange(edit self, id: ExchangeId) {
+  claim @exchanges == (old @exchanges).filter(exchange => exchange.id != id)
+  claim identical(@items, old @items)
+
   @exchanges.retain(exchange => exchange.id != id)
 }

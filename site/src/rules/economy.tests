@@ -23,3 +23,10 @@ test "an economy reads back from JSON, unless an exchange names a missing item" 
   expect json.try_decode<Economy>(text) == economy
   expect json.try_decode<Economy>(text.replace("[0,10]", "[9,10]")) is none
 }
+
+test "saved work that uses an id twice isn't read" {
+  text = json.encode(economy_of([buy_ore, trade(7, [], [(gold, 1)])]))
+  expect json.try_decode<Economy>(text) is not none
+  expect json.try_decode<Economy>(text.replace(`"id":4`, `"id":0`)) is none
+  expect json.try_decode<Economy>(text.replace(`"id":7`, `"id":1`)) is none
+}

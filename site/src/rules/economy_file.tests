@@ -25,3 +25,14 @@ test "a file that could give wrong answers is refused" {
 
   expect parse(`{}`) fails BadFile { .. }
 }
+
+test "a file that uses an id twice is told so" {
+  good = json.encode(economy_of([trade(7, [], [(gold, 1)]), trade(8, [], [(ore, 1)])]))
+  expect parse(good.replace(`"id":4`, `"id":0`)) fails BadFile {
+    reason: "two items have the same id",
+  }
+
+  expect parse(good.replace(`"id":8`, `"id":7`)) fails BadFile {
+    reason: "two exchanges have the same id",
+  }
+}
