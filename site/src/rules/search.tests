@@ -1,5 +1,6 @@
 import random
 import ./helpers { coal, economy_of, gold, hammer, ingot, ore, random_trade, trade }
+import ./model
 
 fn id_lists(findings: Findings) -> List<List<Int>> {
   findings.plans.map(it => it.found.ids().map(id => Int(id)))
@@ -69,11 +70,14 @@ test "the search finds the same loops as trying every group of exchanges" {
       group = exchanges.filter(it => (mask >> Int(it.id)) % 2 == 1)
       ids = group.map(it => Int(it.id))
       if group.size > 5 or group.any(it => it.pays.is_empty()) { continue }
-      if not expected.any(inner => inner.all(id => ids.has(id))) and can_profit(group) {
-        expected.push(ids)
-      }
+      if expected.any(inner => inner.all(id => ids.has(id))) { continue }
+      has_profit = model.has_profit(group)
+      expect can_profit(group) == has_profit
+      if has_profit { expected.push(ids) }
     }
 
+    // Other tests rely on the model's quicker way to list them.
+    expect model.loops_among(exchanges).filter(ids => ids.size <= 5) == expected.sorted()
     for longest in 2..=5 {
       expect loops_in(exchanges, longest: longest).sorted()
         == expected.filter(ids => ids.size <= longest).sorted()

@@ -1,0 +1,132 @@
+// A second opinion on which exchanges can profit, for the tests of the search and the fixes. It
+// shares no code with the page's, and needn't be trusted either, since it checks each answer's
+// evidence by plain sums.
+import big { Integer }
+import ./exchange { Exchange, ItemId }
+import ./helpers { coal, gold, ore, trade }
+
+// There's always just one of these. If every item has a price above zero at which no exchange gives
+// more than it takes, then no batches can leave a player richer.
+type Evidence = batches(List<Integer>) | prices(List<Integer>)
+
+fn net(exchange: Exchange, item: ItemId) -> Int {
+  (exchange.gets.get(item) else 0) - (exchange.pays.get(item) else 0)
+}
+
+fn sign_of_total(counts: [Integer], amounts: [Int]) -> Int {
+  var total = Integer.from_int(0)
+  for i, count in counts { total = total.add(count.mul_int(amounts[i])) }
+  total.sign()
+}
+
+// Whether any whole batches of these, however many, leave more of something and less of nothing.
+pub fn has_profit(group: [Exchange]) -> Bool {
+  items = Set.of(group.flat_map(it => it.pays.keys() + it.gets.keys())).keys()
+  match find_evidence(items.map(item => group.map(it => net(it, item))), group.size) {
+    :batches(batches) => {
+      changes = items.map(item => sign_of_total(batches, group.map(it => net(it, item))))
+      expect batches.all(count => count.sign() >= 0) and changes.has(1) and not changes.has(-1)
+      true
+    }
+    :prices(prices) => {
+      margins = group.map(it => sign_of_total(prices, items.map(item => net(it, item))))
+      expect prices.all(price => price.sign() > 0) and not margins.has(1)
+      false
+    }
+  }
+}
+
+// The sorted ids of each group that can profit, and has no gift and no smaller loop in it.
+pub fn loops_among(exchanges: [Exchange]) -> List<List<Int>> {
+  var loops = List<List<Int>>()
+  var groups = Set<List<Int>>()
+  groups.add(exchanges.filter(it => it.pays.size > 0).map(it => Int(it.id)).sorted())
+  var done = 0
+  while done < groups.size {
+    ids = groups.key_at(done)
+    done += 1
+    if not loops.any(known => is_inside(known, ids)) {
+      if not has_profit(with_ids(exchanges, ids)) { continue }
+      loops.push(pared_down(exchanges, ids))
+    }
+
+    // Any other loop here lacks one of this loop's exchanges.
+    inner = loops.first_where(known => is_inside(known, ids)) else panic("one was just found")
+    for smaller in inner.map(left_out => ids.filter(id => id != left_out)) { groups.add(smaller) }
+  }
+
+  loops.sorted()
+}
+
+fn is_inside(inner: [Int], outer: [Int]) -> Bool { inner.all(id => outer.has(id)) }
+
+fn with_ids(exchanges: [Exchange], ids: [Int]) -> List<Exchange> {
+  exchanges.filter(it => ids.has(Int(it.id)))
+}
+
+fn pared_down(exchanges: [Exchange], ids: [Int]) -> List<Int> {
+  var needed: List<Int> = ids
+  for left_out in ids {
+    others = needed.filter(id => id != left_out)
+    if has_profit(with_ids(exchanges, others)) { needed = others }
+  }
+
+  needed
+}
+
+// The simplex method, in whole numbers, with Bland's rule. It looks for batches that raise the sum
+// of all the items without end, and lose none. `nets` has a row for each item.
+fn find_evidence(nets: [List<Int>], size: Int) -> Evidence {
+  // There's a column for each exchange's batches, and then one for each item's surplus.
+  width = size + nets.size
+  var rows = List.filled_by(nets.size, item => List.filled_by(width, column => {
+    Integer.from_int(
+      if column < size { -nets[item][column] } else if column == size + item { 1 } else { 0 }
+    )
+  }))
+
+  var costs = List.filled_by(width, column => {
+    Integer.from_int(if column < size { -nets.sum(row => row[column]) } else { 0 })
+  })
+
+  var basis: List<Int> = List.filled_by(nets.size, item => size + item)
+  var scale = Integer.from_int(1)
+  loop {
+    entering = costs.find_where(cost => cost.sign() < 0)
+      else return :prices(costs[size..].map(cost => cost.add(scale)))
+
+    in_the_way = List.filled_by(rows.size, at => at).filter(at => rows[at][entering].sign() > 0)
+    leaving = in_the_way.min_by(at => basis[at])
+      else return :batches(List.filled_by(size, column => {
+        if basis.find(column) is some(at) { return rows[at][entering].neg() }
+        if column == entering { copy scale } else { Integer.from_int(0) }
+      }))
+
+    pivot = copy rows[leaving]
+    for at in 0..rows.size {
+      if at != leaving { rows[at] = eliminate(rows[at], pivot, entering, scale) }
+    }
+
+    costs = eliminate(costs, pivot, entering, scale)
+    basis[leaving] = entering
+    scale = pivot[entering]
+  }
+}
+
+fn eliminate(row: [Integer], pivot: [Integer], column: Int, scale: Integer) -> List<Integer> {
+  List.filled_by(row.size, i => {
+    crossed = row[i].mul(pivot[column]).sub(pivot[i].mul(row[column]))
+    crossed.div_rem_floor(scale)?.quotient else panic("a pivot is never zero")
+  })
+}
+
+test "the model lists each smallest loop, and none that only breaks even or needs a gift" {
+  expect loops_among([
+    trade(1, [(gold, 10)], [(ore, 3)]),
+    trade(2, [(ore, 3)], [(gold, 10)]),
+    trade(3, [(ore, 2)], [(gold, 7)]),
+    trade(4, [(ore, 1), (coal, 1)], [(gold, 99)]),
+    trade(5, [], [(coal, 1)]),
+    trade(6, [(gold, 3)], [(ore, 1)]),
+  ]) == [[1, 3], [2, 6], [3, 6]]
+}
