@@ -1,5 +1,5 @@
 import random
-import test_tabs { css }
+import test_tabs { css, open_tab }
 import ./reading { headlines, open_game }
 import ./rules/economy { Item }
 import ./rules/exchange { Amount }
@@ -64,4 +64,39 @@ test "a market where everything trades for everything is searched in part, with 
 
   tab = open_game(game, "/")
   expect tab.is_visible("Some loops couldn't be checked")
+  tab.click("Free profit")
+  expect tab.has_text(css(".alert"), "There was too much to search.")
+  expect not tab.is_visible("No free profit found")
+}
+
+// Each item buys one of the next, and the last buys back this many of the first.
+fn ring_game(size: Int, returned: Amount) -> Economy {
+  var game = Economy()
+  for id in 0..size { game.put_item(Item { id: ItemId(id), name: "Item {id}" }) }
+  add(edit game, [(gold, 9_999_999)], [(ItemId(1), 1)])
+  for id in 2..size { add(edit game, [(ItemId(id - 1), 1)], [(ItemId(id), 1)]) }
+  add(edit game, [(ItemId(size - 1), 1)], [(gold, returned)])
+  game
+}
+
+test "a long loop ends the all clear just when the search reaches its length" {
+  size = each(6, 7, 8)
+  tab = open_game(ring_game(size, 10_000_000), "/?view=loops")
+  tab.type("Longest loop to look for", "{size - 1} exchanges")
+  expect headlines(tab).is_empty()
+  expect tab.is_visible("No loop of up to {size - 1} exchanges leaves a player richer for free.")
+  tab.type("Longest loop to look for", "{size} exchanges")
+  expect headlines(tab) == ["+1 Item 0 a round, without limit"]
+  expect not tab.is_visible("No free profit found")
+}
+
+test "an all clear goes when another tab raises a price by one" {
+  tab = open_game(ring_game(6, 9_999_999), "/?view=loops")
+  expect tab.is_visible("No free profit found")
+  other = open_tab("/")
+  other.click("Edit Trade 5")
+  other.type("Count gained 1", "10000000")
+  other.click("Save")
+  expect headlines(tab) == ["+1 Item 0 a round, without limit"]
+  expect not tab.is_visible("No free profit found")
 }

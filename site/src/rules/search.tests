@@ -1,5 +1,6 @@
 import random
 import ./helpers { coal, economy_of, gold, hammer, ingot, ore, random_trade, trade }
+import ./markets
 import ./model
 
 fn id_lists(findings: Findings) -> List<List<Int>> {
@@ -116,4 +117,55 @@ test "no small way of playing beats the reported day, or profits where no loop i
   }
 
   expect days_compared > 100
+}
+
+// Every group that the page would report, as a loop or in a warning.
+fn reported(findings: Findings) -> List<List<Int>> {
+  warned = findings.too_large.map(group => group.map(it => Int(it.id)).sorted())
+  (id_lists(findings) + warned).sorted()
+}
+
+test "at every length, the search finds just the model's loops in a nearly fair market" {
+  set_time_limit(5m)
+  var loops_by_size = List.filled(14, 0), sound_games = 0
+  for seed in 0..360 {
+    game = markets.near_fair(seed)
+    expected = model.loops_among(game.exchanges)
+    for longest in 2..=8 {
+      findings = find_loops(game, longest)
+      expect (seed, reported(findings)) == (seed, expected.filter(ids => ids.size <= longest))
+      expect findings.searched == longest
+
+      // Everyday amounts get a loop with its replay, and not just a warning.
+      expect findings.too_large.all(
+        group => group.any(it => it.gets.any((_, count) => count > 10_000))
+      )
+    }
+
+    for ids in expected { loops_by_size[ids.size] += 1 }
+    if expected.is_empty() { sound_games += 1 }
+  }
+
+  expect loops_by_size[1..=9].all(count => count >= 10) and sound_games >= 50
+}
+
+test "a search that's cut short has found every loop of the length that it says" {
+  set_time_limit(5m)
+  var rng = random.new(1), with_loops_missed = 0
+  for seed in 0..180 {
+    game = markets.near_fair(seed)
+    expected = model.loops_among(game.exchanges)
+    for effort in [
+      Effort { max_groups: rng.below(40) },
+      Effort { max_trials: rng.below(8) },
+      Effort { max_loops: rng.below(4) },
+    ] {
+      findings = find_loops(game, 8, effort: effort)
+      missed = expected.filter(ids => ids.size <= 8 and not reported(findings).has(ids))
+      expect missed.all(ids => ids.size > findings.searched)
+      if not missed.is_empty() { with_loops_missed += 1 }
+    }
+  }
+
+  expect with_loops_missed >= 100
 }
