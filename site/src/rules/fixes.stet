@@ -1,5 +1,5 @@
 // The smallest changes of price that would close a loop.
-import ./exchange { Amount, Exchange, ItemId, max_amount }
+import ./exchange { Amount, Bag, Exchange, ItemId, max_amount }
 import ./planning { Plan, can_profit }
 
 pub type Lever = charge_more | give_less
@@ -7,8 +7,56 @@ pub type Lever = charge_more | give_less
 // `exchange` has the new amount in it.
 pub data Fix { exchange: Exchange, lever: Lever, item: ItemId, from: Amount, to: Amount }
 
+spec fn side_of(exchange: Exchange, lever: Lever) -> Bag {
+  if lever == :charge_more { exchange.pays } else { exchange.gets }
+}
+
+// `changed` is `entered` with this amount in it, and all else as it was.
+spec fn is_repriced(
+  entered: Exchange,
+  changed: Exchange,
+  lever: Lever,
+  item: ItemId,
+  amount: Amount,
+) -> Bool {
+  changed == Exchange { ..entered, pays: changed.pays, gets: changed.gets } and every side: Lever {
+    every other: ItemId {
+      side_of(changed, side).get(other)
+        == if side == lever and other == item {
+          some(amount)
+        } else {
+          side_of(entered, side).get(other)
+        }
+    }
+  }
+}
+
+// The button makes the change that its words describe, and that's a worse deal for the player.
+spec fn does_as_it_says(fix: Fix, entered: Exchange) -> Bool {
+  side_of(entered, fix.lever).get(fix.item) == fix.from
+    and is_repriced(entered, fix.exchange, fix.lever, fix.item, fix.to)
+    and if fix.lever == :charge_more { fix.to > fix.from } else { fix.to < fix.from }
+}
+
+// It ends the profit, and one less of a change wouldn't, or would be no change at all.
+spec fn is_just_enough(fix: Fix, entered: Exchange, others: [Exchange]) -> Bool {
+  one_less = if fix.lever == :charge_more { fix.to - 1 } else { fix.to + 1 }
+  not can_profit(others + [fix.exchange])
+    and (one_less == fix.from
+      or Amount.of(one_less) is some(amount)
+        and can_profit(others + [repriced(entered, fix.lever, fix.item, amount)]))
+}
+
 // Gives a fix for each step where there is one. Any one of them is enough.
 pub fn suggest(plan: Plan) -> List<Fix> {
+  spec exchanges = plan.found.steps.map(step => step.exchange)
+  claim every fix in result {
+    any entered in exchanges {
+      does_as_it_says(fix, entered)
+        and is_just_enough(fix, entered, exchanges.filter(other => other.id != entered.id))
+    }
+  }
+
   group = plan.found.steps.map(step => step.exchange)
   group.filter_map(exchange => {
     others = group.filter(other => other.id != exchange.id)
@@ -29,12 +77,22 @@ pub fn suggest(plan: Plan) -> List<Fix> {
 
 // A worse deal never helps a loop, so the amount where the profit ends can be found by halving.
 fn smallest(others: [Exchange], exchange: Exchange, lever: Lever, item: ItemId) -> Fix? {
+  claim if result is some(fix) {
+    does_as_it_says(fix, exchange) and is_just_enough(fix, exchange, others)
+  }
+
   from = try if lever == :charge_more { exchange.pays.get(item) } else { exchange.gets.get(item) }
   var open: Amount = from
   var closed: Amount = if lever == :charge_more { max_amount } else { 1 }
-  if can_profit(others + [repriced(exchange, lever, item, closed)]) { return none }
+  if closed == from or can_profit(others + [repriced(exchange, lever, item, closed)]) {
+    return none
+  }
 
   while (open - closed).abs() > 1 {
+    invariant if lever == :charge_more { from <= open < closed } else { closed < open <= from }
+    invariant not can_profit(others + [repriced(exchange, lever, item, closed)])
+    invariant open == from or can_profit(others + [repriced(exchange, lever, item, open)])
+
     middle = (open + closed) / 2
     if can_profit(others + [repriced(copy exchange, lever, item, middle)]) {
       open = middle
@@ -47,6 +105,8 @@ fn smallest(others: [Exchange], exchange: Exchange, lever: Lever, item: ItemId) 
 }
 
 fn repriced(take exchange: Exchange, lever: Lever, item: ItemId, amount: Amount) -> Exchange {
+  claim is_repriced(old exchange, result, lever, item, amount)
+
   match lever {
     :charge_more => exchange.pays[item] = amount
     :give_less => exchange.gets[item] = amount
