@@ -60,19 +60,28 @@ pub fn suggest(plan: Plan) -> List<Fix> {
   group = plan.found.steps.map(step => step.exchange)
   group.filter_map(exchange => {
     others = group.filter(other => other.id != exchange.id)
-    if exchange.is_source_of(plan.prize)
-        and smallest(others, exchange, :give_less, plan.prize) is some(fix) {
-      return some(fix)
+    for (lever, item) in choices(exchange, plan.prize) {
+      if smallest(others, exchange, lever, item) is some(fix) { return some(fix) }
     }
 
-    cost = if exchange.is_use_of(plan.prize) {
-      plan.prize
-    } else {
-      exchange.costs().first() else exchange.pays.key_at(0)
-    }
-
-    smallest(others, exchange, :charge_more, cost)
+    none
   })
+}
+
+// Every amount that could be changed. Giving less of the prize comes first, and then the main
+// price.
+fn choices(exchange: Exchange, prize: ItemId) -> List<(Lever, ItemId)> {
+  cost = if exchange.is_use_of(prize) {
+    prize
+  } else {
+    exchange.costs().first() else exchange.pays.key_at(0)
+  }
+
+  var found = Set<(Lever, ItemId)>()
+  if exchange.is_source_of(prize) { found.add((:give_less, prize)) }
+  for item in [cost] + exchange.pays.keys() { found.add((:charge_more, item)) }
+  for item, _ in exchange.gets { found.add((:give_less, item)) }
+  found.keys()
 }
 
 // A worse deal never helps a loop, so the amount where the profit ends can be found by halving.

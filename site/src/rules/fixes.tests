@@ -1,4 +1,7 @@
 import ./helpers { coal, gold, hammer, ore, trade }
+import ./markets
+import ./model
+import ./search
 
 fn fixes_for(group: [Exchange]) -> List<(Lever, ItemId, Int)> {
   plan = planning.plan(group, [gold, ore, coal, hammer]) else panic("there's no loop")
@@ -19,4 +22,53 @@ test "breaking even isn't a fix while a by-product is still free" {
 test "an exchange that can't give less is made to charge more" {
   expect fixes_for([trade(1, [(hammer, 1)], [(hammer, 1), (ore, 1)])])
     == [(:charge_more, hammer, 2)]
+}
+
+// The model's answer for the group, once one amount of one of its exchanges has been changed.
+fn is_open_at(
+  take group: List<Exchange>,
+  at: Int,
+  lever: Lever,
+  item: ItemId,
+  amount: Amount,
+) -> Bool {
+  if lever == :give_less { group[at].gets[item] = amount } else { group[at].pays[item] = amount }
+  model.has_profit(group)
+}
+
+fn could_be_fixed(group: [Exchange], at: Int) -> Bool {
+  group[at].pays.any((item, _) => not is_open_at(group, at, :charge_more, item, 10_000_000))
+    or group[at].gets.any((item, _) => not is_open_at(group, at, :give_less, item, 1))
+}
+
+test "any one fix closes its loop, one less leaves it open, and no step that has one is left out" {
+  set_time_limit(5m)
+  var fixes_by_loop_size = List.filled(9, 0)
+  for seed in 0..120 {
+    for plan in search.find_loops(markets.near_fair(seed), 8).plans {
+      group = plan.found.steps.map(step => step.exchange)
+      fixes = suggest(plan)
+      for at, entered in group {
+        offered = fixes.first_where(it => it.exchange.id == entered.id)
+        expect (offered is not none) == could_be_fixed(group, at)
+        fix = offered else continue
+        one_less = if fix.lever == :give_less { fix.to + 1 } else { fix.to - 1 }
+        expect not model.has_profit(group.filter(it => it.id != entered.id) + [fix.exchange])
+        expect is_open_at(group, at, fix.lever, fix.item, one_less)
+        fixes_by_loop_size[group.size] += 1
+      }
+    }
+  }
+
+  expect fixes_by_loop_size[1..].all(count => count >= 10)
+}
+
+test "a step whose usual price can't close the loop gets a fix to another of its amounts" {
+  // No price that can be entered covers what the ore sells for.
+  dear = [trade(1, [(gold, 9_000_000)], [(ore, 4)]), trade(2, [(ore, 1)], [(gold, 3_000_000)])]
+  expect fixes_for(dear) == [(:give_less, ore, 3), (:give_less, gold, 2_250_000)]
+
+  // Nor can this charge more, or give less of its prize.
+  expect fixes_for([trade(1, [(gold, 10_000_000)], [(gold, 10_000_000), (ore, 1)])])
+    == [(:give_less, gold, 9_999_999)]
 }
