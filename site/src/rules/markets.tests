@@ -9,13 +9,10 @@ const max_worth = 5
 // Up to nine items trade round a ring, and up to four more exchanges cut across it. They come in
 // any order, with up to three items a side, and any of the items may be a currency.
 pub fn near_fair(seed: Int) -> Economy {
-  var rng = random.new(u64(seed)), game = Economy()
+  var rng = random.new(u64(seed))
   ring_size = 1 + seed % 9
   item_count = ring_size + rng.below(2)
-  for id in 0..item_count {
-    game.put_item(Item { id: ItemId(id), name: "Item {id}", is_currency: rng.below(4) == 0 })
-  }
-
+  var game = with_items(item_count, edit rng)
   largest_lot = [1, 4, 100, max_amount / max_worth][rng.below(4)]
   lots = List.filled_by(item_count, _ => 1 + rng.below(largest_lot))
   var exchanges = List.filled_by(ring_size + rng.below(5), id => {
@@ -55,4 +52,32 @@ fn side_worth(worth: Int, main: Int, lots: [Int], edit rng: random.Rng) -> List<
   }
 
   amounts.into_list()
+}
+
+// A ring of exchanges with small amounts, which mostly favor the player. Most have a daily limit.
+pub fn generous_ring(size: Int, largest_limit: Int, edit rng: random.Rng) -> Economy {
+  var game = with_items(size, edit rng)
+
+  // A long ring seldom pays within a day unless its prices are low.
+  largest_price = 10 - size
+  for id in 0..size {
+    var pays: List<(ItemId, Amount)> = [], gets: List<(ItemId, Amount)> = []
+    if rng.below(4) == 0 { pays.push((ItemId(rng.below(size)), 1)) }
+    if rng.below(12) == 0 { gets.push((ItemId(rng.below(size)), 1)) }
+    pays.push((ItemId(id), 1 + rng.below(largest_price)))
+    gets.push((ItemId((id + 1) % size), 2 + rng.below(8)))
+    limit = if rng.below(2 * size) == 0 { none } else { Amount.of(1 + rng.below(largest_limit)) }
+    game.put_exchange(trade(id, pays, gets, limit))
+  }
+
+  game
+}
+
+fn with_items(count: Int, edit rng: random.Rng) -> Economy {
+  var game = Economy()
+  for id in 0..count {
+    game.put_item(Item { id: ItemId(id), name: "Item {id}", is_currency: rng.below(4) == 0 })
+  }
+
+  game
 }

@@ -1,5 +1,8 @@
+import random
 import ./exchange { Amount }
 import ./helpers { coal, gold, hammer, ingot, ore, trade }
+import ./markets
+import ./search
 
 const ranking: List<ItemId> = [gold, ore, coal, ingot, hammer]
 
@@ -69,4 +72,48 @@ test "bundles that never come out even still make a round" {
     trade(3, [(coal, 9_999_943)], [(gold, 2)]),
   ]
   expect summary(group) == "1×1 2×1 3×1, 0+1 1+18 2+28, endless"
+}
+
+// Plays every day that the limits allow, and returns the most of each item that can be gained with
+// nothing lost. An exchange with no limit is played up to `most` times. Items are indexed by id.
+fn best_gains(group: [Exchange], most: Int, take held: List<Int>) -> List<Int> {
+  var best = List.filled(held.size, 0)
+  exchange = group.first() else return if held.all(count => count >= 0) { held } else { best }
+  for _ in 0..=(exchange.daily_limit else most) {
+    for item, gain in best_gains(group[1..], most, copy held) { best[item] = max(best[item], gain) }
+    for item, count in exchange.pays { held[Int(item)] -= count }
+    for item, count in exchange.gets { held[Int(item)] += count }
+  }
+
+  best
+}
+
+test "a loop of any length is reported as its best day, in a currency if it can pay in one" {
+  set_time_limit(5m)
+  var rng = random.new(1), days_by_size = List.filled(9, 0), slow_loops = 0
+  for round in 0..700 {
+    (size, most) = [(2, 40), (3, 12), (4, 7), (5, 5), (6, 4), (7, 3), (8, 3)][round % 7]
+    game = markets.generous_ring(size, most, edit rng)
+    for reported in search.find_loops(game, 8).plans {
+      group = reported.found.steps.map(step => step.exchange)
+      if group.all(it => it.daily_limit is none) { continue }
+      best = best_gains(group, most, List.filled(size, 0))
+      gain = reported.found.gains().first_where(it => it.item == reported.prize)?.net() else 0
+      gainable = game.items.filter(item => best[Int(item.id)] > 0)
+      expect gain > 0 and gain >= best[Int(reported.prize)] and not reported.may_pay_more
+      expect gainable.is_empty() or reported.found.pace == :every(1)
+
+      // If each exchange has a limit, every possible day has been played.
+      if group.any(it => it.daily_limit is none) { continue }
+      if (gainable.first_where(item => item.is_currency) else gainable.first()) is some(prize) {
+        expect (reported.prize, gain) == (prize.id, best[Int(prize.id)])
+        days_by_size[group.size] += 1
+      } else {
+        expect reported.found.pace is :every(days) and days > 1
+        slow_loops += 1
+      }
+    }
+  }
+
+  expect days_by_size[2..].all(count => count >= 3) and slow_loops >= 10
 }
