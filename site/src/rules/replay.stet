@@ -54,6 +54,8 @@ pub fn tally(steps: [Step]) -> List<Total> {
     total.paid == paid_in(steps, total.item) and total.gained == gained_in(steps, total.item)
   }
 
+  claim result.all_distinct(total => total.item)
+
   // No side ingredient or by-product is left off.
   claim every step in steps {
     every item: ItemId {
@@ -74,10 +76,33 @@ pub fn is_profit(steps: [Step]) -> Bool {
     and items.all(item => total_of(steps, item).net() >= 0)
 }
 
+// A player who begins with this much of the item has enough of it for each batch, when its turn
+// comes.
+pub spec fn can_pay(steps: [Step], item: ItemId, start: Int) -> Bool {
+  every at in 0..steps.size {
+    can_pay_step(steps[at], item, start + gained_in(steps[..at], item) - paid_in(steps[..at], item))
+  }
+}
+
+pub spec fn can_pay_step(step: Step, item: ItemId, held: Int) -> Bool {
+  (pays, gets) = (step.exchange.pays.get(item) else 0, step.exchange.gets.get(item) else 0)
+  every done in 0..step.batches { held + done * (gets - pays) >= pays }
+}
+
 // How much of an item a player has to begin with to pay for every batch, taking the steps in order.
 pub fn stake(steps: [Step], item: ItemId) -> Int {
+  claim result >= 0
+  claim every start: Int {
+    if start >= 0 { can_pay(steps, item, start) == (start >= result) }
+  }
+
   var held = 0, needed = 0
-  for step in steps {
+  for at, step in steps {
+    invariant held == gained_in(steps[..at], item) - paid_in(steps[..at], item) and needed >= 0
+    invariant every start: Int {
+      if start >= 0 { can_pay(steps[..at], item, start) == (start >= needed) }
+    }
+
     change = step.exchange.change(item)
 
     // If the stock falls, the last batch is the hardest to pay for, and otherwise the first is.

@@ -14,7 +14,18 @@ pub data Trail { stops: List<Stop> = [] } where stops.size <= max_stops
 pub Stop is Json
 pub Trail is Json
 
+spec fn is_step_of(stop: Stop, step: Step) -> Bool {
+  step.exchange.id == stop.exchange and step.batches == stop.batches
+}
+
+spec fn times_followed(stops: [Stop], id: ExchangeId) -> Int {
+  stops.sum(stop => if stop.exchange == id { stop.batches } else { 0 })
+}
+
 pub fn Trail.of(steps: [Step]) -> Trail {
+  claim result.stops.size == steps.size
+  claim every at in 0..steps.size { is_step_of(result.stops[at], steps[at]) }
+
   Trail {
     stops: List.filled_by(steps.size, i => Stop {
       id: u16(i),
@@ -26,6 +37,13 @@ pub fn Trail.of(steps: [Step]) -> Trail {
 
 // Adds one batch. Returns false if there's no room for it.
 pub fn Trail.follow(edit self, exchange: ExchangeId) -> Bool {
+  claim every id: ExchangeId {
+    times_followed(@stops, id)
+      == times_followed(old @stops, id) + if result and id == exchange { 1 } else { 0 }
+  }
+
+  claim if not result { @stops.size == max_stops and identical(self, old self) }
+
   if @stops.last() is some(last)
       and last.exchange == exchange
       and Batches.of(last.batches + 1) is some(batches) {
@@ -41,6 +59,12 @@ pub fn Trail.follow(edit self, exchange: ExchangeId) -> Bool {
 }
 
 pub fn Trail.steps(self, economy: Economy) -> List<Step> {
+  // Each stop is charged at today's prices. Only one whose exchange has been deleted is left out.
+  spec kept = @stops.filter(stop => economy.exchanges.any(it => it.id == stop.exchange))
+  claim every step in result { economy.exchanges.has(step.exchange) }
+  claim result.map(step => (step.exchange.id, step.batches))
+    == kept.map(stop => (stop.exchange, stop.batches))
+
   @stops.filter_map(stop => Step {
     exchange: try economy.exchange(stop.exchange),
     batches: stop.batches,
