@@ -41,6 +41,15 @@ fn lines_of(bag: Bag, economy: Economy) -> List<Line> {
 
 // Returns the economy with this exchange in it, and any items that are new.
 pub fn Entry.saved_in(self, take economy: Economy) -> Economy fails Mistake {
+  // Saving one exchange never costs the designer another, or an item.
+  claim if succeeds {
+    every other in old economy.exchanges { other.id == @id or result.exchanges.has(other) }
+  }
+
+  claim if succeeds {
+    every item in old economy.items { result.items.has(item) }
+  }
+
   pays = read_lines(@pays, edit economy)
   gets = read_lines(@gets, edit economy)
   if pays.is_empty() and gets.is_empty() {

@@ -31,6 +31,8 @@ pub fn can_profit(group: [Exchange]) -> Bool {
 // it's one round. The prize is the earliest of `ranking` that can be gained. Returns none if
 // there's no profit, or if a round would take more than `max_batches`.
 pub fn plan(group: [Exchange], ranking: [ItemId]) -> Plan? {
+  claim if result is some(best) { best.found.is_made_of(group) }
+
   safe = lossless(group)
   prizes = ranking.filter(item => group.any(it => it.is_source_of(item)))
   var is_unsettled = false
@@ -99,6 +101,8 @@ fn fill_day(group: [Exchange], round: [Int]) -> List<Int> {
 }
 
 fn replay(group: [Exchange], counts: [Int], ranking: [ItemId]) -> Loop? {
+  claim if result is some(found) { found.is_made_of(group) }
+
   var steps = List<Step>()
   for i, count in counts {
     if count > 0 {
@@ -112,9 +116,13 @@ fn replay(group: [Exchange], counts: [Int], ranking: [ItemId]) -> Loop? {
 // A player starts with the best ranked item that the loop spends, which is usually its currency.
 // Each step then comes after those that make its other ingredients, as far as that's possible.
 fn in_playing_order(take waiting: List<Step>, ranking: [ItemId]) -> List<Step> {
+  claim is_permutation(result, old waiting)
+
   purse = ranking.first_where(item => waiting.any(step => step.exchange.change(item) < 0))
   var ordered = List<Step>()
   while not waiting.is_empty() {
+    invariant is_permutation(ordered + waiting, old waiting)
+
     missing = waiting.map(step => step.exchange.costs().count(item => {
       if item == purse { return false }
       waiting.any(other => other.exchange.is_source_of(item))

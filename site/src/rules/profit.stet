@@ -1,6 +1,6 @@
 // What it takes for a loop to be called free profit. The search only proposes steps. They become a
 // Loop here, by being replayed, and the page has no other way to get one.
-import ./exchange { ExchangeId, ItemId }
+import ./exchange { Exchange, ExchangeId, ItemId }
 import ./replay {
   Step, Total, days_needed, fits_in, gained_in, is_profit, leaves_richer, paid_in, tally,
 }
@@ -57,3 +57,7 @@ pub fn Loop.gains(self) -> List<Total> {
 
 // These tell one loop from another, even after a price has changed.
 pub fn Loop.ids(self) -> List<ExchangeId> { @steps.map(step => step.exchange.id).sorted() }
+
+pub spec fn Loop.is_made_of(self, exchanges: [Exchange]) -> Bool {
+  every step in @steps { exchanges.has(step.exchange) }
+}

@@ -23,6 +23,8 @@ data Node { exchange: Exchange, costs: List<ItemId>, products: List<ItemId> }
 type Graph { nodes: List<Node>, makers: Map<ItemId, List<Int>>, spenders: Map<ItemId, List<Int>> }
 
 fn Graph.new(economy: Economy) -> Graph {
+  claim every node in result.nodes { economy.exchanges.has(node.exchange) }
+
   var nodes = economy.exchanges
     .filter(it => not it.is_gift())
     .map(it => Node { exchange: it, costs: it.costs(), products: it.products() })
@@ -97,9 +99,16 @@ type Search {
   trials: Int = 0,  // Trying a group for profit costs far more than making it.
   findings: Findings = Findings {},
 }
+  claim every it in @findings.plans {
+    every step in it.found.steps {
+      any node in @graph.nodes { node.exchange == step.exchange }
+    }
+  }
 
 // Records the group if it's a loop, and otherwise returns the exchanges to try adding to it.
 fn Search.examine(edit self, group: Group) -> List<Int> {
+  claim identical(@graph, old @graph)
+
   if @profitable.any(known => known.all(at => group.has(at))) { return [] }
 
   // Every gap has to be filled some time, so it's enough to try the one with the fewest choices.
@@ -119,6 +128,8 @@ fn Search.examine(edit self, group: Group) -> List<Int> {
 
 // Examines all the groups of one size, and returns those of the next, or none if that's too much.
 fn Search.next_size(edit self, groups: [Group], longest: Int) -> List<Group>? {
+  claim identical(@graph, old @graph)
+
   var larger = Set<Group>()
   for group in groups {
     if @profitable.size >= @effort.max_loops or @trials >= @effort.max_trials { return none }
@@ -137,6 +148,9 @@ fn Search.next_size(edit self, groups: [Group], longest: Int) -> List<Group>? {
 
 // Loops that nothing limits come first, and then the shorter ones.
 pub fn find_loops(economy: Economy, longest: Int, effort: Effort = Effort {}) -> Findings {
+  // A loop is replayed with the prices and limits that were entered.
+  claim every it in result.plans { it.found.is_made_of(economy.exchanges) }
+
   ranking = economy.ranked_items().map(item => item.id)
   var search = Search { graph: Graph(economy), ranking, effort }
   var groups: List<Group> = List.filled_by(search.graph.nodes.size, at => [at])
