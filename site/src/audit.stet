@@ -15,12 +15,11 @@ var searched_for: (Economy, Int)? = none
 var chosen = List<ExchangeId>()
 
 pub live is_searching = @searched_for != some((project.game, Int(project.longest)))
-pub live is_complete = @findings.searched >= project.longest
+pub live is_complete = @findings.is_complete(project.longest)
+pub live is_all_clear = not @is_searching and @findings.is_all_clear(project.longest)
 
-pub live is_all_clear = not @is_searching
-  and @is_complete
-  and @findings.plans.is_empty()
-  and @findings.too_large.is_empty()
+// An all clear is never left over from before a change.
+tested claim if @is_all_clear { @searched_for == some((project.game, Int(project.longest))) }
 
 pub live dead_end_of: Map<ItemId, DeadEnd> = dead_ends.by_item(project.game)
 

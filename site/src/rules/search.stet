@@ -15,6 +15,15 @@ pub data Findings {
   searched: Int = 0,
 }
 
+// Whether the page may say "No free profit found".
+pub fn Findings.is_all_clear(self, longest: Int) -> Bool {
+  claim result == (@searched >= longest and @plans.size + @too_large.size == 0)
+
+  @is_complete(longest) and @plans.is_empty() and @too_large.is_empty()
+}
+
+pub fn Findings.is_complete(self, longest: Int) -> Bool { @searched >= longest }
+
 // Positions in the Graph's exchanges, in rising order.
 type Group = List<Int>
 
@@ -99,6 +108,8 @@ type Search {
   trials: Int = 0,  // Trying a group for profit costs far more than making it.
   findings: Findings = Findings {},
 }
+  // A group that's been found to profit is never dropped, even if it can't be replayed.
+  claim @findings.plans.size + @findings.too_large.size == @profitable.size
   claim every it in @findings.plans {
     every step in it.found.steps {
       any node in @graph.nodes { node.exchange == step.exchange }

@@ -135,6 +135,7 @@ test "at every length, the search finds just the model's loops in a nearly fair 
       findings = find_loops(game, longest)
       expect (seed, reported(findings)) == (seed, expected.filter(ids => ids.size <= longest))
       expect findings.searched == longest
+      expect findings.is_all_clear(longest) == expected.all(ids => ids.size > longest)
 
       // Everyday amounts get a loop with its replay, and not just a warning.
       expect findings.too_large.all(
@@ -163,6 +164,7 @@ test "a search that's cut short has found every loop of the length that it says"
       findings = find_loops(game, 8, effort: effort)
       missed = expected.filter(ids => ids.size <= 8 and not reported(findings).has(ids))
       expect missed.all(ids => ids.size > findings.searched)
+      expect missed.is_empty() or not findings.is_complete(8)
       if not missed.is_empty() { with_loops_missed += 1 }
     }
   }

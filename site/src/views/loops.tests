@@ -130,3 +130,13 @@ test "a day's gain that couldn't be settled isn't called the most" {
   expect headlines(tab) == ["At least +2 Gold a day"]
   expect tab.has_text(css(".detail hgroup"), "it may pay more")
 }
+
+test "a loop that was found before a change can't be fixed or replayed until it's found again" {
+  tab = open_tab("/?view=loops")
+  finish_search(tab)
+  tab.click("Economy")
+  tab.click("Mark the update as shipped")
+  expect tab.is_disabled("Apply to Buy jars") and tab.is_disabled("Replay in the tally")
+  finish_search(tab)
+  expect tab.is_enabled("Apply to Buy jars") and tab.is_enabled("Replay in the tally")
+}
