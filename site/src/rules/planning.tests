@@ -65,6 +65,24 @@ test "a day that can't be settled falls back on whole rounds, and says so" {
   expect summary([buy, sell]) == "1×19996 2×19998, 0+2, 1d or more"
 }
 
+test "a day that's held back by the most batches a step can have says so" {
+  group = [
+    trade(1, [(gold, 1)], [(ore, 10_000_000)], limit: 200),
+    trade(2, [(ore, 1)], [(gold, 1)]),
+  ]
+  expect summary(group) == "1×100 2×1000000000, 0+999999900, 1d or more"
+}
+
+test "a long loop is played from its currency, however it was entered" (seed: u64) {
+  var rng = random.new(seed)
+  var ring = List.filled_by(8, id => {
+    trade(id, [(ItemId(id), 1)], [(ItemId((id + 1) % 8), if id == 7 { 2 } else { 1 })])
+  })
+
+  rng.shuffle(edit ring)
+  expect summary(ring) == "0×1 1×1 2×1 3×1 4×1 5×1 6×1 7×1, 0+1, endless"
+}
+
 test "bundles that never come out even still make a round" {
   group = [
     trade(1, [(gold, 1)], [(ore, 9_999_991)]),

@@ -76,6 +76,13 @@ test "only a whole number of batches is taken" {
   }
 }
 
+test "a total is exact when it's too large for a browser's own numbers" {
+  tab = open_game(economy_of([trade(1, [(gold, 9_999_999)], [(gold, 9_999_997)])]), "/")
+  tab.click("Follow Trade 1")
+  set_batches(tab, "Trade 1", "999999999")
+  expect totals(tab) == ["Gold 9,999,998,990,000,001 9,999,996,990,000,003 −1,999,999,998"]
+}
+
 test "the order of the steps decides what a player has to start with" {
   set_time_limit(120s)
   tab = open_tab("/")
