@@ -89,6 +89,7 @@ pub fn blocked(economy: Economy) -> List<Item> {
   found
 }
 
+// The ids of the items with no source, and of all those that they cut off.
 fn with_all_cut_off(economy: Economy, sourceless: [Item]) -> Set<ItemId> {
   proved require every item in sourceless {
     economy.items.has(item) and is_cut_off(economy, item.id, [])
@@ -161,6 +162,7 @@ pub fn by_item(economy: Economy) -> Map<ItemId, DeadEnd> {
   found
 }
 
+// Ids are unique, so what's known of the missing ids holds for the list of their items.
 proof fn lists_the_missing(economy: Economy, missing: Set<ItemId>, items: [Item]) {
   require every id in missing {
     any item in economy.items { item.id == id }
@@ -183,6 +185,7 @@ proof fn lists_the_missing(economy: Economy, missing: Set<ItemId>, items: [Item]
   }
 }
 
+// The first missing item that a player got would have had to be paid for with another.
 proof fn stay_out_of_reach(economy: Economy, missing: [ItemId], played: [Exchange], count: Int) {
   require every id in missing { is_cut_off(economy, id, missing) }
   require starts_from_nothing(economy, played) and 0 <= count <= played.size

@@ -125,9 +125,6 @@ pub fn Economy.remove_item(edit self, id: ItemId) {
   @exchanges.retain(exchange => not exchange.mentions(id))
   prove every exchange in @exchanges { are_known(@items, exchange) and not exchange.mentions(id) }
   @items.retain(item => item.id != id)
-  prove every other: ItemId {
-    if other != id and has_id(old @items, other) { has_id(@items, other) }
-  }
 }
 
 pub fn Economy.remove_exchange(edit self, id: ExchangeId) {
