@@ -46,6 +46,8 @@ pub fn Loop.gains(self) -> List<Total> {
     gain.gained - gain.paid == gained_in(@steps, gain.item) - paid_in(@steps, gain.item) > 0
   }
 
+  claim result.all_distinct(gain => gain.item)
+
   claim every item: ItemId {
     if gained_in(@steps, item) > paid_in(@steps, item) {
       any gain in result { gain.item == item }

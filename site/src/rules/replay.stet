@@ -12,7 +12,11 @@ pub data Step { exchange: Exchange, batches: Batches }
 // One item's line in a tally.
 pub data Total { key item: ItemId, paid: Int, gained: Int }
 
-pub fn Total.net(self) -> Int { @gained - @paid }
+pub fn Total.net(self) -> Int {
+  claim @paid + result == @gained
+
+  @gained - @paid
+}
 
 // The spec functions say what the brief says, for the claims here and in other files.
 pub spec fn paid_in(steps: [Step], item: ItemId) -> Int {
