@@ -18,9 +18,6 @@ pub live is_searching = @searched_for != some((project.game, Int(project.longest
 pub live is_complete = @findings.is_complete(project.longest)
 pub live is_all_clear = not @is_searching and @findings.is_all_clear(project.longest)
 
-// An all clear is never left over from before a change.
-tested claim if @is_all_clear { @searched_for == some((project.game, Int(project.longest))) }
-
 pub live dead_end_of: Map<ItemId, DeadEnd> = dead_ends.by_item(project.game)
 
 // The loop that's open. If a change closes it, the first of the others takes its place.

@@ -100,3 +100,13 @@ test "an all clear goes when another tab raises a price by one" {
   expect headlines(tab) == ["+1 Item 0 a round, without limit"]
   expect not tab.is_visible("No free profit found")
 }
+
+test "an all clear isn't left standing while a changed game is searched" {
+  tab = open_game(ring_game(6, 9_999_999), "/")
+  all_clear = css(".summary a:first-child.sound")
+  expect tab.count(all_clear) == 1
+  tab.click("Edit Trade 5")
+  tab.type("Count gained 1", "10000000")
+  tab.click("Save")
+  expect tab.is_visible("Searching for loops…") and tab.count(all_clear) == 0
+}
