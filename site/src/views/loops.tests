@@ -140,3 +140,20 @@ test "a loop that was found before a change can't be fixed or replayed until it'
   finish_search(tab)
   expect tab.is_enabled("Apply to Buy jars") and tab.is_enabled("Replay in the tally")
 }
+
+test "a recipe whose ingredients were left out is free profit, until it's made a reward" {
+  tab = open_game(economy_of([trade(1, [(ore, 1)], [(gold, 60)])]), "/?item=1")
+  tab.click("Add a way to get Ore")
+  tab.click("Save")
+  tab.click("Free profit")
+  expect headlines(tab) == ["+1 Ore a round, without limit"]
+  tab.click("Replay in the tally")
+  tab.click("Follow Trade 1")
+  expect tab.texts(css(".outcome b")) == ["Free profit."]
+
+  tab.click("Free profit")
+  tab.click("Edit Craft Ore")
+  tab.click("Reward")
+  tab.click("Save")
+  expect headlines(tab).is_empty() and tab.is_visible("No free profit found")
+}
