@@ -1,7 +1,7 @@
 // Short ways to write the exchanges that the rules' tests need.
 import random
 import ./economy { Economy, Item }
-import ./exchange { Amount, Exchange, ExchangeId, ItemId }
+import ./exchange { Amount, Exchange, ExchangeId, ItemId, Kind }
 import ./replay { Batches, Step }
 
 pub const gold = ItemId(0)
@@ -26,12 +26,17 @@ pub fn trade(
   }
 }
 
+pub fn free_reward(id: Int, gets: [(ItemId, Amount)]) -> Exchange {
+  Exchange { ..trade(id, [], gets), kind: :reward }
+}
+
 pub fn times(batches: Batches, exchange: Exchange) -> Step { Step { exchange, batches } }
 
-// Makes up an exchange among so few items that loops, tools and by-products are all common.
+// Makes up an exchange of any kind, among so few items that loops, tools and by-products are common.
 pub fn random_trade(id: Int, edit rng: random.Rng) -> Exchange {
   limit = if rng.below(2) == 0 { Amount.of(1 + rng.below(6)) } else { none }
-  trade(id, random_side(edit rng), random_side(edit rng), limit)
+  kind = Kind.all[rng.below(Kind.all.size)]
+  Exchange { ..trade(id, random_side(edit rng), random_side(edit rng), limit), kind }
 }
 
 fn random_side(edit rng: random.Rng) -> List<(ItemId, Amount)> {

@@ -3,7 +3,7 @@
 // evidence by plain sums.
 import big { Integer }
 import ./exchange { Exchange, ItemId }
-import ./helpers { coal, gold, ore, trade }
+import ./helpers { coal, free_reward, gold, ore, trade }
 
 // There's always just one of these. If every item has a price above zero at which no exchange gives
 // more than it takes, then no batches can leave a player richer.
@@ -36,11 +36,16 @@ pub fn has_profit(group: [Exchange]) -> Bool {
   }
 }
 
+// Only a reward is meant to give something for nothing.
+pub fn may_be_in_loop(exchange: Exchange) -> Bool {
+  exchange.kind != :reward or exchange.pays.size > 0
+}
+
 // The sorted ids of each group that can profit, and has no gift and no smaller loop in it.
 pub fn loops_among(exchanges: [Exchange]) -> List<List<Int>> {
   var loops = List<List<Int>>()
   var groups = Set<List<Int>>()
-  groups.add(exchanges.filter(it => it.pays.size > 0).map(it => Int(it.id)).sorted())
+  groups.add(exchanges.filter(may_be_in_loop).map(it => Int(it.id)).sorted())
   var done = 0
   while done < groups.size {
     ids = groups.key_at(done)
@@ -126,7 +131,7 @@ test "the model lists each smallest loop, and none that only breaks even or need
     trade(2, [(ore, 3)], [(gold, 10)]),
     trade(3, [(ore, 2)], [(gold, 7)]),
     trade(4, [(ore, 1), (coal, 1)], [(gold, 99)]),
-    trade(5, [], [(coal, 1)]),
+    free_reward(5, [(coal, 1)]),
     trade(6, [(gold, 3)], [(ore, 1)]),
   ]) == [[1, 3], [2, 6], [3, 6]]
 }

@@ -2,7 +2,7 @@
 // Loop here, by being replayed, and the page has no other way to get one.
 import ./exchange { Exchange, ExchangeId, ItemId }
 import ./replay {
-  Step, Total, days_needed, fits_in, gained_in, is_profit, leaves_richer, paid_in, tally,
+  Step, Total, days_needed, fits_in, gained_in, is_free_reward, is_profit, leaves_richer, paid_in, tally,
 }
 
 // How soon a player can go through a loop's steps again.
@@ -11,7 +11,7 @@ pub type Pace = endless | every(days: Int)
 pub type Loop { pub readonly steps: List<Step>, pub readonly pace: Pace }
   claim leaves_richer(@steps)
   // The profit isn't a free reward in disguise.
-  claim every step in @steps { step.exchange.pays.size > 0 }
+  claim every step in @steps { not is_free_reward(step) }
   claim match @pace {
     :endless => every step in @steps { step.exchange.daily_limit is none }
     :every(days) => days >= 1 and fits_in(@steps, days)
@@ -32,7 +32,7 @@ pub type Loop { pub readonly steps: List<Step>, pub readonly pace: Pace }
 
 pub fn Loop.check(steps: [Step]) -> Loop? {
   claim (result is not none)
-    == (leaves_richer(steps) and every step in steps { step.exchange.pays.size > 0 })
+    == (leaves_richer(steps) and every step in steps { not is_free_reward(step) })
   claim if result is some(found) { identical(found.steps[..], steps) }
 
   if not is_profit(steps) or steps.any(step => step.exchange.is_gift()) { return none }

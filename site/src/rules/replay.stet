@@ -33,6 +33,10 @@ pub spec fn leaves_richer(steps: [Step]) -> Bool {
     and (every item: ItemId { gained_in(steps, item) >= paid_in(steps, item) })
 }
 
+pub spec fn is_free_reward(step: Step) -> Bool {
+  step.exchange.kind == :reward and step.exchange.pays.size == 0
+}
+
 // Each item that the steps pay or get, once, in the order that it first comes up.
 pub fn items_in(steps: [Step]) -> List<ItemId> {
   claim every item: ItemId {

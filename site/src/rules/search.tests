@@ -1,5 +1,5 @@
 import random
-import ./helpers { coal, economy_of, gold, hammer, ingot, ore, random_trade, trade }
+import ./helpers { coal, economy_of, free_reward, gold, hammer, ingot, ore, random_trade, trade }
 import ./markets
 import ./model
 
@@ -18,7 +18,7 @@ const buy_coal = trade(4, [(gold, 2)], [(coal, 1)])
 
 test "a loop has to get its own side ingredients, and a gift doesn't count" {
   expect loops_in([buy_ore, smelt, sell_ingot]).is_empty()
-  expect loops_in([buy_ore, smelt, sell_ingot, trade(4, [], [(coal, 9)])]).is_empty()
+  expect loops_in([buy_ore, smelt, sell_ingot, free_reward(4, [(coal, 9)])]).is_empty()
   expect loops_in([buy_ore, smelt, sell_ingot, buy_coal]) == [[1, 2, 3, 4]]
   expect loops_in([buy_ore, smelt, sell_ingot, buy_coal], longest: 3).is_empty()
 }
@@ -70,7 +70,7 @@ test "the search finds the same loops as trying every group of exchanges" {
     for mask in 1..128 {
       group = exchanges.filter(it => (mask >> Int(it.id)) % 2 == 1)
       ids = group.map(it => Int(it.id))
-      if group.size > 5 or group.any(it => it.pays.is_empty()) { continue }
+      if group.size > 5 or not group.all(model.may_be_in_loop) { continue }
       if expected.any(inner => inner.all(id => ids.has(id))) { continue }
       has_profit = model.has_profit(group)
       expect can_profit(group) == has_profit
@@ -94,7 +94,7 @@ test "no small way of playing beats the reported day, or profits where no loop i
   set_time_limit(120s)
   var days_compared = 0
   for seed in 0..300 {
-    exchanges = random_trades(seed, 3).filter(it => not it.pays.is_empty())
+    exchanges = random_trades(seed, 3).filter(model.may_be_in_loop)
     plans = find_loops(economy_of(exchanges), 3).plans
     for n in 0..1000 {
       counts = [n % 10, n / 10 % 10, n / 100]

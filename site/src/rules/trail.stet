@@ -3,7 +3,7 @@
 import json { Json }
 import ./economy { Economy }
 import ./exchange { ExchangeId, ItemId }
-import ./replay { Batches, Step, gained_in, leaves_richer, paid_in, tally }
+import ./replay { Batches, Step, gained_in, is_free_reward, leaves_richer, paid_in, tally }
 
 // This limit keeps a tally of the largest batches of the largest amounts within an Int.
 pub const max_stops = 500
@@ -78,15 +78,15 @@ pub type Verdict =
   | costly
 
 pub fn judge(steps: [Step]) -> Verdict {
-  spec paid_for = steps.filter(step => step.exchange.pays.size > 0)
-  claim (result == :free_profit) == (leaves_richer(steps) and leaves_richer(paid_for))
-  claim (result == :rewarded) == (leaves_richer(steps) and not leaves_richer(paid_for))
+  spec unaided = steps.filter(step => not is_free_reward(step))
+  claim (result == :free_profit) == (leaves_richer(steps) and leaves_richer(unaided))
+  claim (result == :rewarded) == (leaves_richer(steps) and not leaves_richer(unaided))
   claim (result == :even) == every item: ItemId { gained_in(steps, item) == paid_in(steps, item) }
   claim (result == :costly) == any item: ItemId { gained_in(steps, item) < paid_in(steps, item) }
 
   // A leak is never put down to rewards that the player didn't take.
   claim if result == :rewarded {
-    any step in steps { step.exchange.pays.size == 0 }
+    any step in steps { is_free_reward(step) }
   }
 
   if not replay.is_profit(steps) {

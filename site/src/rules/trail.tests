@@ -1,8 +1,8 @@
-import ./helpers { coal, economy_of, gold, ore, times, trade }
+import ./helpers { coal, economy_of, free_reward, gold, ore, times, trade }
 
 const buy = trade(1, [(gold, 10)], [(ore, 1)])
 const sell = trade(2, [(ore, 1), (coal, 1)], [(gold, 12)])
-const gift = trade(3, [], [(coal, 1)])
+const gift = free_reward(3, [(coal, 1)])
 
 test "following an exchange twice running makes one stop of two batches" {
   var trail = Trail {}

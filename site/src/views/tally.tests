@@ -1,6 +1,6 @@
 import test_tabs { BrowserTab, css, open_tab }
 import ../reading { open_game, totals }
-import ../rules/helpers { economy_of, gold, ore, trade }
+import ../rules/helpers { economy_of, free_reward, gold, ore, trade }
 
 with test_tabs
 
@@ -56,7 +56,7 @@ test "a round trip is even, and a reward doesn't make up for a loss of something
   game = economy_of([
     trade(1, [(gold, 4)], [(ore, 1)]),
     trade(2, [(ore, 1)], [(gold, 4)]),
-    trade(3, [], [(gold, 3)]),
+    free_reward(3, [(gold, 3)]),
   ])
   tab = open_game(game, "/")
   tab.click("Follow Trade 1")
