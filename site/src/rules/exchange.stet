@@ -35,8 +35,9 @@ pub fn count_in(bag: Bag, item: ItemId) -> Int { bag.get(item) else 0 }
 // How much one batch changes a player's stock of an item.
 pub fn Exchange.change(self, item: ItemId) -> Int { count_in(@gets, item) - count_in(@pays, item) }
 
-// A gift costs nothing. It's meant to make a player richer, so it's never part of a loop.
-pub fn Exchange.is_gift(self) -> Bool { @pays.is_empty() }
+// A gift is a reward that costs nothing. It's meant to make a player richer, so it's never part of
+// a loop. Any other kind of exchange that costs nothing is a leak.
+pub fn Exchange.is_gift(self) -> Bool { @kind == :reward and @pays.is_empty() }
 
 // A tool that's paid and handed back has to come from somewhere else, so this isn't its source.
 pub fn Exchange.is_source_of(self, item: ItemId) -> Bool { @change(item) > 0 }

@@ -71,15 +71,10 @@ pub fn suggest(plan: Plan) -> List<Fix> {
 // Every amount that could be changed. Giving less of the prize comes first, and then the main
 // price.
 fn choices(exchange: Exchange, prize: ItemId) -> List<(Lever, ItemId)> {
-  cost = if exchange.is_use_of(prize) {
-    prize
-  } else {
-    exchange.costs().first() else exchange.pays.key_at(0)
-  }
-
   var found = Set<(Lever, ItemId)>()
   if exchange.is_source_of(prize) { found.add((:give_less, prize)) }
-  for item in [cost] + exchange.pays.keys() { found.add((:charge_more, item)) }
+  if exchange.is_use_of(prize) { found.add((:charge_more, prize)) }
+  for item in exchange.costs() + exchange.pays.keys() { found.add((:charge_more, item)) }
   for item, _ in exchange.gets { found.add((:give_less, item)) }
   found.keys()
 }

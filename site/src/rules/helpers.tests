@@ -32,7 +32,7 @@ pub fn free_reward(id: Int, gets: [(ItemId, Amount)]) -> Exchange {
 
 pub fn times(batches: Batches, exchange: Exchange) -> Step { Step { exchange, batches } }
 
-// Makes up an exchange of any kind, among so few items that loops, tools and by-products are common.
+// Makes up an exchange among so few items that loops, tools and by-products are all common.
 pub fn random_trade(id: Int, edit rng: random.Rng) -> Exchange {
   limit = if rng.below(2) == 0 { Amount.of(1 + rng.below(6)) } else { none }
   kind = Kind.all[rng.below(Kind.all.size)]

@@ -2,7 +2,8 @@
 // Loop here, by being replayed, and the page has no other way to get one.
 import ./exchange { Exchange, ExchangeId, ItemId }
 import ./replay {
-  Step, Total, days_needed, fits_in, gained_in, is_free_reward, is_profit, leaves_richer, paid_in, tally,
+  Step, Total, days_needed, fits_in, gained_in, is_free_reward, is_profit, leaves_richer, paid_in,
+  tally,
 }
 
 // How soon a player can go through a loop's steps again.

@@ -75,6 +75,11 @@ pub view LoopDetail(plan: Plan) {
         </ol>
         <Totals steps={plan.found.steps}/>
         <SharedLimits plan={plan}/>
+        if plan.found.steps.any(step => step.exchange.pays.is_empty()) {
+          <p class="alert">
+            "This costs nothing. Give it a price, or make it a reward if it's meant to be free."
+          </p>
+        }
       </section>
       <FixList plan={plan}/>
     </div>

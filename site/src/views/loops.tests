@@ -147,6 +147,8 @@ test "a recipe whose ingredients were left out is free profit, until it's made a
   tab.click("Save")
   tab.click("Free profit")
   expect headlines(tab) == ["+1 Ore a round, without limit"]
+  expect tab.has_text(css(".alert"), "Give it a price, or make it a reward")
+  expect tab.attribute(css(".passage"), "aria-label") == "Ore from step 1 to step 1"
   tab.click("Replay in the tally")
   tab.click("Follow Trade 1")
   expect tab.texts(css(".outcome b")) == ["Free profit."]

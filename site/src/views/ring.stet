@@ -27,9 +27,10 @@ fn flows(steps: [Step]) -> List<Flow> {
     }
   }
 
-  // A lone exchange feeds itself.
+  // A lone exchange feeds itself. If it needs nothing, what it gives goes round.
   if steps is [only] {
-    found.push(Flow { from: 0, span: 1, items: only.exchange.pays.keys() })
+    carried = if only.exchange.pays.is_empty() { only.exchange.gets } else { only.exchange.pays }
+    found.push(Flow { from: 0, span: 1, items: carried.keys() })
   }
 
   found
