@@ -50,6 +50,20 @@ test "one bad price is found among hundreds of sound ones" {
   expect tab.texts(css(".alert")).is_empty()
 }
 
+test "asking for longer loops doesn't lose one that was found" {
+  set_time_limit(300s)
+  var game = large_game(200)
+  for id in 200..205 { game.put_item(Item { id: ItemId(id), name: "Item {id}" }) }
+  add(edit game, [(gold, 1)], [(ItemId(200), 1)])
+  for id in 201..205 { add(edit game, [(ItemId(id - 1), 1)], [(ItemId(id), 1)]) }
+  add(edit game, [(ItemId(204), 1)], [(gold, 2)])
+  tab = open_game(game, "/?view=loops")
+  expect headlines(tab) == ["+1 Item 0 a round, without limit"]
+  tab.type("Longest loop to look for", "8 exchanges")
+  expect headlines(tab) == ["+1 Item 0 a round, without limit"]
+  expect tab.has_text(css(".alert"), "Some loops of more than 6 exchanges may be missing.")
+}
+
 test "a market where everything trades for everything is searched in part, with no all clear" {
   set_time_limit(300s)
   var game = Economy()
