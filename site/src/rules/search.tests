@@ -171,3 +171,28 @@ test "a search that's cut short has found every loop of the length that it says"
 
   expect with_loops_missed >= 100
 }
+
+test "with the same effort, a longer search gets as far as a shorter one, and has all its loops" {
+  set_time_limit(5m)
+  var rng = random.new(2), cut_short = 0
+  for seed in 0..90 {
+    game = markets.near_fair(seed)
+    effort = Effort {
+      max_groups: rng.below(40),
+      max_trials: rng.below(30),
+      max_loops: rng.below(8),
+    }
+
+    var shorter = Findings {}
+    for longest in 2..=8 {
+      longer = find_loops(game, longest, effort: effort)
+      expect longer.searched >= shorter.searched
+      expect reported(shorter).all(ids => reported(longer).has(ids))
+      shorter = longer
+    }
+
+    if not shorter.is_complete(8) { cut_short += 1 }
+  }
+
+  expect cut_short >= 30
+}
