@@ -117,13 +117,15 @@ type Search {
   }
 
 // Records the group if it's a loop, and otherwise returns the exchanges to try adding to it.
-fn Search.examine(edit self, group: Group) -> List<Int> {
+// Returns none if the group needs a trial, and the search has no effort left for one.
+fn Search.examine(edit self, group: Group) -> List<Int>? {
   claim identical(@graph, old @graph)
 
   if @profitable.any(known => known.all(at => group.has(at))) { return [] }
 
   // Every gap has to be filled some time, so it's enough to try the one with the fewest choices.
   if @graph.gaps(group).min_by(choices => choices.size) is some(choices) { return choices }
+  if @profitable.size >= @effort.max_loops or @trials >= @effort.max_trials { return none }
   exchanges = group.map(at => @graph.nodes[at].exchange)
   @trials += 1
   if not can_profit(exchanges) { return @graph.helpers(group) }
@@ -143,8 +145,7 @@ fn Search.next_size(edit self, groups: [Group], longest: Int) -> List<Group>? {
 
   var larger = Set<Group>()
   for group in groups {
-    if @profitable.size >= @effort.max_loops or @trials >= @effort.max_trials { return none }
-    choices = @examine(group)
+    choices = try @examine(group)
     if group.size == longest or @groups_made + larger.size > @effort.max_groups { continue }
     for at in choices {
       if group.size + 1 == longest and not @graph.could_finish(group, at) { continue }
@@ -157,15 +158,30 @@ fn Search.next_size(edit self, groups: [Group], longest: Int) -> List<Group>? {
   if @groups_made > @effort.max_groups { none } else { larger.keys() }
 }
 
-// Loops that nothing limits come first, and then the shorter ones.
-pub fn find_loops(economy: Economy, longest: Int, effort: Effort = Effort {}) -> Findings {
-  // A loop is replayed with the prices and limits that were entered.
-  claim every it in result.plans { it.found.is_made_of(economy.exchanges) }
+fn search_up_to(economy: Economy, longest: Int, effort: Effort) -> Search {
+  claim every it in result.findings.plans { it.found.is_made_of(economy.exchanges) }
 
   ranking = economy.ranked_items().map(item => item.id)
   var search = Search { graph: Graph(economy), ranking, effort }
   var groups: List<Group> = List.filled_by(search.graph.nodes.size, at => [at])
   for _ in 0..longest { groups = search.next_size(groups, longest) else break }
+  search
+}
+
+// Loops that nothing limits come first, and then the shorter ones.
+pub fn find_loops(economy: Economy, longest: Int, effort: Effort = Effort {}) -> Findings {
+  // A loop is replayed with the prices and limits that were entered.
+  claim every it in result.plans { it.found.is_made_of(economy.exchanges) }
+
+  var search = search_up_to(economy, longest, effort)
+
+  // A search's last size needs far fewer groups, since none of them has to grow. So a size that had
+  // too many may still fit as the last.
+  next = search.findings.searched + 1
+  if search.groups_made > effort.max_groups and next < longest {
+    search = search_up_to(economy, next, effort)
+  }
+
   search.findings.plans.sort_by(it => it.found.pace is not :endless)
   search.findings
 }

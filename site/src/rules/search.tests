@@ -37,7 +37,9 @@ test "a loop that only pays once its by-product is sold is found" {
 test "a search that's cut short says how far it got" {
   economy = economy_of([buy_ore, smelt, sell_ingot, buy_coal, trade(5, [(gold, 1)], [(coal, 1)])])
   expect find_loops(economy, 5).searched == 5
-  expect find_loops(economy, 5, effort: Effort { max_groups: 0 }).searched == 1
+
+  // No two of these make all that they spend, so it takes no groups to rule out loops of two.
+  expect find_loops(economy, 5, effort: Effort { max_groups: 0 }).searched == 2
   expect find_loops(economy, 5, effort: Effort { max_trials: 1 }).searched == 3
   stopped = find_loops(economy, 5, effort: Effort { max_loops: 1 })
   expect stopped.searched == 3 and stopped.plans.size == 1
