@@ -28,3 +28,11 @@ test "a source for the scales unblocks the shield too" {
   tab.click("Explore")
   expect tab.is_visible("Every item has a source and a use")
 }
+
+test "salvaging a shield for its scales doesn't hide that nothing drops any" {
+  tab = open_tab("/?view=dead_ends")
+  tab.click("Add a source for Dragon scale")
+  tab.type("Item paid 1", "Dragon shield")
+  tab.click("Save")
+  expect tab.texts(css(".blocked h3")) == ["Dragon scale", "Dragon shield"]
+}
