@@ -62,6 +62,12 @@ spec fn starts_from_nothing(economy: Economy, played: [Exchange]) -> Bool {
   }
 }
 
+spec fn can_get(economy: Economy, item: ItemId) -> Bool {
+  any played: List<Exchange> {
+    starts_from_nothing(economy, played) and any at in 0..played.size { adds(played[at], item) }
+  }
+}
+
 // These have sources, but each of those needs an item that has none, or that's blocked in its turn.
 pub fn blocked(economy: Economy) -> List<Item> {
   spec listed = (without_source(economy) + result).map(item => item.id)
@@ -80,6 +86,11 @@ pub fn blocked(economy: Economy) -> List<Item> {
     }
   } by {
     stay_out_of_reach(economy, listed, played, played.size)
+  }
+
+  // No item that's out of a new player's reach goes unlisted.
+  claim every item in economy.items {
+    can_get(economy, item.id) or without_source(economy).has(item) or result.has(item)
   }
 
   sourceless = without_source(economy)
