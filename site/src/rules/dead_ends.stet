@@ -27,32 +27,6 @@ spec fn adds(exchange: Exchange, item: ItemId) -> Bool {
   (exchange.gets.get(item) else 0) > (exchange.pays.get(item) else 0)
 }
 
-// Each way to get the item, if there is one, has to be paid for with something that's missing.
-spec fn is_cut_off(economy: Economy, item: ItemId, missing: [ItemId]) -> Bool {
-  every exchange in economy.exchanges {
-    if adds(exchange, item) {
-      any paid, _ in exchange.pays { missing.has(paid) }
-    }
-  }
-}
-
-// Going without these items cuts off no others. So they include all those with no source.
-spec fn cuts_off_no_more(economy: Economy, missing: [ItemId]) -> Bool {
-  every item in economy.items {
-    if is_cut_off(economy, item.id, missing) { missing.has(item.id) }
-  }
-}
-
-// These items cut each other off, and not just in a circle: it all follows from those with no
-// source.
-spec fn are_out_of_reach(economy: Economy, missing: [ItemId]) -> Bool {
-  (every id in missing { is_cut_off(economy, id, missing) }) and every others: List<ItemId> {
-    if cuts_off_no_more(economy, others) {
-      every id in missing { others.has(id) }
-    }
-  }
-}
-
 // A player who starts with nothing can only pay with what an earlier exchange gave them.
 spec fn starts_from_nothing(economy: Economy, played: [Exchange]) -> Bool {
   every at in 0..played.size {
@@ -62,31 +36,22 @@ spec fn starts_from_nothing(economy: Economy, played: [Exchange]) -> Bool {
   }
 }
 
-spec fn can_get(economy: Economy, item: ItemId) -> Bool {
-  any played: List<Exchange> {
-    starts_from_nothing(economy, played) and any at in 0..played.size { adds(played[at], item) }
-  }
+spec fn gives(played: [Exchange], item: ItemId) -> Bool {
+  any exchange in played { adds(exchange, item) }
 }
 
-// These have sources, but each of those needs an item that has none, or that's blocked in its turn.
+spec fn can_get(economy: Economy, item: ItemId) -> Bool {
+  any played: List<Exchange> { starts_from_nothing(economy, played) and gives(played, item) }
+}
+
+// These have sources, but a player who starts with nothing can never pay for any of them.
 pub fn blocked(economy: Economy) -> List<Item> {
-  spec listed = (without_source(economy) + result).map(item => item.id)
   claim every item in result {
     economy.items.has(item) and not without_source(economy).has(item)
   }
 
-  claim are_out_of_reach(economy, listed) and cuts_off_no_more(economy, listed)
-
   // Nothing that a new player could ever get is called blocked.
-  claim every played: List<Exchange> {
-    if starts_from_nothing(economy, played) {
-      every at in 0..played.size {
-        every item in result { not adds(played[at], item.id) }
-      }
-    }
-  } by {
-    stay_out_of_reach(economy, listed, played, played.size)
-  }
+  claim every item in result { not can_get(economy, item.id) }
 
   // No item that's out of a new player's reach goes unlisted.
   claim every item in economy.items {
@@ -94,64 +59,54 @@ pub fn blocked(economy: Economy) -> List<Item> {
   }
 
   sourceless = without_source(economy)
-  missing = with_all_cut_off(economy, sourceless)
-  found = economy.items.filter(item => missing.has(item.id) and not sourceless.has(item))
-  proof lists_the_missing(economy, missing, sourceless + found)
-  found
+  played = tour(economy)
+  held = Set.of(played.flat_map(exchange => exchange.products()))
+  prove every id: ItemId { held.has(id) == gives(played, id) }
+  economy.items.filter(item => not held.has(item.id) and not sourceless.has(item))
 }
 
-// The ids of the items with no source, and of all those that they cut off.
-fn with_all_cut_off(economy: Economy, sourceless: [Item]) -> Set<ItemId> {
-  proved require every item in sourceless {
-    economy.items.has(item) and is_cut_off(economy, item.id, [])
+// Exchanges that take a new player to every item within their reach. Amounts and limits don't
+// matter here, since whatever can be got once can be got again.
+fn tour(economy: Economy) -> List<Exchange> {
+  claim starts_from_nothing(economy, result)
+  claim every other: List<Exchange> {
+    if starts_from_nothing(economy, other) {
+      every id: ItemId {
+        if gives(other, id) { gives(result, id) }
+      }
+    }
+  } by {
+    gets_no_further(economy, result, other, other.size)
   }
 
-  claim every id in result {
-    any item in economy.items { item.id == id }
-  }
-
-  claim are_out_of_reach(economy, result.keys()) and cuts_off_no_more(economy, result.keys())
-
-  var missing = Set.of(sourceless.map(item => item.id))
+  var held = Set<ItemId>(), played = List<Exchange>()
   loop {
-    invariant every id in missing {
-      any item in economy.items { item.id == id }
-    }
+    invariant starts_from_nothing(economy, played)
+    invariant every id: ItemId { held.has(id) == gives(played, id) }
 
-    invariant are_out_of_reach(economy, missing.keys())
-
-    known = missing.size
-    for at, item in economy.items {
-      invariant every id in missing {
-        any it in economy.items { it.id == id }
+    next = economy.exchanges.first_where(it => unlocks_more(it, held)) else return played
+    products = next.products()
+    for at, product in products {
+      invariant every id: ItemId {
+        held.has(id) == (gives(played, id) or products[..at].has(id))
       }
 
-      invariant are_out_of_reach(economy, missing.keys())
-      invariant missing.size >= known
-      invariant if missing.size == known {
-        every it in economy.items[..at] {
-          if is_cut_off(economy, it.id, missing.keys()) { missing.has(it.id) }
-        }
-      }
-
-      if needs_any_of(economy, item.id, missing) { missing.add(item.id) }
+      held.add(product)
     }
 
-    if missing.size == known { return missing }
+    prove every id: ItemId { held.has(id) == (gives(played, id) or adds(next, id)) }
+    played.push(next)
   }
 }
 
-fn needs_any_of(economy: Economy, item: ItemId, missing: Set<ItemId>) -> Bool {
-  claim result == is_cut_off(economy, item, missing.keys())
-
-  economy.exchanges.all(exchange => {
-    not exchange.is_source_of(item) or exchange.pays.any((paid, _) => missing.has(paid))
-  })
+// It can be paid for with what's held, and gives something that isn't.
+fn unlocks_more(exchange: Exchange, held: Set<ItemId>) -> Bool {
+  exchange.pays.all((id, _) => held.has(id)) and exchange.gets.any((id, _) => not held.has(id))
 }
 
 pub table DeadEnd | label: Str  | meaning: Str {
   no_source       | "No source" | "Nothing gives a player any."
-  blocked         | "Blocked"   | "Every source needs something that a player can't get."
+  blocked         | "Blocked"   | "Every source needs something that a new player can't get."
   no_use          | "No use"    | "Nothing takes it as payment."
 }
 
@@ -173,36 +128,20 @@ pub fn by_item(economy: Economy) -> Map<ItemId, DeadEnd> {
   found
 }
 
-// Ids are unique, so what's known of the missing ids holds for the list of their items.
-proof fn lists_the_missing(economy: Economy, missing: Set<ItemId>, items: [Item]) {
-  require every id in missing {
-    any item in economy.items { item.id == id }
+// The first item that another player got beyond the tour would have been paid for with its items.
+proof fn gets_no_further(economy: Economy, toured: [Exchange], other: [Exchange], count: Int) {
+  require every exchange in economy.exchanges {
+    if every paid, _ in exchange.pays { gives(toured, paid) } {
+      every got, _ in exchange.gets { gives(toured, got) }
+    }
   }
 
-  require every item: Item {
-    items.has(item) == (economy.items.has(item) and missing.has(item.id))
-  }
-
-  require are_out_of_reach(economy, missing.keys()) and cuts_off_no_more(economy, missing.keys())
-
-  spec ids = items.map(item => item.id)
-  claim are_out_of_reach(economy, ids) and cuts_off_no_more(economy, ids)
-
-  prove every item in items { ids.has(item.id) }
-  prove every id in missing { ids.has(id) }
-  prove every id in ids { missing.has(id) }
-  prove every id: ItemId {
-    is_cut_off(economy, id, ids) == is_cut_off(economy, id, missing.keys())
-  }
-}
-
-// The first missing item that a player got would have had to be paid for with another.
-proof fn stay_out_of_reach(economy: Economy, missing: [ItemId], played: [Exchange], count: Int) {
-  require every id in missing { is_cut_off(economy, id, missing) }
-  require starts_from_nothing(economy, played) and 0 <= count <= played.size
+  require starts_from_nothing(economy, other) and 0 <= count <= other.size
   claim every at in 0..count {
-    every id in missing { not adds(played[at], id) }
+    every id: ItemId {
+      if adds(other[at], id) { gives(toured, id) }
+    }
   }
 
-  if count > 0 { stay_out_of_reach(economy, missing, played, count - 1) }
+  if count > 0 { gets_no_further(economy, toured, other, count - 1) }
 }

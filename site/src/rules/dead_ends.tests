@@ -20,14 +20,18 @@ test "a missing tool blocks all that's made with it, until there's another way" 
   expect names(:blocked, economy) == ["Ingot"]
 }
 
-test "items that make each other aren't blocked, even if the only way in is" {
-  economy = economy_of([
+test "items that make each other are blocked, until there's a way in" {
+  var economy = economy_of([
     trade(1, [], [(gold, 5)]),
     trade(2, [(gold, 1), (hammer, 1)], [(ingot, 1), (coal, 1)]),
     trade(3, [(ingot, 1)], [(ore, 2)]),
     trade(4, [(ore, 3)], [(ingot, 1)]),
   ])
-  expect names(:no_source, economy) == ["Hammer"] and names(:blocked, economy) == ["Coal"]
+  expect names(:no_source, economy) == ["Hammer"]
+  expect names(:blocked, economy) == ["Ore", "Coal", "Ingot"]
+
+  economy.put_exchange(trade(5, [(gold, 1)], [(ore, 1)]))
+  expect names(:blocked, economy) == ["Coal"]
 }
 
 test "an item is flagged as the first kind of dead end that lists it" (seed: u64) {

@@ -10,7 +10,10 @@ pub view DeadEnds() {
   <main class="flow">
     <header>
       <hgroup>
-        <h1>"Dead ends"</h1><p>"Items that a player can't get, or can't do anything with."</p>
+        <h1>"Dead ends"</h1>
+        <p>
+          "Items that a player can't get, or can't do anything with. If players start with something, enter it as a reward that costs nothing."
+        </p>
       </hgroup>
     </header>
     <div class="kinds">
