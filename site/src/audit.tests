@@ -124,3 +124,12 @@ test "an all clear isn't left standing while a changed game is searched" {
   tab.click("Save")
   expect tab.is_visible("Searching for loops…") and tab.count(all_clear) == 0
 }
+
+test "a loop that has just been closed isn't still called free profit" {
+  tab = open_game(ring_game(6, 10_000_000), "/")
+  expect tab.is_visible("Loop through Trade 5")
+  tab.click("Edit Trade 5")
+  tab.type("Count gained 1", "1")
+  tab.click("Save")
+  expect tab.is_visible("Searching for loops…") and not tab.is_visible("Loop through Trade 5")
+}
