@@ -1,6 +1,6 @@
 import random
-import test_tabs { css, open_tab }
-import ./reading { headlines, open_game }
+import test_tabs { BrowserTab, css, open_tab }
+import ./reading { finish_search, headlines, open_game }
 import ./rules/economy { Item }
 import ./rules/exchange { Amount }
 import ./rules/helpers { gold, trade }
@@ -132,4 +132,26 @@ test "a loop that has just been closed isn't still called free profit" {
   tab.type("Count gained 1", "1")
   tab.click("Save")
   expect tab.is_visible("Searching for loops…") and not tab.is_visible("Loop through Trade 5")
+}
+
+// All that the page says about loops, apart from the screen that's dimmed during a search.
+fn said_of_loops(tab: BrowserTab) -> List<Text> {
+  tab.texts(css("nav .count:not(.mild), .leaking, .way:has(.danger) h3, [aria-busy=false] .loop"))
+}
+
+test "whatever changes, on any screen, all that's said of loops during the search is still true" {
+  screen = each("explore", "loops", "dead_ends", "exchanges")
+  clicks: List<Text> = each(
+    ["Apply to Buy jars"],
+    ["Edit Sell an elixir", "Delete"],
+    ["Economy", "Start an empty economy"],
+  )
+  (tab, other) = (open_tab("/?view={screen}"), open_tab("/?view=loops"))
+  finish_search(other)
+  expect not said_of_loops(tab).is_empty()
+  for target in clicks { other.click(target) }
+
+  meanwhile = said_of_loops(tab)
+  finish_search(other)
+  expect meanwhile.filter(said => not said_of_loops(tab).has(said)) == []
 }
