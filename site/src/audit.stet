@@ -8,21 +8,23 @@ import ./rules/exchange { ExchangeId, ItemId }
 import ./rules/planning { Plan }
 import ./rules/search { Findings }
 
-pub var findings = Findings {}
+// These may be for an earlier game. They keep the list of loops in place, dimmed, during a search.
+pub var last_findings = Findings {}
 
-// What `findings` is the answer to.
+// What `last_findings` is the answer to.
 var searched_for: (Economy, Int)? = none
 var chosen = List<ExchangeId>()
 
 pub live is_searching = @searched_for != some((project.game, Int(project.longest)))
+pub live findings = if @is_searching { Findings {} } else { @last_findings }
 pub live is_complete = @findings.is_complete(project.longest)
-pub live is_all_clear = not @is_searching and @findings.is_all_clear(project.longest)
+pub live is_all_clear = @findings.is_all_clear(project.longest)
 
 pub live dead_end_of: Map<ItemId, DeadEnd> = dead_ends.by_item(project.game)
 
 // The loop that's open. If a change closes it, the first of the others takes its place.
-pub live shown: Plan? =
-  @findings.plans.first_where(it => it.found.ids() == @chosen) else @findings.plans.first()
+pub live shown: Plan? = @last_findings.plans.first_where(it => it.found.ids() == @chosen)
+  else @last_findings.plans.first()
 
 pub fn choose(plan: Plan) { @chosen = plan.found.ids() }
 
@@ -37,6 +39,6 @@ task keep_searching {
 
   // A browser that can't start the worker does the search here.
   answer = await worker.run(() => search.find_loops(game, longest))
-  @findings = answer else search.find_loops(game, longest)
+  @last_findings = answer else search.find_loops(game, longest)
   @searched_for = (game, longest)
 }

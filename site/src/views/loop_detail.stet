@@ -89,7 +89,7 @@ pub view LoopDetail(plan: Plan) {
 view SharedLimits(plan: Plan) {
   live shared = plan.found.steps.filter(step => {
     step.exchange.daily_limit is not none
-      and audit.findings.plans.count(it => it.found.ids().has(step.exchange.id)) > 1
+      and audit.last_findings.plans.count(it => it.found.ids().has(step.exchange.id)) > 1
   })
 
   if not @shared.is_empty() {

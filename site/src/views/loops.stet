@@ -20,7 +20,7 @@ pub view Loops() {
         </select>
       </label>
       if not audit.is_searching { <Caveats/> }
-      for i, plan in audit.findings.plans key i { <LoopButton plan={plan}/> }
+      for i, plan in audit.last_findings.plans key i { <LoopButton plan={plan}/> }
     </section>
     if audit.shown is some(plan) {
       <LoopDetail plan={plan}/>
