@@ -97,3 +97,13 @@ test "an open form keeps another tab's work, and warns if they overlap" {
   first.click("Save")
   expect second.texts(css(".uses .terms > :first-child"))[..3] == ["41 Gold", "12 Gold", "77 Gold"]
 }
+
+test "Escape in an item's field doesn't throw away the recipe that's being typed" {
+  tab = open_tab("/")
+  tab.click("Add a way to get Gold")
+  tab.type("Count gained 1", "250")
+  tab.type("Item paid 1", "Iron helmet")
+  tab.press("escape")
+  tab.click("Keep editing")
+  expect tab.value("Item paid 1") == "Iron helmet" and tab.value("Count gained 1") == "250"
+}
