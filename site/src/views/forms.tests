@@ -1,0 +1,48 @@
+// What every form has to do.
+import test_tabs { css, open_tab }
+
+with test_tabs
+
+// Each is a button that opens a form, and one of that form's fields.
+const fields: [(Str, Str)] = [
+  ("Add a way to get Gold", "Item paid 1"),
+  ("Edit Buy ore", "Count gained 1"),
+  ("Edit Buy ore", "Name"),
+  ("Edit Buy ore", "Daily limit, in batches"),
+  ("New item", "Name"),
+  ("Edit Gold", "Name"),
+  ("Edit Gold", "Icon"),
+]
+
+test "what's typed in any field is only lost if the designer agrees" {
+  (opener, field) = each(fields)
+  tab = open_tab("/")
+  tab.click(opener)
+  tab.type(field, "7")
+  tab.press("escape")
+  tab.click("Keep editing")
+  expect tab.value(field) == "7"
+  tab.press("escape")
+  tab.click("Discard")
+  expect tab.count(css("dialog")) == 0 and tab.is_disabled("Undo")
+
+  tab.click(opener)
+  tab.type(field, "7")
+  tab.reload()
+  expect tab.browser_messages() == ["Leave site?"]
+}
+
+test "nothing is asked of a form that's untouched, or saved" {
+  (opener, field) = each(fields)
+  tab = open_tab("/")
+  tab.click(opener)
+  tab.press("escape")
+  expect tab.count(css("dialog")) == 0
+
+  tab.click(opener)
+  tab.type(field, "7")
+  tab.click("Save")
+  tab.click("Edit {tab.texts(css("h1"))[0]}")
+  tab.reload()
+  expect tab.browser_messages().is_empty()
+}
