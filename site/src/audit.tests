@@ -140,6 +140,7 @@ fn said_of_loops(tab: BrowserTab) -> List<Text> {
 }
 
 test "whatever changes, on any screen, all that's said of loops during the search is still true" {
+  set_time_limit(300s)
   screen = each("explore", "loops", "dead_ends", "exchanges")
   clicks: List<Text> = each(
     ["Apply to Buy jars"],

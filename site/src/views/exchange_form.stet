@@ -2,12 +2,12 @@
 import icons { Icon }
 import text_search
 import widgets/combobox { Combobox }
-import widgets/dialog
 import widgets/toasts
 import ../project
 import ../rules/economy { Item }
 import ../rules/entry { Entry, Line }
 import ../rules/exchange { ExchangeId, Kind }
+import ./forms { FormDialog }
 
 var opened: Entry? = none
 
@@ -30,13 +30,8 @@ pub view EditButton(id: ExchangeId) {
   </button>
 }
 
-// A stray click outside an AlertDialog doesn't throw away what has been typed.
 pub view ExchangeDialog() {
-  if @opened is some(entry) {
-    <dialog.AlertDialog aria-label="Exchange" class="exchange-dialog" on.close={@opened = none}>
-      <Form first={entry}/>
-    </dialog.AlertDialog>
-  }
+  if @opened is some(entry) { <Form first={entry}/> }
 }
 
 fn delete(id: ExchangeId) {
@@ -62,7 +57,14 @@ view Form(first: Entry) {
     @opened = none
   }
 
-  <form on.submit={save()} on.input={@mistake = ""}>
+  <FormDialog
+    aria-label="Exchange"
+    class="exchange-dialog"
+    is_changed={@entry != first}
+    on.save={save()}
+    on.dismiss={@opened = none}
+    on.input={@mistake = ""}
+  >
     <h2>
       if first.id is none { "New exchange" } else { "Edit exchange" }
     </h2>
@@ -101,7 +103,7 @@ view Form(first: Entry) {
       <button type="button" on.click={@opened = none}>"Cancel"</button>
       <button class="primary">"Save"</button>
     </footer>
-  </form>
+  </FormDialog>
 }
 
 view Lines(title: Str, side: Literal, edit lines: List<Line>) {

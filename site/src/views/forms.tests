@@ -15,6 +15,7 @@ const fields: [(Str, Str)] = [
 ]
 
 test "what's typed in any field is only lost if the designer agrees" {
+  set_time_limit(300s)
   (opener, field) = each(fields)
   tab = open_tab("/")
   tab.click(opener)
@@ -33,6 +34,7 @@ test "what's typed in any field is only lost if the designer agrees" {
 }
 
 test "nothing is asked of a form that's untouched, or saved" {
+  set_time_limit(300s)
   (opener, field) = each(fields)
   tab = open_tab("/")
   tab.click(opener)

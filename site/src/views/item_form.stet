@@ -5,6 +5,7 @@ import ../place
 import ../project
 import ../rules/economy { Item }
 import ../rules/item_icons
+import ./forms { FormDialog }
 
 type Opened = closed | adding | editing(Item)
 
@@ -15,14 +16,10 @@ pub fn add() { @opened = :adding }
 pub fn open(item: Item) { @opened = :editing(item) }
 
 pub view ItemDialog() {
-  if @opened is not :closed {
-    <dialog.AlertDialog aria-label="Item" on.close={@opened = :closed}>
-      if @opened is :editing(item) {
-        <Form key={item.id} saved={item}/>
-      } else {
-        <Form key="new" saved={none}/>
-      }
-    </dialog.AlertDialog>
+  if @opened is :editing(item) {
+    <Form key={item.id} saved={item}/>
+  } else if @opened is :adding {
+    <Form key="new" saved={none}/>
   }
 }
 
@@ -51,6 +48,10 @@ view Form(saved: Item?) {
   var typed_icon: Text = saved?.icon else ""
   var is_currency = saved?.is_currency else false
 
+  live is_changed = @name != (saved?.name else "")
+    or @typed_icon != (saved?.icon else "")
+    or @is_currency != (saved?.is_currency else false)
+
   live namesake = project.game.item_named(@name)?.id
   live is_taken = @namesake is not none and @namesake != saved?.id
   live icon: Text = if @typed_icon.is_blank() {
@@ -67,7 +68,12 @@ view Form(saved: Item?) {
     @opened = :closed
   }
 
-  <form on.submit={save()}>
+  <FormDialog
+    aria-label="Item"
+    is_changed={@is_changed}
+    on.save={save()}
+    on.dismiss={@opened = :closed}
+  >
     <h2>
       if saved is none { "New item" } else { "Edit item" }
     </h2>
@@ -103,5 +109,5 @@ view Form(saved: Item?) {
       <button type="button" on.click={@opened = :closed}>"Cancel"</button>
       <button class="primary" disabled={unicode.trim(@name).is_empty() or @is_taken}>"Save"</button>
     </footer>
-  </form>
+  </FormDialog>
 }
