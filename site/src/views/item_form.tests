@@ -53,3 +53,18 @@ test "a loop's profit is counted in a currency" {
   tab.click("Free profit")
   expect headlines(tab)[2] == "+2 Gems and +280 Gold a day"
 }
+
+test "an open form warns before it replaces an item that another tab has added" {
+  (first, second) = (open_tab("/?item=14"), open_tab("/?item=14"))
+  first.click("Edit Griffin feather")
+
+  // The new item gets the deleted one's id.
+  for target in ["Edit Griffin feather", "Delete", "Delete them all", "New item"] {
+    second.click(target)
+  }
+
+  second.type("Name", "Ruby")
+  second.click("Save")
+  expect first.texts(css("dialog .alert"))
+    == ["Another tab has changed this item. Saving will replace its “Ruby”."]
+}
