@@ -48,3 +48,27 @@ test "nothing is asked of a form that's untouched, or saved" {
   tab.reload()
   expect tab.browser_messages().is_empty()
 }
+
+test "each form says just what saving would do to another tab's work" {
+  set_time_limit(300s)
+  (noun, name) = each(("item", "Gold"), ("exchange", "Buy ore"))
+  (tab, other) = (open_tab("/"), open_tab("/"))
+  tab.click("Edit {name}")
+  other.click("Edit Buy jars")
+  other.click("Delete")
+  expect tab.count(css("dialog .alert")) == 0
+
+  other.click("Edit {name}")
+  other.type("Name", "Theirs")
+  other.click("Save")
+  expect tab.texts(css("dialog .alert"))
+    == ["Another tab has changed this {noun}. Saving will replace its “Theirs”."]
+
+  other.click("Edit Theirs")
+  other.click("Delete")
+  if noun == "item" { other.click("Delete them all") }
+  expect tab.texts(css("dialog .alert"))
+    == ["Another tab has deleted this {noun}. Saving will bring it back."]
+  tab.click("Save")
+  expect other.is_visible("Edit {name}")
+}
