@@ -6,8 +6,8 @@ import widgets/toasts
 import ../project
 import ../rules/economy { Item }
 import ../rules/entry { Entry, Line }
-import ../rules/exchange { ExchangeId, Kind }
-import ./forms { FormDialog }
+import ../rules/exchange { Exchange, ExchangeId, Kind }
+import ./forms { FormDialog, OutdatedWarning }
 
 var opened: Entry? = none
 
@@ -44,8 +44,9 @@ view Form(first: Entry) {
   var entry = first
   var mistake = ""
 
-  live is_outdated = first.id is some(id)
-    and project.game.exchange(id).map(saved => Entry.of(saved, project.game)) != first
+  live current: Exchange? = if first.id is some(id) { project.game.exchange(id) } else { none }
+  live is_outdated =
+    first.id is not none and @current.map(saved => Entry.of(saved, project.game)) != first
 
   fn save() {
     economy = @entry.saved_in(project.game) catch found {
@@ -91,9 +92,7 @@ view Form(first: Entry) {
     </div>
     <label><input type="checkbox" checked={edit @entry.is_new}/>"New in this update"</label>
     if @is_outdated {
-      <p class="alert warning" role="alert">
-        "Another tab has changed this exchange. Saving will replace its version."
-      </p>
+      <OutdatedWarning noun="exchange" name_now={@current?.name}/>
     }
     if not @mistake.is_empty() { <p class="alert danger" role="alert">{@mistake}</p> }
     <footer>

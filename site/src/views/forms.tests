@@ -52,7 +52,7 @@ test "nothing is asked of a form that's untouched, or saved" {
 test "each form says just what saving would do to another tab's work" {
   set_time_limit(300s)
   (noun, name) = each(("item", "Gold"), ("exchange", "Buy ore"))
-  (tab, other) = (open_tab("/"), open_tab("/"))
+  (tab, other) = (open_tab("/"), open_tab("/?item=1"))
   tab.click("Edit {name}")
   other.click("Edit Buy jars")
   other.click("Delete")

@@ -5,7 +5,7 @@ import ../place
 import ../project
 import ../rules/economy { Item }
 import ../rules/item_icons
-import ./forms { FormDialog }
+import ./forms { FormDialog, OutdatedWarning }
 
 type Opened = closed | adding | editing(Item)
 
@@ -52,6 +52,7 @@ view Form(saved: Item?) {
     or @typed_icon != (saved?.icon else "")
     or @is_currency != (saved?.is_currency else false)
 
+  live current: Item? = if saved is some(item) { project.game.item(item.id) } else { none }
   live namesake = project.game.item_named(@name)?.id
   live is_taken = @namesake is not none and @namesake != saved?.id
   live icon: Text = if @typed_icon.is_blank() {
@@ -102,8 +103,9 @@ view Form(saved: Item?) {
         </label>
       }
     </div>
+    if @current != saved { <OutdatedWarning noun="item" name_now={@current?.name}/> }
     <footer>
-      if saved is some(item) {
+      if @current is some(item) {
         <button type="button" class="ghost danger delete" on.click={delete(item)}>"Delete"</button>
       }
       <button type="button" on.click={@opened = :closed}>"Cancel"</button>
