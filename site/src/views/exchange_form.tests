@@ -107,3 +107,14 @@ test "Escape in an item's field doesn't throw away the recipe that's being typed
   tab.click("Keep editing")
   expect tab.value("Item paid 1") == "Iron helmet" and tab.value("Count gained 1") == "250"
 }
+
+test "Enter doesn't swap an item for one that differs by an accent" {
+  tab = open_tab("/")
+  tab.click("New item")
+  tab.type("Name", "Élixir")
+  tab.click("Save")
+  tab.click("Add a way to get Élixir")
+  tab.type("Item paid 1", "Élixir")
+  tab.press("enter")
+  expect tab.value("Item paid 1") == "Élixir"
+}
