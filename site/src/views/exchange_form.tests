@@ -1,5 +1,8 @@
 import test_tabs { BrowserTab, css, open_tab }
-import ../reading { headlines, totals }
+import unicode
+import ../reading { headlines, open_game, totals }
+import ../rules/economy { Economy }
+import ../rules/exchange { ItemId }
 
 with test_tabs
 
@@ -117,4 +120,20 @@ test "Enter doesn't swap an item for one that differs by an accent" {
   tab.type("Item paid 1", "Élixir")
   tab.press("enter")
   expect tab.value("Item paid 1") == "Élixir"
+}
+
+test "Enter keeps any item that's been named in full, however alike the others are" {
+  set_time_limit(120s)
+  names: List<Text> = ["Pâté en croûte", "Pâté", "Pâte", "Pate", "Spate", "Maße", "Massé"]
+  var game = Economy()
+  for id, name in names { game.put_item(Item { id: ItemId(id), name }) }
+  tab = open_game(game, "/?view=exchanges")
+  tab.click("New exchange")
+  for name in names {
+    for typed in [name, unicode.upper(name), unicode.nfd(name)] {
+      tab.type("Item paid 1", typed)
+      tab.press("enter")
+      expect game.item_named(tab.value("Item paid 1"))?.name == name
+    }
+  }
 }
