@@ -161,11 +161,12 @@ view Lines(title: Str, side: Literal, edit lines: List<Line>) {
   </div>
 }
 
-// The shortest come first, so that Enter never turns "Jar" into "Jar of honey".
+// Enter picks the first, so that's the item that has this very name, or else the shortest.
 fn names_like(typed: Str) -> List<Text> {
+  exact = project.game.item_named(typed)?.name
   var names = project.game.ranked_items().map(item => item.name)
-  names.retain(name => text_search.contains(name, typed))
-  if not typed.is_blank() { names.sort_by(name => name.size) }
+  names.retain(name => name == exact or text_search.contains(name, typed))
+  if not typed.is_blank() { names.sort_by(name => (name != exact, name.size)) }
   names.truncate(min(names.size, 50))
   names
 }
