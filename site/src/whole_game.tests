@@ -57,3 +57,10 @@ test "saved work that can't be read is reported" {
   tab.reload()
   expect tab.has_text(css(".alert"), "couldn't be read")
 }
+
+test "the sample's loops aren't passed off as those of work that couldn't be read" {
+  tab = open_tab("/?view=loops")
+  tab.store(:local, "gold-project", "damaged")
+  tab.reload()
+  expect tab.screen().contains("couldn't be read")
+}
