@@ -1,4 +1,5 @@
 import test_tabs { css, open_tab, wait }
+import ./place { Screen }
 import ./reading { headlines, totals }
 import ./rules/helpers { economy_of, gold, ore, trade }
 
@@ -51,11 +52,16 @@ test "once the update has shipped, its loops are live" {
   expect tab.texts(css(".loop .badge")) == ["Already live", "Already live", "Already live"]
 }
 
-test "saved work that can't be read is reported" {
-  tab = open_tab("/")
-  tab.store(:local, "gold-project", "damaged")
+test "saved work that can't be read is reported on every screen, and can be downloaded" {
+  set_time_limit(120s)
+  screen = each(Screen.all)
+  saved = each("damaged", `{"economy":{"items":[],"exchanges":[]},"longest":9}`)
+  tab = open_tab("/?view={screen.name}")
+  tab.store(:local, "gold-project", saved)
   tab.reload()
   expect tab.has_text(css(".alert"), "couldn't be read")
+  tab.click("Download what was saved")
+  expect tab.downloads().map(file => file.text()) == ["{saved}"]
 }
 
 test "the sample's loops aren't passed off as those of work that couldn't be read" {
