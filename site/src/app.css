@@ -2,6 +2,8 @@
 .brand { font: 700 1.25rem var(--font-heading); }
 .brand img { width: 1.6rem; }
 
+.unreadable { margin: 0; border-radius: 0; }
+
 .count {
   min-width: 1.2rem;
   padding-inline: 0.3rem;

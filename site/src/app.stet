@@ -6,6 +6,7 @@ import widgets/tooltips
 import ./audit
 import ./commands
 import ./place { Screen }
+import ./project
 import ./views/catalog { Catalog }
 import ./views/dead_end_lists { DeadEnds }
 import ./views/exchange_form { ExchangeDialog }
@@ -13,6 +14,7 @@ import ./views/explorer { Explorer }
 import ./views/item_form { ItemDialog }
 import ./views/loops { Loops }
 import ./views/toolbar { Toolbar }
+import ./whole_game
 
 const config = site.Config { base: "./" }
 
@@ -25,6 +27,7 @@ view Page() {
       <Navigation/>
       <Toolbar/>
     </header>
+    if project.is_unreadable { <UnreadableWarning/> }
     match place.screen {
       :explore => <Explorer/>
       :loops => <Loops/>
@@ -38,6 +41,15 @@ view Page() {
     <toasts.ToastList/>
     <tooltips.Tooltips/>
   </div>
+}
+
+view UnreadableWarning() {
+  <p class="alert warning unreadable" role="alert">
+    <span>
+      "The work that was saved in this browser couldn't be read, so this is the sample game. Any change will replace that work. "
+      <button class="link" on.click={whole_game.download_saved_text()}>"Download what was saved"</button>
+    </span>
+  </p>
 }
 
 table drawing_of(screen: Screen) -> icons.Drawing {

@@ -7,6 +7,8 @@ import ./rules/economy { Economy }
 import ./rules/sample
 import ./rules/trail { Trail }
 
+const storage_key = "gold-project"
+
 pub const max_length = 8
 
 // How many exchanges a loop may have, and still be searched for.
@@ -20,7 +22,7 @@ var history = undo.History<Project>.new(max_steps: 200)
 
 // An Undo after another tab's change would erase that change.
 live saved = storage.slot(
-  "gold-project",
+  storage_key,
   Project { economy: sample.economy() },
   on.outside_change: @history.clear(),
 )
@@ -31,6 +33,8 @@ pub live longest = @saved.value.longest
 pub live is_unreadable = @saved.is_unreadable
 pub live can_undo = @history.can_undo()
 pub live can_redo = @history.can_redo()
+
+pub fn saved_text() -> Text? { Storage.get(:local, storage_key) }
 
 pub fn change(make_change: fn(edit Project)) {
   var project = copy @saved.value

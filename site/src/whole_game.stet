@@ -44,6 +44,11 @@ pub fn download() {
   Files.download(File([economy_file.write(project.game)], "economy.json"))
 }
 
+// Work that can't be read may still be mended by hand.
+pub fn download_saved_text() {
+  if project.saved_text() is some(text) { Files.download(File([text], "unreadable-work.txt")) }
+}
+
 pub fn mark_shipped() {
   shipped = project.game.exchanges.map(exchange => Exchange { ..exchange, is_new: false })
   project.change(it => {

@@ -17,11 +17,6 @@ pub view Explorer() {
   <main class="explorer">
     <ItemRail/>
     <div class="middle">
-      if project.is_unreadable {
-        <p class="alert warning intro">
-          "The work that was saved in this browser couldn't be read."
-        </p>
-      }
       if whole_game.is_sample {
         <p class="intro muted">
           "This sample game is about to ship an update, and there are leaks in it. "
