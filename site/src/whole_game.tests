@@ -70,3 +70,11 @@ test "the sample's loops aren't passed off as those of work that couldn't be rea
   tab.reload()
   expect tab.screen().contains("couldn't be read")
 }
+
+test "a file in UTF-16 isn't said to be empty" {
+  tab = open_tab("/")
+  tab.add_file("game.json", "application/json", [255, 254, 123, 0, 125, 0])
+  tab.type(css("input[type=file]"), "game.json")
+  wait(1s)
+  expect tab.has_text(css(".toast"), "That file wasn't opened: it couldn't be read as UTF-8 text.")
+}
