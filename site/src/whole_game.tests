@@ -78,3 +78,18 @@ test "a file in UTF-16 isn't said to be empty" {
   wait(1s)
   expect tab.has_text(css(".toast"), "That file wasn't opened: it couldn't be read as UTF-8 text.")
 }
+
+test "a file that's refused is told what's really wrong with it" {
+  good = economy_file.write(economy_of([]))
+  (bytes, reason) = each(
+    (concat([""]), "is empty"),
+    (good.bytes.replace("Ore", [0xc9, 'p', 0xe9, 'e']), "UTF-8"),
+    (concat(["\u{feff}", good.replace("Ore", "Gold")]), "a name of its own"),
+    (concat([good.replace("is_currency", "currency")]), "currency"),
+  )
+  tab = open_tab("/")
+  tab.add_file("game.json", "application/json", bytes)
+  tab.type(css("input[type=file]"), "game.json")
+  wait(1s)
+  expect tab.has_text(css(".toast"), reason) and tab.is_disabled("Undo")
+}
