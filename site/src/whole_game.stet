@@ -31,13 +31,13 @@ pub action replace_with(economy: Economy) {
 pub action open_file(file: File) {
   queue if running
 
-  text = (await Files.read_text(file)) else ""
-  economy = economy_file.parse(text) catch problem {
-    toasts.show("That file wasn't opened: {problem.reason}.", kind: :error, duration: 15s)
-    return
-  }
-
+  text = (await Files.read_text(file)) else return refuse_file("it couldn't be read as UTF-8 text")
+  economy = economy_file.parse(text) catch problem { return refuse_file(problem.reason) }
   replace_with(economy)
+}
+
+fn refuse_file(reason: Str) {
+  toasts.show("That file wasn't opened: {reason}.", kind: :error, duration: 15s)
 }
 
 pub fn download() {
