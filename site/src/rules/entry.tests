@@ -1,3 +1,5 @@
+import random
+import ./economy_file
 import ./helpers { economy_of, gold, ore, trade }
 
 fn lines(typed: [(Amount?, Str)]) -> List<Line> {
@@ -38,4 +40,54 @@ test "an exchange that's opened and saved is unchanged" {
   exchange = trade(7, [(gold, 3)], [(ore, 2)], limit: 4)
   economy = economy_of([exchange])
   expect Entry.of(exchange, economy).saved_in(economy) == economy
+}
+
+// Each row is one item's name, as it might be typed. The last two items are new.
+const spellings: [List<Text>] = [
+  ["Gold", " gold"],
+  ["Ore", "ORE\u{a0}"],
+  ["Épée", "e\u{301}pe\u{301}e"],
+  [`"💎" \`, `"💎" \ `],
+]
+
+fn random_lines(edit rng: random.Rng) -> List<Line> {
+  List.filled_by(rng.below(7), id => Line {
+    id,
+    count: Amount.of(1 + rng.below(1_000_000)),
+    name: spellings[rng.below(4)][rng.below(2)],
+  })
+}
+
+test "all that's typed is charged or given, and comes back from a downloaded file" (
+  seed: u64,
+  kind: Kind,
+  daily_limit: Amount?,
+  is_new: Bool,
+) {
+  var rng = random.new(seed)
+  entry = Entry {
+    kind,
+    pays: random_lines(edit rng),
+    gets: random_lines(edit rng),
+    daily_limit,
+    is_new,
+  }
+
+  if entry.pays.is_empty() and entry.gets.is_empty() {
+    expect entry.saved_in(economy_of([])) fails Mistake { .. }
+    return
+  }
+
+  economy = entry.saved_in(economy_of([]))
+  saved = economy.exchanges[0]
+  expect (saved.kind, saved.daily_limit, saved.is_new) == (kind, daily_limit, is_new)
+  for (typed, bag) in [(entry.pays, saved.pays), (entry.gets, saved.gets)] {
+    expect bag.size == spellings.count(names => typed.any(line => names.has(line.name)))
+    for names in spellings {
+      total = typed.filter(line => names.has(line.name)).sum(line => line.count else 0)
+      expect total == 0 or economy.item_named(names[0]) is some(item) and bag.get(item.id) == total
+    }
+  }
+
+  expect economy_file.parse(economy_file.write(economy)) == economy
 }
