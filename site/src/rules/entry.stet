@@ -35,7 +35,8 @@ fn lines_of(bag: Bag, economy: Economy) -> List<Line> {
   List.filled_by(bag.size, id => Line {
     id,
     count: bag.value_at(id),
-    name: economy.item(bag.key_at(id))?.name else "",
+    name: economy.item(bag.key_at(id))?.name
+      else panic("an exchange names only its economy's items"),
   })
 }
 

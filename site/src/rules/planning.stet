@@ -31,6 +31,7 @@ pub fn can_profit(group: [Exchange]) -> Bool {
 // it's one round. The prize is the earliest of `ranking` that can be gained. Returns none if
 // there's no profit, or if a round would take more than `max_batches`.
 pub fn plan(group: [Exchange], ranking: [ItemId]) -> Plan? {
+  require group.all(it => not it.is_gift())
   claim if result is some(best) { best.found.is_made_of(group) }
 
   safe = lossless(group)
@@ -42,7 +43,7 @@ pub fn plan(group: [Exchange], ranking: [ItemId]) -> Plan? {
       gains = changes(group, prize)
       match day.cut(gains, 1).best_whole(gains) {
         :found(counts) => {
-          found = replay(group, counts, ranking) else continue
+          found = replay(group, counts, ranking) else panic("the best day is a profit")
           return Plan { found, prize, may_pay_more: counts.any(is_huge) }
         }
         :gave_up => {
@@ -56,7 +57,7 @@ pub fn plan(group: [Exchange], ranking: [ItemId]) -> Plan? {
 
   for prize in prizes {
     round = one_round(safe.cut(changes(group, prize), 1), group.size) else continue
-    found = replay(group, fill_day(group, round), ranking) else continue
+    found = replay(group, fill_day(group, round), ranking) else panic("a round is a profit")
     return Plan { found, prize, may_pay_more: is_unsettled }
   }
 
