@@ -47,7 +47,9 @@ view UnreadableWarning() {
   <p class="alert warning unreadable" role="alert">
     <span>
       "The work that was saved in this browser couldn't be read, so this is the sample game. Any change will replace that work. "
-      <button class="link" on.click={whole_game.download_saved_text()}>"Download what was saved"</button>
+      <button class="link" on.click={whole_game.download_saved_text()}>
+        "Download what was saved"
+      </button>
     </span>
   </p>
 }
