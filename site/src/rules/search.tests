@@ -56,6 +56,11 @@ test "a loop too large to replay is set apart, and isn't called free profit" {
   expect findings.plans.is_empty() and findings.too_large.size == 1
 }
 
+test "a thin margin on amounts under 400 gets a replay, and not just a warning" {
+  findings = find_loops(markets.near_fair(5588), 8)
+  expect findings.too_large.size == 0 and findings.plans.size >= 2
+}
+
 fn random_trades(seed: Int, count: Size) -> List<Exchange> {
   var rng = random.new(u64(seed))
   List.filled_by(count, id => random_trade(id, edit rng))
