@@ -29,7 +29,7 @@ pub fn can_profit(group: [Exchange]) -> Bool {
 
 // With daily limits, the plan is the best single day. Without them, or if no day can make a profit,
 // it's one round. The prize is the earliest of `ranking` that can be gained. Returns none if
-// there's no profit, or if a round would take more than `max_batches`.
+// there's no profit, or if no round is found within `max_batches`.
 pub fn plan(group: [Exchange], ranking: [ItemId]) -> Plan? {
   require group.all(it => not it.is_gift())
   claim if result is some(best) { best.found.is_made_of(group) }
@@ -56,7 +56,7 @@ pub fn plan(group: [Exchange], ranking: [ItemId]) -> Plan? {
   }
 
   for prize in prizes {
-    round = one_round(safe.cut(changes(group, prize), 1), group.size) else continue
+    round = one_round(safe.cut(changes(group, prize), 1), group) else continue
     found = replay(group, fill_day(group, round), ranking) else panic("a round is a profit")
     return Plan { found, prize, may_pay_more: is_unsettled }
   }
@@ -66,14 +66,25 @@ pub fn plan(group: [Exchange], ranking: [ItemId]) -> Plan? {
 
 // The neatest round uses up all that it makes. If bundle sizes that don't divide each other make
 // that one enormous, the round with the fewest batches will do.
-fn one_round(region: Region, size: Size) -> List<Int>? {
-  neat = region.proportions().filter(counts => counts.all(count => count <= max_batches))
-  if neat.min_by(counts => counts.sum()) is some(counts) { return counts }
+fn one_round(region: Region, group: [Exchange]) -> List<Int>? {
+  if smallest(region.proportions()) is some(neat) { return neat }
 
   var bounded = copy region
-  for axis in 0..size { bounded = bounded.at_most(axis, max_batches) }
-  :found(counts) = bounded.best_whole(List.filled(size, -1)) else return none
-  counts
+  for axis in 0..group.size { bounded = bounded.at_most(axis, max_batches) }
+  if bounded.best_whole(List.filled(group.size, -1)) is :found(fewest) { return fewest }
+
+  // With a thin margin, that can't be settled. But counts that leave enough over for one more batch
+  // of each exchange can all be rounded up.
+  for item in items_of(group) {
+    spare = group.sum(it => max(-it.change(item), 0))
+    if spare > 0 { bounded = bounded.cut(changes(group, item), spare) }
+  }
+
+  smallest(bounded.rounded_up())
+}
+
+fn smallest(rounds: [List<Int>]) -> List<Int>? {
+  rounds.filter(counts => counts.all(count => count <= max_batches)).min_by(counts => counts.sum())
 }
 
 // A count this large may have been held back by `max_batches`, and not by one of the game's limits.

@@ -120,6 +120,11 @@ fn Corner.is_whole(self, axis: Int) -> Bool {
   @denominator.mul_int(@rounded_down(@numerators[axis])) == @numerators[axis]
 }
 
+// Each corner's counts, rounded up. Every count needs a limit.
+pub fn Region.rounded_up(self) -> List<List<Int>> {
+  @corners.map(corner => corner.numerators.map(it => -corner.rounded_down(it.neg())))
+}
+
 // Finds the whole counts with the highest score, by branch and bound. Every count needs a limit.
 pub fn Region.best_whole(self, scores: [Int], max_tries: Int = 400) -> Best {
   var peaks: List<Peak> = [@peak(scores) else return :no_point]

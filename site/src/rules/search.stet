@@ -9,7 +9,7 @@ pub data Effort { max_groups: Int = 200_000, max_trials: Int = 15_000, max_loops
 
 pub data Findings {
   plans: List<Plan> = [],
-  // These groups would profit, but only with more batches than can be replayed.
+  // These groups would profit, but no round was found that's small enough to replay.
   too_large: List<List<Exchange>> = [],
   // Every loop of up to this many exchanges has been looked for.
   searched: Int = 0,
