@@ -137,3 +137,27 @@ test "Enter keeps any item that's been named in full, however alike the others a
     }
   }
 }
+
+const mark = "New in this update"
+
+// The badge on the listed loop that has this headline.
+fn origin_of(tab: BrowserTab, headline: Text) -> Text {
+  at = headlines(tab).find(headline) else return "There's no such loop."
+  tab.texts(css(".loop .badge"))[at]
+}
+
+test "a loop that's opened by raising a live price uses the update, and one Undo takes both back" {
+  tab = open_tab("/")
+  tab.click("Edit Sell a sword")
+  tab.type("Count gained 1", "70")
+  is_ticked_before_saving = tab.is_checked(mark)
+  tab.click("Save")
+  tab.click("Free profit")
+  expect origin_of(tab, "+40 Gold a round, without limit") == "Uses the update"
+  expect is_ticked_before_saving
+
+  tab.click("Undo")
+  tab.click("Explore")
+  tab.click("Edit Sell a sword")
+  expect tab.value("Count gained 1") == "60" and not tab.is_checked(mark)
+}
