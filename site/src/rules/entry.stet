@@ -15,6 +15,7 @@ pub data Entry {
   gets: List<Line> = [Line { id: 0 }],
   daily_limit: Amount? = none,
   is_new: Bool = true,
+  is_mark_chosen: Bool = false,  // The designer has set `is_new` herself.
 }
 
 pub data Mistake { message: Text }
@@ -40,6 +41,14 @@ fn lines_of(bag: Bag, economy: Economy) -> List<Line> {
   })
 }
 
+// Whatever a player can do with `edited`, in a loop, could be done as well and as often with
+// `before`.
+spec fn opens_nothing(edited: Exchange, before: Exchange) -> Bool {
+  (every item: ItemId { edited.change(item) <= before.change(item) })
+    and (edited.is_gift() or not before.is_gift())
+    and if before.daily_limit is some(limit) { edited.daily_limit is some(now) and now <= limit }
+}
+
 // Returns the economy with this exchange in it, and any items that are new.
 pub fn Entry.saved_in(self, take economy: Economy) -> Economy fails Mistake {
   // Saving one exchange never costs the designer another, or an item.
@@ -49,6 +58,15 @@ pub fn Entry.saved_in(self, take economy: Economy) -> Economy fails Mistake {
 
   claim if succeeds {
     every item in old economy.items { result.items.has(item) }
+  }
+
+  // No new leak can pass for a live one, unless the designer has unticked the box.
+  claim if succeeds and (@is_new or not @is_mark_chosen) {
+    every saved in result.exchanges {
+      saved.is_new or any before in old economy.exchanges {
+        before.id == saved.id and opens_nothing(saved, before)
+      }
+    }
   }
 
   pays = read_lines(@pays, edit economy)

@@ -1,6 +1,7 @@
 import random
 import ./economy_file
-import ./helpers { economy_of, gold, ore, trade }
+import ./helpers { economy_of, gold, ore, random_trade, trade }
+import ./model
 
 fn lines(typed: [(Amount?, Str)]) -> List<Line> {
   List.filled_by(typed.size, id => Line { id, count: typed[id].0, name: typed[id].1 })
@@ -90,4 +91,44 @@ test "all that's typed is charged or given, and comes back from a downloaded fil
   }
 
   expect economy_file.parse(economy_file.write(economy)) == economy
+}
+
+// Changes one thing in a form, for better or worse.
+fn retype(edit entry: Entry, edit rng: random.Rng) {
+  edit side = if rng.below(2) == 0 { entry.pays } else { entry.gets }
+  count = Amount.of(1 + rng.below(9))
+  match rng.below(5) {
+    0 => side.push(Line { id: 9, count, name: ["gold", "Ore", "Coal ", "Seed"][rng.below(4)] })
+    1 => _ = side.pop()
+    2 => if not side.is_empty() { side[0].count = count }
+    3 => entry.daily_limit = Amount.of(rng.below(7))
+    else => entry.kind = Kind.all[rng.below(Kind.all.size)]
+  }
+}
+
+test "a loop that an edit opens has a new exchange in it, even if the form was out of date" {
+  set_time_limit(120s)
+  var rng = random.new(1), opened = 0
+  for _ in 0..1500 {
+    var game = economy_of(List.filled_by(5, id => random_trade(id, edit rng)))
+    var entry = Entry.of(game.exchanges[0], game)
+
+    // Another tab may change the exchange, or delete it, while the form is open.
+    match rng.below(6) {
+      0 => game.put_exchange(random_trade(0, edit rng))
+      1 => game.remove_exchange(ExchangeId(0))
+      else => {}
+    }
+
+    for _ in 0..rng.below(4) { retype(edit entry, edit rng) }
+    edited = entry.saved_in(game) catch _ { continue }
+    for ids in model.loops_among(edited.exchanges) {
+      before = game.exchanges.filter(it => ids.has(Int(it.id)) and model.may_be_in_loop(it))
+      if model.has_profit(before) { continue }
+      expect edited.exchanges.any(it => ids.has(Int(it.id)) and it.is_new)
+      opened += 1
+    }
+  }
+
+  expect opened >= 100
 }
