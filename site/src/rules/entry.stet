@@ -15,7 +15,8 @@ pub data Entry {
   gets: List<Line> = [Line { id: 0 }],
   daily_limit: Amount? = none,
   is_new: Bool = true,
-  is_mark_chosen: Bool = false,  // The designer has set `is_new` herself.
+  // Until the designer sets the box herself, saving works out the mark.
+  is_mark_chosen: Bool = false,
 }
 
 pub data Mistake { message: Text }
@@ -69,48 +70,89 @@ pub fn Entry.saved_in(self, take economy: Economy) -> Economy fails Mistake {
     }
   }
 
-  pays = read_lines(@pays, edit economy)
-  gets = read_lines(@gets, edit economy)
-  if pays.is_empty() and gets.is_empty() {
+  // The mark is the designer's choice if she made one, and otherwise only a better deal changes it.
+  claim if succeeds {
+    every saved in result.exchanges {
+      every before in old economy.exchanges {
+        if saved.id == @id and before.id == @id {
+          saved.is_new
+            == if @is_mark_chosen {
+              @is_new
+            } else {
+              before.is_new or saved.is_more_generous_than(before)
+            }
+        }
+      }
+    }
+  }
+
+  var mistakes = List<Mistake>()
+  exchange = @as_exchange(edit economy, edit mistakes)
+  if mistakes.first() is some(mistake) { fail mistake }
+  if exchange.items().is_empty() {
     fail Mistake { message: "Name something that the player pays or gets." }
   }
 
-  typed = unicode.trim(@name)
-  name = if typed.is_empty() { usual_name(@kind, pays, gets, economy) } else { "{typed}" }
-  id = @id else economy.unused_exchange_id()
-  economy.put_exchange(Exchange {
-    id,
-    name,
+  economy.put_exchange(exchange)
+  economy
+}
+
+// Whether "New in this update" is ticked. The form may still be half typed.
+pub fn Entry.is_marked(self, take economy: Economy) -> Bool {
+  var mistakes = List<Mistake>()
+  @as_exchange(edit economy, edit mistakes).is_new
+}
+
+// Reads as much as can be read, and adds any new items to the economy.
+fn Entry.as_exchange(self, edit economy: Economy, edit mistakes: List<Mistake>) -> Exchange {
+  pays = read_lines(@pays, edit economy, edit mistakes)
+  gets = read_lines(@gets, edit economy, edit mistakes)
+  name = unicode.trim(@name)
+  var typed = Exchange {
+    id: @id else economy.unused_exchange_id(),
+    name: if name.is_empty() { usual_name(@kind, pays, gets, economy) } else { "{name}" },
     kind: @kind,
     pays,
     gets,
     daily_limit: @daily_limit,
     is_new: @is_new,
-  })
+  }
 
-  economy
+  // This goes by what's saved now, since another tab may have changed or deleted the exchange.
+  if not @is_mark_chosen {
+    typed.is_new = match economy.exchange(typed.id) {
+      some(saved) => saved.is_new or typed.is_more_generous_than(saved)
+      none => true
+    }
+  }
+
+  typed
 }
 
-// Only an untouched line is skipped, so an ingredient that's half entered can't go uncharged.
-fn read_lines(lines: [Line], edit economy: Economy) -> Bag {
+fn read_lines(lines: [Line], edit economy: Economy, edit mistakes: List<Mistake>) -> Bag {
   var bag = Bag()
   for line in lines {
-    name = unicode.trim(line.name)
-    if name.is_empty() {
-      if line.count is some(count) and count != 1 {
-        fail Mistake { message: "Say which item the {count.with_commas()} is for." }
-      }
-
-      continue
-    }
-
-    count = line.count else fail Mistake { message: "Say how many of {name}." }
-    item = find_or_add(name, edit economy)
-    total = Amount.of((bag.get(item) else 0) + count)
-    bag[item] = total else fail Mistake { message: "That comes to more than 10,000,000 of {name}." }
+    read_line(line, edit bag, edit economy) catch mistake { mistakes.push(mistake) }
   }
 
   bag
+}
+
+// Only an untouched line is skipped, so an ingredient that's half entered can't go uncharged.
+fn read_line(line: Line, edit bag: Bag, edit economy: Economy) {
+  name = unicode.trim(line.name)
+  if name.is_empty() {
+    if line.count is some(count) and count != 1 {
+      fail Mistake { message: "Say which item the {count.with_commas()} is for." }
+    }
+
+    return
+  }
+
+  count = line.count else fail Mistake { message: "Say how many of {name}." }
+  item = find_or_add(name, edit economy)
+  total = Amount.of((bag.get(item) else 0) + count)
+  bag[item] = total else fail Mistake { message: "That comes to more than 10,000,000 of {name}." }
 }
 
 fn find_or_add(name: Str, edit economy: Economy) -> ItemId {

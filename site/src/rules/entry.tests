@@ -72,6 +72,7 @@ test "all that's typed is charged or given, and comes back from a downloaded fil
     gets: random_lines(edit rng),
     daily_limit,
     is_new,
+    is_mark_chosen: true,
   }
 
   if entry.pays.is_empty() and entry.gets.is_empty() {
@@ -122,6 +123,7 @@ test "a loop that an edit opens has a new exchange in it, even if the form was o
 
     for _ in 0..rng.below(4) { retype(edit entry, edit rng) }
     edited = entry.saved_in(game) catch _ { continue }
+    expect edited.exchange(ExchangeId(0))?.is_new == entry.is_marked(game)
     for ids in model.loops_among(edited.exchanges) {
       before = game.exchanges.filter(it => ids.has(Int(it.id)) and model.may_be_in_loop(it))
       if model.has_profit(before) { continue }

@@ -39,6 +39,23 @@ pub fn Exchange.change(self, item: ItemId) -> Int { count_in(@gets, item) - coun
 // a loop. Any other kind of exchange that costs nothing is a leak.
 pub fn Exchange.is_gift(self) -> Bool { @kind == :reward and @pays.is_empty() }
 
+// Whether going from `saved` to this could open a loop, or make one pay more.
+pub fn Exchange.is_more_generous_than(self, saved: Exchange) -> Bool {
+  spec charges_less = any item: ItemId { (@pays.get(item) else 0) < (saved.pays.get(item) else 0) }
+  spec gives_more = any item: ItemId { (@gets.get(item) else 0) > (saved.gets.get(item) else 0) }
+  spec was_free = saved.kind == :reward and saved.pays.size == 0
+  claim result
+    == (charges_less
+      or gives_more
+      or saved.daily_limit is some(was) and not (@daily_limit is some(now) and now <= was)
+      or was_free and (@kind != :reward or @pays.size > 0))
+
+  saved.pays.any((item, count) => count_in(@pays, item) < count)
+    or @gets.any((item, count) => count > count_in(saved.gets, item))
+    or saved.daily_limit is some(limit) and (@daily_limit else max_amount + 1) > limit
+    or saved.is_gift() and not @is_gift()
+}
+
 // A tool that's paid and handed back has to come from somewhere else, so this isn't its source.
 pub fn Exchange.is_source_of(self, item: ItemId) -> Bool { @change(item) > 0 }
 

@@ -48,6 +48,11 @@ view Form(first: Entry) {
   live is_outdated =
     first.id is not none and @current.map(saved => Entry.of(saved, project.game)) != first
 
+  fn choose_mark(is_new: Bool) {
+    @entry.is_new = is_new
+    @entry.is_mark_chosen = true
+  }
+
   fn save() {
     economy = @entry.saved_in(project.game) catch found {
       @mistake = found.message
@@ -61,7 +66,7 @@ view Form(first: Entry) {
   <FormDialog
     aria-label="Exchange"
     class="exchange-dialog"
-    is_changed={@entry != first}
+    is_changed={Entry { ..@entry, is_mark_chosen: false } != first}
     on.save={save()}
     on.dismiss={@opened = none}
     on.input={@mistake = ""}
@@ -90,7 +95,14 @@ view Form(first: Entry) {
         <input inputmode="numeric" placeholder="No limit" value={edit @entry.daily_limit}/>
       </label>
     </div>
-    <label><input type="checkbox" checked={edit @entry.is_new}/>"New in this update"</label>
+    <label>
+      <input
+        type="checkbox"
+        checked={@entry.is_marked(project.game)}
+        on.change={choose_mark(checked)}
+      />
+      "New in this update"
+    </label>
     if @is_outdated {
       <OutdatedWarning noun="exchange" name_now={@current?.name}/>
     }

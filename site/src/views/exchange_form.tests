@@ -1,6 +1,6 @@
 import test_tabs { BrowserTab, css, open_tab }
 import unicode
-import ../reading { headlines, open_game, totals }
+import ../reading { finish_search, headlines, open_game, totals }
 import ../rules/economy { Economy }
 import ../rules/exchange { ItemId }
 
@@ -160,4 +160,100 @@ test "a loop that's opened by raising a live price uses the update, and one Undo
   tab.click("Explore")
   tab.click("Edit Sell a sword")
   expect tab.value("Count gained 1") == "60" and not tab.is_checked(mark)
+}
+
+test "a box that's been set by hand stays as it was set, in that form alone" {
+  tab = open_tab("/")
+  tab.click("Edit Sell a sword")
+  tab.type("Count gained 1", "70")
+  tab.click(mark)
+  tab.type("Count gained 1", "75")
+  expect not tab.is_checked(mark)
+  tab.click("Save")
+  tab.click("Free profit")
+  expect origin_of(tab, "+90 Gold a round, without limit") == "Already live"
+
+  tab.click("Explore")
+  tab.click("Edit Sell a sword")
+  tab.type("Count gained 1", "76")
+  expect tab.is_checked(mark)
+  tab.click(mark)
+  tab.click(mark)
+  tab.type("Count gained 1", "75")
+  expect tab.is_checked(mark)
+}
+
+test "the box is ticked just while the typing favors the player" {
+  set_time_limit(120s)
+  tab = open_tab("/")
+  for (name, field, better, other) in [
+    ("Buy ore", "Count paid 1", "4", "45"),
+    ("Buy ore", "Count gained 1", "6", "5"),
+    ("Buy ore", "Item paid 1", "Gems", " GOLD"),
+    ("Recycle jars", "Daily limit, in batches", "7", "6"),
+    ("Recycle jars", "Daily limit, in batches", "", "5"),
+    ("Daily login", "Count gained 2", "31", "29"),
+  ] {
+    tab.click("Edit {name}")
+    tab.type("Name", "Renamed")
+    expect not tab.is_checked(mark)
+    tab.type(field, better)
+    expect tab.is_checked(mark)
+    tab.type(field, other)
+    expect not tab.is_checked(mark)
+    tab.press("tab")
+    tab.click("Cancel")
+  }
+}
+
+test "a reward that stops being free is ticked, even while another line is half typed" {
+  tab = open_tab("/")
+  tab.click("Edit Daily login")
+  tab.click("Shop")
+  expect tab.is_checked(mark)
+  tab.click("Reward")
+  tab.type("Count gained 1", "")
+  expect not tab.is_checked(mark)
+  tab.click("Add an item paid")
+  enter_line(tab, "paid 1", "1", "Gold")
+  expect tab.is_checked(mark)
+}
+
+test "a worse deal or a suggested fix leaves the mark as it was" {
+  tab = open_tab("/")
+  tab.click("Edit Buy moonleaf")
+  tab.type("Count paid 1", "37")
+  expect tab.is_checked(mark)
+  tab.click("Save")
+  tab.click("Free profit")
+  finish_search(tab)
+  tab.click("Apply to Sell an elixir")
+  finish_search(tab)
+  tab.click("Apply to Recycle jars")
+  tab.click("Explore")
+  expect tab.texts(css(".way:has(.badge.primary) h3"))
+    == ["Sell an elixir", "Sell a dragon shield", "Buy moonleaf", "Buy fair tickets"]
+}
+
+test "a form that would undo another tab's fix is ticked" {
+  (tab, other) = (open_tab("/"), open_tab("/"))
+  tab.click("Edit Recycle jars")
+  other.click("Edit Recycle jars")
+  other.type("Count gained 1", "10")
+  other.click("Save")
+  expect tab.is_checked(mark)
+  tab.click("Save")
+  tab.click("Free profit")
+  expect origin_of(tab, "+6 Gold a day") == "Uses the update"
+}
+
+test "Escape asks about the box only if it's been left changed" {
+  tab = open_tab("/")
+  tab.click("Edit Buy ore")
+  tab.click(mark)
+  tab.press("escape")
+  tab.click("Keep editing")
+  tab.click(mark)
+  tab.press("escape")
+  expect tab.count(css("dialog")) == 0
 }
