@@ -159,3 +159,12 @@ test "a recipe whose ingredients were left out is free profit, until it's made a
   tab.click("Save")
   expect headlines(tab).is_empty() and tab.is_visible("No free profit found")
 }
+
+test "a limited loop gives what a player averages by keeping its leftovers" {
+  game =
+    economy_of([trade(1, [(gold, 100)], [(ore, 10)]), trade(2, [(ore, 1)], [(gold, 40)], limit: 3)])
+  tab = open_game(game, "/?view=loops")
+  expect headlines(tab) == ["+20 Gold and +7 Ore a day"]
+  expect tab.has_text(css(".loop"), "90 Gold a day")
+  expect tab.has_text(css(".detail"), "90 Gold a day")
+}
