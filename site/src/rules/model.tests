@@ -1,36 +1,72 @@
-// A second opinion on which exchanges can profit, for the tests of the search and the fixes. It
-// shares no code with the page's, and needn't be trusted either, since it checks each answer's
-// evidence by plain sums.
+// A second opinion on which exchanges can profit, and how fast, for the tests of the search, the
+// averages and the fixes. It shares no code with the page's, and needn't be trusted either, since
+// it checks each answer's evidence by plain sums.
 import big { Integer }
 import ./exchange { Exchange, ItemId }
 import ./helpers { coal, free_reward, gold, ore, trade }
 
-// There's always just one of these. If every item has a price above zero at which no exchange gives
-// more than it takes, then no batches can leave a player richer.
+// There's always just one of these. If no exchange gives more than it takes, at prices that are
+// above zero for all that's wanted and never below, then no batches can gain what's wanted for
+// free.
 type Evidence = batches(List<Integer>) | prices(List<Integer>)
 
 fn net(exchange: Exchange, item: ItemId) -> Int {
   (exchange.gets.get(item) else 0) - (exchange.pays.get(item) else 0)
 }
 
-fn sign_of_total(counts: [Integer], amounts: [Int]) -> Int {
+fn sign_of_total(counts: [Integer], amounts: [Integer]) -> Int {
   var total = Integer.from_int(0)
-  for i, count in counts { total = total.add(count.mul_int(amounts[i])) }
+  for i, count in counts { total = total.add(count.mul(amounts[i])) }
   total.sign()
+}
+
+// There's a row for each item, and a column for each exchange.
+fn nets_of(group: [Exchange]) -> List<List<Integer>> {
+  items = Set.of(group.flat_map(it => it.pays.keys() + it.gets.keys())).keys()
+  items.map(item => group.map(it => Integer.from_int(net(it, item))))
 }
 
 // Whether any whole batches of these, however many, leave more of something and less of nothing.
 pub fn has_profit(group: [Exchange]) -> Bool {
-  items = Set.of(group.flat_map(it => it.pays.keys() + it.gets.keys())).keys()
-  match find_evidence(items.map(item => group.map(it => net(it, item))), group.size) {
+  nets = nets_of(group)
+  can_gain(nets, group.size, List.filled_by(nets.size, row => row))
+}
+
+// Whether a player who keeps within the daily limits, and ends with less of nothing, can average
+// at least `gain` of the item every `days` days, and whether they can average more.
+pub fn reaches_and_beats(
+  group: [Exchange],
+  item: ItemId,
+  gain: Integer,
+  days: Integer,
+) -> (Bool, Bool) {
+  // The last column is a day going by. That hands out a ticket for each batch that a limit allows.
+  var nets = nets_of(group).map(row => row + [Integer.from_int(0)])
+  for at, exchange in group {
+    limit = exchange.daily_limit else continue
+    tickets = List.filled_by(group.size, column => if column == at { -1 } else { 0 }) + [limit]
+    nets.push(tickets.map(Integer.from_int))
+  }
+
+  // These two rows count the days, and how far the player is ahead of that average.
+  nets.push((List.filled(group.size, 0) + [1]).map(Integer.from_int))
+  nets.push(group.map(it => days.mul_int(net(it, item))) + [gain.neg()])
+  (can_gain(nets, group.size + 1, [nets.size - 2]), can_gain(nets, group.size + 1, [nets.size - 1]))
+}
+
+// Whether some batches of the `size` columns raise one of the wanted rows, and lower no row.
+fn can_gain(nets: [List<Integer>], size: Int, wanted: [Int]) -> Bool {
+  match find_evidence(nets, size, wanted) {
     :batches(batches) => {
-      changes = items.map(item => sign_of_total(batches, group.map(it => net(it, item))))
-      expect batches.all(count => count.sign() >= 0) and changes.has(1) and not changes.has(-1)
+      changes = nets.map(row => sign_of_total(batches, row))
+      expect batches.all(count => count.sign() >= 0)
+      expect wanted.any(row => changes[row] == 1) and not changes.has(-1)
       true
     }
     :prices(prices) => {
-      margins = group.map(it => sign_of_total(prices, items.map(item => net(it, item))))
-      expect prices.all(price => price.sign() > 0) and not margins.has(1)
+      margins = List.filled_by(size, column => sign_of_total(prices, nets.map(row => row[column])))
+      expect prices.all(price => price.sign() >= 0)
+      expect wanted.all(row => prices[row].sign() > 0) and not margins.has(1)
       false
     }
   }
@@ -80,25 +116,27 @@ fn pared_down(exchanges: [Exchange], ids: [Int]) -> List<Int> {
 }
 
 // The simplex method, in whole numbers, with Bland's rule. It looks for batches that raise the sum
-// of all the items without end, and lose none. `nets` has a row for each item.
-fn find_evidence(nets: [List<Int>], size: Int) -> Evidence {
+// of the wanted items without end, and lose none. `nets` has a row for each item.
+fn find_evidence(nets: [List<Integer>], size: Int, wanted: [Int]) -> Evidence {
   // There's a column for each exchange's batches, and then one for each item's surplus.
   width = size + nets.size
   var rows = List.filled_by(nets.size, item => List.filled_by(width, column => {
-    Integer.from_int(
-      if column < size { -nets[item][column] } else if column == size + item { 1 } else { 0 }
-    )
+    if column < size { return nets[item][column].neg() }
+    Integer.from_int(if column == size + item { 1 } else { 0 })
   }))
 
-  var costs = List.filled_by(width, column => {
-    Integer.from_int(if column < size { -nets.sum(row => row[column]) } else { 0 })
-  })
+  var costs = List.filled(width, Integer.from_int(0))
+  for item in wanted {
+    for column in 0..size { costs[column] = costs[column].sub(nets[item][column]) }
+  }
 
   var basis: List<Int> = List.filled_by(nets.size, item => size + item)
   var scale = Integer.from_int(1)
   loop {
     entering = costs.find_where(cost => cost.sign() < 0)
-      else return :prices(costs[size..].map(cost => cost.add(scale)))
+      else return :prices(List.filled_by(nets.size, item => {
+        costs[size + item].add(scale.mul_int(wanted.count(it => it == item)))
+      }))
 
     in_the_way = List.filled_by(rows.size, at => at).filter(at => rows[at][entering].sign() > 0)
     leaving = in_the_way.min_by(at => basis[at])
@@ -134,4 +172,13 @@ test "the model lists each smallest loop, and none that only breaks even or need
     free_reward(5, [(coal, 1)]),
     trade(6, [(gold, 3)], [(ore, 1)]),
   ]) == [[1, 3], [2, 6], [3, 6]]
+}
+
+test "the model knows that a third of a sale a day is the most" {
+  group = [trade(1, [(gold, 1)], [(ore, 1)], limit: 1), trade(2, [(ore, 3)], [(gold, 13)])]
+  judged = [9, 10, 11].map(gain => {
+    reaches_and_beats(group, gold, Integer.from_int(gain), Integer.from_int(3))
+  })
+
+  expect judged == [(true, true), (true, false), (false, false)]
 }

@@ -1,7 +1,9 @@
+import big { Integer }
 import random
 import ./exchange { Amount }
 import ./helpers { coal, gold, hammer, ingot, ore, trade }
 import ./markets
+import ./model
 import ./search
 
 const ranking: List<ItemId> = [gold, ore, coal, ingot, hammer]
@@ -151,4 +153,24 @@ test "a loop of any length is reported as its best day, in a currency if it can 
   }
 
   expect days_by_size[2..].all(count => count >= 3) and slow_loops >= 10
+}
+
+test "the most that a limited loop is said to pay a day can be kept up, and can't be beaten" {
+  set_time_limit(5m)
+  var rng = random.new(1), loops_by_size = List.filled(9, 0)
+  for seed in 0..240 {
+    for game in [markets.generous_ring(2 + seed % 7, 12, edit rng), markets.near_fair(seed)] {
+      for reported in search.find_loops(game, 8).plans {
+        :every(days) = reported.found.pace else continue
+        group = reported.found.steps.map(step => step.exchange)
+        gain = reported.found.gains().first_where(it => it.item == reported.prize)?.net() else 0
+        headline = (Integer.from_int(gain), Integer.from_int(days))
+        expect model.reaches_and_beats(group, reported.prize, headline.0, headline.1)
+          == (true, false)
+        loops_by_size[group.size] += 1
+      }
+    }
+  }
+
+  expect loops_by_size[1..].all(count => count >= 5)
 }
