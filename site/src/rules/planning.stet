@@ -1,13 +1,19 @@
 // Works out how a player would milk a given group of exchanges: how many batches of each, and in
 // what order.
+import ./average { Average, Run }
 import ./exchange { Exchange, ItemId }
 import ./profit { Loop }
 import ./region { Region }
-import ./replay { Batches, Step, max_batches }
+import ./replay { Batches, Step, max_batches, total_of }
 
 // The batch counts were chosen to leave the profit in `prize`. If `may_pay_more`, the best day's
-// batches couldn't be settled, and these are only some that work.
-pub data Plan { found: Loop, prize: ItemId, may_pay_more: Bool = false }
+// batches couldn't be settled, and these are only some that work. There's an `average` only if a
+// player can do better in the long run than by repeating these batches.
+pub data Plan { found: Loop, prize: ItemId, may_pay_more: Bool, average: Average? }
+
+fn Plan.of(found: Loop, prize: ItemId, may_pay_more: Bool) -> Plan {
+  Plan { found, prize, may_pay_more, average: higher_average(found, prize) }
+}
 
 fn changes(group: [Exchange], item: ItemId) -> List<Int> { group.map(it => it.change(item)) }
 
@@ -29,7 +35,8 @@ pub fn can_profit(group: [Exchange]) -> Bool {
 
 // With daily limits, the plan is the best single day. Without them, or if no day can make a profit,
 // it's one round. The prize is the earliest of `ranking` that can be gained. Returns none if
-// there's no profit, or if no round is found within `max_batches`.
+// there's no profit, or if no round is found within `max_batches`. The group mustn't have a smaller
+// loop inside it.
 pub fn plan(group: [Exchange], ranking: [ItemId]) -> Plan? {
   require group.all(it => not it.is_gift())
   claim if result is some(best) { best.found.is_made_of(group) }
@@ -44,7 +51,7 @@ pub fn plan(group: [Exchange], ranking: [ItemId]) -> Plan? {
       match day.cut(gains, 1).best_whole(gains) {
         :found(counts) => {
           found = replay(group, counts, ranking) else panic("the best day is a profit")
-          return Plan { found, prize, may_pay_more: counts.any(is_huge) }
+          return Plan.of(found, prize, counts.any(is_huge))
         }
         :gave_up => {
           is_unsettled = true
@@ -58,10 +65,26 @@ pub fn plan(group: [Exchange], ranking: [ItemId]) -> Plan? {
   for prize in prizes {
     round = one_round(safe.cut(changes(group, prize), 1), group) else continue
     found = replay(group, fill_day(group, round), ranking) else panic("a round is a profit")
-    return Plan { found, prize, may_pay_more: is_unsettled }
+    return Plan.of(found, prize, is_unsettled)
   }
 
   none
+}
+
+// Leftovers let a player do a fraction of a batch a day. One daily limit holds back every step,
+// since steps that could go on without it would be a smaller loop.
+fn higher_average(found: Loop, prize: ItemId) -> Average? {
+  :every(round_days) = found.pace else return none
+  group = found.steps.map(step => step.exchange)
+  var day = lossless(group)
+  for axis, exchange in group {
+    if exchange.daily_limit is some(limit) { day = day.at_most(axis, limit) }
+  }
+
+  (batches, days) = day.best_fractions(changes(group, prize))
+  runs = List.filled_by(group.size, i => Run { exchange: group[i], batches: batches[i] })
+  best = Average.check(runs, days, prize) else panic("the best average keeps to the rules")
+  if best.is_above(total_of(found.steps, prize).net(), round_days) { some(best) } else { none }
 }
 
 // The neatest round uses up all that it makes. If bundle sizes that don't divide each other make

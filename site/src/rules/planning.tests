@@ -165,8 +165,10 @@ test "the most that a limited loop is said to pay a day can be kept up, and can'
         group = reported.found.steps.map(step => step.exchange)
         gain = reported.found.gains().first_where(it => it.item == reported.prize)?.net() else 0
         headline = (Integer.from_int(gain), Integer.from_int(days))
+        most = reported.average.map(it => (it.gain, it.days)) else headline
+        expect model.reaches_and_beats(group, reported.prize, most.0, most.1) == (true, false)
         expect model.reaches_and_beats(group, reported.prize, headline.0, headline.1)
-          == (true, false)
+          == (true, reported.average is not none)
         loops_by_size[group.size] += 1
       }
     }

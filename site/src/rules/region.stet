@@ -100,6 +100,19 @@ pub fn Region.proportions(self) -> List<List<Int>> {
   })
 }
 
+// The counts with the highest score, fractions and all, as numerators over one denominator.
+pub fn Region.best_fractions(self, scores: [Int]) -> (List<Integer>, Integer) {
+  var best = @corners.first() else panic("the region is empty")
+  for corner in @corners {
+    if corner.denominator.is_zero() { panic("the region has no end") }
+    if corner.weigh(scores).mul(best.denominator).compare(best.weigh(scores).mul(corner.denominator)) > 0 {
+      best = corner
+    }
+  }
+
+  (best.numerators, best.denominator)
+}
+
 pub type Best = found(List<Int>) | no_point | gave_up
 
 // A region's best corner. Nothing whole in the region can score more than `bound`.

@@ -9,7 +9,7 @@ import ./exchange_form { EditButton }
 import ./fix_list { FixList }
 import ./ring { Ring }
 import ./totals { Totals }
-import ./words { listed, signed }
+import ./words { listed, signed, two_decimals }
 
 fn pace_text(pace: Pace) -> Text {
   match pace {
@@ -28,15 +28,25 @@ pub fn headline(plan: Plan) -> Text {
 
 fn explain_pace(plan: Plan) -> Text {
   if plan.may_pay_more {
-    return "These batches keep to the daily limits. The best day couldn't be settled, so it may pay more."
+    return "These batches keep to the daily limits, and carry no leftovers. The best day couldn't be settled, so it may pay more."
   }
 
   match plan.found.pace {
     :endless => "No daily limit touches this loop, so a player can go round it for ever."
-    :every(1) => "This is the most {name_of(plan.prize)} that these exchanges can make within one day's limits."
+    :every(1) => "This is the most {name_of(plan.prize)} that these exchanges can make within one day's limits, if a player carries no leftovers from day to day."
     :every(_) =>
-      "One day's limits are too tight for a profit, but a patient player can spread a round out."
+      "One day's limits are too tight for a profit, but a patient player can spread a round out. This carries no leftovers from round to round."
   }
+}
+
+pub view LongRun(plan: Plan) {
+  average = plan.average else return
+
+  <span class="average">
+    "Keeping leftovers, a player can average "
+    <strong>"{two_decimals(average.hundredths())} {name_of(plan.prize)} a day"</strong>
+    "."
+  </span>
 }
 
 pub view Origin(plan: Plan) {
@@ -50,7 +60,7 @@ pub view Origin(plan: Plan) {
 pub view LoopDetail(plan: Plan) {
   <article class="detail" id="loop">
     <header class="row">
-      <hgroup><h2>{headline(plan)}</h2><p>{explain_pace(plan)}</p></hgroup>
+      <hgroup><h2>{headline(plan)}</h2><p>{explain_pace(plan)}</p><LongRun plan={plan}/></hgroup>
       <button class="end" disabled={audit.is_searching} on.click={following.replay_loop(plan)}>
         <Icon name={icons.footprints}/>"Replay in the tally"
       </button>

@@ -3,7 +3,7 @@ import icons { Icon }
 import ../audit
 import ../project
 import ../rules/planning { Plan }
-import ./loop_detail { LoopDetail, Origin, headline }
+import ./loop_detail { LongRun, LoopDetail, Origin, headline }
 import ./words { listed }
 
 pub view Loops() {
@@ -60,6 +60,7 @@ view LoopButton(plan: Plan) {
     }
   >
     <b>{headline(plan)}</b>
+    <LongRun plan={plan}/>
     <span class="muted">{plan.found.steps.map(step => step.exchange.name).join(" → ")}</span>
     <Origin plan={plan}/>
   </button>

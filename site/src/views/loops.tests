@@ -1,5 +1,6 @@
 import test_tabs { css, open_tab }
 import ../reading { finish_search, headlines, open_game, totals }
+import ../rules/exchange { Exchange }
 import ../rules/helpers { coal, economy_of, gold, ingot, ore, trade }
 
 with test_tabs
@@ -10,6 +11,7 @@ test "the sample's loops are listed with their gains, capped by their limits" {
   expect headlines(tab) == ["+30 Gold a round, without limit", "+6 Gold a day", "+280 Gold a day"]
   expect tab.texts(css(".loop .badge")) == ["Uses the update", "Already live", "Uses the update"]
   expect tab.texts(css("nav .count:not(.mild)")) == ["3"]
+  expect tab.count(css(".average")) == 0
   expect totals(tab) == ["Gold 138 168 +30", "Jar 6 6 0", "Moonleaf 12 12 0", "Elixir 6 6 0"]
 }
 
@@ -167,4 +169,53 @@ test "a limited loop gives what a player averages by keeping its leftovers" {
   expect headlines(tab) == ["+20 Gold and +7 Ore a day"]
   expect tab.has_text(css(".loop"), "90 Gold a day")
   expect tab.has_text(css(".detail"), "90 Gold a day")
+  expect tab.has_text(css(".detail hgroup"), "carries no leftovers")
+}
+
+test "an average is rounded down, and is shown however little it's above the headline" {
+  set_time_limit(120s)
+  (exchanges, headline, average): (List<Exchange>, Text, Text) = each(
+    (
+      [trade(1, [(gold, 1)], [(ore, 100)], limit: 1), trade(2, [(ore, 51)], [(gold, 100)])],
+      "+99 Gold and +49 Ore a day",
+      "195.07",
+    ),
+    (
+      [trade(1, [(gold, 10)], [(ore, 1)], limit: 3), trade(2, [(ore, 5)], [(gold, 200)])],
+      "+150 Gold every 2 days",
+      "90",
+    ),
+    (
+      [
+        trade(1, [(gold, 420)], [(ore, 61)], limit: 465),
+        trade(2, [(ore, 60)], [(coal, 95)]),
+        trade(3, [(coal, 40)], [(gold, 174)]),
+      ],
+      "At least +66 Gold every 2 days",
+      "63.93",
+    ),
+    (
+      [trade(1, [(gold, 1)], [(ore, 1001)], limit: 1), trade(2, [(ore, 1000)], [(gold, 3)])],
+      "+2 Gold and +1 Ore a day",
+      "2",
+    ),
+    (
+      [trade(1, [(gold, 1)], [(ore, 1)], limit: 2), trade(2, [(ore, 301)], [(gold, 302)])],
+      "+1 Gold every 151 days",
+      "under 0.01",
+    ),
+    // This one is too large for an Int.
+    (
+      [
+        trade(1, [(gold, 1)], [(ore, 10_000_000)], limit: 10_000_000),
+        trade(2, [(ore, 1)], [(gold, 10_000_000)]),
+      ],
+      "At least +9,999,999,999,999,900 Gold a day",
+      "999,999,999,999,990,000,000",
+    ),
+  )
+  tab = open_game(economy_of(exchanges), "/?view=loops")
+  expect headlines(tab) == [headline]
+  expect tab.texts(css(".average strong")) == List.filled(2, "{average} Gold a day")
+  expect tab.has_text(css(".detail hgroup"), "no leftovers")
 }
