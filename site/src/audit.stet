@@ -18,8 +18,10 @@ var chosen = List<ExchangeId>()
 pub live is_searching = @searched_for != some((project.game, Int(project.longest)))
 pub live findings = if @is_searching { Findings {} } else { @last_findings }
 pub live is_complete = @findings.is_complete(project.longest)
-pub live is_all_clear = @findings.is_all_clear(project.longest)
+pub live has_no_loop = @findings.rules_out_loops(project.longest)
+pub live is_all_clear = @findings.is_all_clear(project.game, project.longest)
 
+pub live unlimited_gifts = project.game.unlimited_gifts()
 pub live dead_end_of: Map<ItemId, DeadEnd> = dead_ends.by_item(project.game)
 
 // The loop that's open. If a change closes it, the first of the others takes its place.

@@ -62,6 +62,14 @@ pub fn Economy.uses_of(self, item: ItemId) -> List<Exchange> {
   @exchanges.filter(exchange => exchange.is_use_of(item))
 }
 
+// These hand out as much as a player likes, so their limit was probably forgotten.
+pub fn Economy.unlimited_gifts(self) -> List<Exchange> {
+  claim result
+    == @exchanges.filter(it => it.kind == :reward and it.pays.size == 0 and it.daily_limit is none)
+
+  @exchanges.filter(exchange => exchange.is_gift() and exchange.daily_limit is none)
+}
+
 // The currencies, and then the other items.
 pub fn Economy.ranked_items(self) -> List<Item> { @items.sorted_by(item => not item.is_currency) }
 

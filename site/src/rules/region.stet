@@ -105,7 +105,10 @@ pub fn Region.best_fractions(self, scores: [Int]) -> (List<Integer>, Integer) {
   var best = @corners.first() else panic("the region is empty")
   for corner in @corners {
     if corner.denominator.is_zero() { panic("the region has no end") }
-    if corner.weigh(scores).mul(best.denominator).compare(best.weigh(scores).mul(corner.denominator)) > 0 {
+    if corner.weigh(scores)
+          .mul(best.denominator)
+          .compare(best.weigh(scores).mul(corner.denominator))
+        > 0 {
       best = corner
     }
   }

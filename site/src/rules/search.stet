@@ -16,7 +16,20 @@ pub data Findings {
 }
 
 // Whether the page may say "No free profit found".
-pub fn Findings.is_all_clear(self, longest: Int) -> Bool {
+pub fn Findings.is_all_clear(self, economy: Economy, longest: Int) -> Bool {
+  claim result == (@rules_out_loops(longest) and economy.unlimited_gifts().size == 0)
+
+  // There's no all clear while a player can take a free reward without end.
+  claim if result {
+    every it in economy.exchanges {
+      it.kind != :reward or it.pays.size > 0 or it.daily_limit is not none
+    }
+  }
+
+  @rules_out_loops(longest) and economy.unlimited_gifts().is_empty()
+}
+
+pub fn Findings.rules_out_loops(self, longest: Int) -> Bool {
   claim result == (@searched >= longest and @plans.size + @too_large.size == 0)
 
   @is_complete(longest) and @plans.is_empty() and @too_large.is_empty()

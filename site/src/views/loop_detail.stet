@@ -34,8 +34,7 @@ fn explain_pace(plan: Plan) -> Text {
   match plan.found.pace {
     :endless => "No daily limit touches this loop, so a player can go round it for ever."
     :every(1) => "This is the most {name_of(plan.prize)} that these exchanges can make within one day's limits, if a player carries no leftovers from day to day."
-    :every(_) =>
-      "One day's limits are too tight for a profit, but a patient player can spread a round out. This carries no leftovers from round to round."
+    :every(_) => "One day's limits are too tight for a profit, but a patient player can spread a round out. This carries no leftovers from round to round."
   }
 }
 
@@ -87,7 +86,7 @@ pub view LoopDetail(plan: Plan) {
         <SharedLimits plan={plan}/>
         if plan.found.steps.any(step => step.exchange.pays.is_empty()) {
           <p class="alert">
-            "This costs nothing. Give it a price, or make it a reward if it's meant to be free."
+            "This costs nothing. Give it a price, or make it a reward with a daily limit if it's meant to be free."
           </p>
         }
       </section>

@@ -32,6 +32,11 @@ h1, p { margin: 0; }
 .loop:hover { border-color: var(--gold); }
 .loop[aria-pressed="true"] { border-color: var(--gold); box-shadow: 0 0 0 1px var(--gold); }
 
+.gifts { display: grid; gap: 0.5rem; overflow-wrap: anywhere; }
+.gifts ul { display: grid; gap: 0.5rem; margin: 0; padding: 0; list-style: none; }
+.gifts li { margin: 0; }
+.gifts .row { --gap: 0.4rem; }
+
 .empty { align-self: center; }
 .all-clear > :global(svg) { width: 4rem; height: 4rem; color: var(--gain); stroke-width: 1.2; }
 

@@ -3,6 +3,8 @@ import icons { Icon }
 import ../audit
 import ../project
 import ../rules/planning { Plan }
+import ./chips { Terms }
+import ./exchange_form { EditButton }
 import ./loop_detail { LongRun, LoopDetail, Origin, headline }
 import ./words { listed }
 
@@ -20,6 +22,7 @@ pub view Loops() {
         </select>
       </label>
       if not audit.is_searching { <Caveats/> }
+      if not audit.unlimited_gifts.is_empty() { <UnlimitedGifts/> }
       for i, plan in audit.last_findings.plans key i { <LoopButton plan={plan}/> }
     </section>
     if audit.shown is some(plan) {
@@ -32,8 +35,28 @@ pub view Loops() {
         <h2>"No free profit found"</h2>
         <p>"No loop of up to {project.longest} exchanges leaves a player richer for free."</p>
       </div>
+    } else if audit.has_no_loop {
+      <p class="empty">
+        "No loop of up to {project.longest} exchanges was found, but a free reward with no limit can still make a player as rich as they like."
+      </p>
     }
   </main>
+}
+
+view UnlimitedGifts() {
+  <div class="alert warning gifts">
+    <p>
+      "A free reward with no daily limit can be taken without end. If it's meant to be free, give it a limit."
+    </p>
+    <ul>
+      for gift in audit.unlimited_gifts {
+        <li>
+          <div class="row"><b>{gift.name}</b><EditButton id={gift.id}/></div>
+          <Terms exchange={gift}/>
+        </li>
+      }
+    </ul>
+  </div>
 }
 
 view Caveats() {

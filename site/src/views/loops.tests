@@ -1,7 +1,7 @@
 import test_tabs { css, open_tab }
 import ../reading { finish_search, headlines, open_game, totals }
 import ../rules/exchange { Exchange }
-import ../rules/helpers { coal, economy_of, gold, ingot, ore, trade }
+import ../rules/helpers { coal, economy_of, free_reward, gold, ingot, ore, trade }
 
 with test_tabs
 
@@ -11,7 +11,7 @@ test "the sample's loops are listed with their gains, capped by their limits" {
   expect headlines(tab) == ["+30 Gold a round, without limit", "+6 Gold a day", "+280 Gold a day"]
   expect tab.texts(css(".loop .badge")) == ["Uses the update", "Already live", "Uses the update"]
   expect tab.texts(css("nav .count:not(.mild)")) == ["3"]
-  expect tab.count(css(".average")) == 0
+  expect tab.count(css(".average, .gifts")) == 0
   expect totals(tab) == ["Gold 138 168 +30", "Jar 6 6 0", "Moonleaf 12 12 0", "Elixir 6 6 0"]
 }
 
@@ -143,7 +143,7 @@ test "a loop that was found before a change can't be fixed or replayed until it'
   expect tab.is_enabled("Apply to Buy jars") and tab.is_enabled("Replay in the tally")
 }
 
-test "a recipe whose ingredients were left out is free profit, until it's made a reward" {
+test "a recipe whose ingredients were left out is free profit, until it's a limited reward" {
   tab = open_game(economy_of([trade(1, [(ore, 1)], [(gold, 60)])]), "/?item=1")
   tab.click("Add a way to get Ore")
   tab.click("Save")
@@ -158,6 +158,10 @@ test "a recipe whose ingredients were left out is free profit, until it's made a
   tab.click("Free profit")
   tab.click("Edit Craft Ore")
   tab.click("Reward")
+  tab.click("Save")
+  expect headlines(tab).is_empty() and not tab.is_visible("No free profit found")
+  tab.click("Edit Craft Ore")
+  tab.type("Daily limit, in batches", "1")
   tab.click("Save")
   expect headlines(tab).is_empty() and tab.is_visible("No free profit found")
 }
@@ -218,4 +222,42 @@ test "an average is rounded down, and is shown however little it's above the hea
   expect headlines(tab) == [headline]
   expect tab.texts(css(".average strong")) == List.filled(2, "{average} Gold a day")
   expect tab.has_text(css(".detail hgroup"), "no leftovers")
+}
+
+test "a free reward with no limit is named, and holds back the all clear on both screens" {
+  ad = Exchange { ..free_reward(1, [(ore, 5)]), name: "Watch an ad" }
+  tab = open_game(economy_of([ad, trade(2, [(ore, 10)], [(gold, 500)])]), "/?item=1")
+  expect tab.texts(css(".summary a"))[..2]
+    == ["No loop of up to 6 exchanges was found", "1 free reward has no daily limit"]
+  expect tab.count(css(".summary .sound")) == 0
+  tab.click("Follow Watch an ad")
+  expect tab.texts(css(".outcome b")) == ["Ahead,"]
+
+  tab.click("1 free reward has no daily limit")
+  expect headlines(tab).is_empty() and tab.texts(css(".gifts .row b")) == ["Watch an ad"]
+  expect not tab.is_visible("No free profit found")
+  tab.click("Edit Watch an ad")
+  tab.type("Daily limit, in batches", "5")
+  tab.click("Save")
+  finish_search(tab)
+  expect tab.count(css(".gifts")) == 0 and tab.is_visible("No free profit found")
+  tab.click("Explore")
+  expect tab.texts(css(".summary a"))
+    == ["No free profit in loops of up to 6 exchanges", "4 items are dead ends"]
+}
+
+test "beside any loops, only the rewards with no price and no limit are counted" {
+  game = economy_of([
+    free_reward(1, [(gold, 5)]),
+    Exchange { ..free_reward(2, [(gold, 5)]), daily_limit: 1 },
+    Exchange { ..trade(3, [(gold, 5)], [(ore, 1)]), kind: :reward },
+    trade(4, [], [(coal, 1)]),
+    free_reward(5, [(ingot, 1)]),
+  ])
+  tab = open_game(game, "/")
+  expect tab.texts(css(".summary a"))[..2]
+    == ["1 loop makes a free profit, 1 without limit", "2 free rewards have no daily limit"]
+  tab.click("Free profit")
+  expect headlines(tab) == ["+1 Coal a round, without limit"]
+  expect tab.texts(css(".gifts .row b")) == ["Trade 1", "Trade 5"]
 }

@@ -7,6 +7,7 @@ import ../project
 pub view Summary() {
   live loops = audit.findings.plans.size
   live endless = audit.findings.plans.count(plan => plan.found.pace is :endless)
+  live gifts = audit.unlimited_gifts.size
   live stranded = audit.dead_end_of.size
 
   <div class="summary" aria-busy={audit.is_searching}>
@@ -20,12 +21,23 @@ pub view Summary() {
           "Searching for loops…"
         } else if audit.is_all_clear {
           "No free profit in loops of up to {project.longest} exchanges"
+        } else if audit.has_no_loop {
+          "No loop of up to {project.longest} exchanges was found"
         } else {
           "Some loops couldn't be checked"
         }
       </span>
       <Icon name={icons.chevron_right}/>
     </a>
+    if @gifts > 0 {
+      <a href={place.screen_link(:loops)}>
+        <Icon name={icons.gift}/>
+        <span>
+          <b>"{@gifts.with_noun("free reward has", "free rewards have")} no daily limit"</b>
+        </span>
+        <Icon name={icons.chevron_right}/>
+      </a>
+    }
     <a href={place.screen_link(:dead_ends)} class.sound={@stranded == 0}>
       <Icon name={icons.signpost}/>
       <span>
