@@ -7,6 +7,7 @@ test "the sample's dead ends are flagged in the explorer, and listed with their 
   expect tab.texts(css(".rail a:has(.flag)"))
     == ["Dragon scale", "Dragon shield", "Griffin feather"]
   tab.click("Dead ends")
+  expect tab.has_text(css("main > header"), "enter it as a free reward with a limit of 1.")
   expect tab.texts(css(".no_source h3")) == ["Dragon scale"]
   expect tab.texts(css(".blocked h3")) == ["Dragon shield"]
   expect tab.texts(css(".no_use h3")) == ["Griffin feather"]
