@@ -15,12 +15,14 @@ fn Plan.of(found: Loop, prize: ItemId, may_pay_more: Bool) -> Plan {
   Plan { found, prize, may_pay_more, average: higher_average(found, prize) }
 }
 
-fn changes(group: [Exchange], item: ItemId) -> List<Int> { group.map(it => it.change(item)) }
+pub fn changes(group: [Exchange], item: ItemId) -> List<Int> { group.map(it => it.change(item)) }
 
-fn items_of(group: [Exchange]) -> List<ItemId> { Set.of(group.flat_map(it => it.items())).keys() }
+pub fn items_of(group: [Exchange]) -> List<ItemId> {
+  Set.of(group.flat_map(it => it.items())).keys()
+}
 
 // The batch counts that leave less of nothing.
-fn lossless(group: [Exchange]) -> Region {
+pub fn lossless(group: [Exchange]) -> Region {
   var region = Region(group.size)
   for item in items_of(group) { region = region.cut(changes(group, item), 0) }
   region

@@ -1,0 +1,76 @@
+// A plan's round is the neatest or the best paid, and may need a large stake. This finds the round
+// of the same loop that has the fewest batches.
+import ./exchange { Exchange, ItemId }
+import ./planning { Plan, changes, items_of, lossless }
+import ./profit { Loop }
+import ./replay { Batches, Step, gained_in, paid_in, total_of }
+
+pub type SmallerRound = found(Loop) | no_round | unsettled
+
+fn batches_in(round: Loop) -> Int { round.steps.sum(step => step.batches) }
+
+// The round may take several days, so daily limits don't come into it.
+pub fn find(plan: Plan, max_passes: Int = 20_000) -> SmallerRound {
+  claim if result is :found(round) {
+    batches_in(round) < batches_in(plan.found)
+      and gained_in(round.steps, plan.prize) > paid_in(round.steps, plan.prize)
+      and round.is_made_of(plan.found.steps.map(step => step.exchange))
+  }
+
+  group = plan.found.steps.map(step => step.exchange)
+  scores = List.filled(group.size, -1)
+  gains = changes(group, plan.prize)
+
+  // Whole batches can only gain a multiple of what divides all of their gains.
+  var least_gain = 0
+  for gain in gains { least_gain = least_gain.gcd(gain) }
+  var region = lossless(group).cut(gains, least_gain)
+  for axis, count in least_counts(group, plan.prize, max_passes) {
+    region = region.at_least(axis, count)
+  }
+
+  counts = match region.cut(scores, 1 - batches_in(plan.found)).best_whole(scores) {
+    :found(fewest) => fewest
+    :no_point => return :no_round
+    :gave_up => return :unsettled
+  }
+
+  var steps = List<Step>()
+  for i, count in counts {
+    if count > 0 {
+      steps.push(Step { exchange: group[i], batches: Batches.of(count) else return :unsettled })
+    }
+  }
+
+  round = Loop.check(steps) else panic("the smallest round is a profit")
+  if batches_in(round) >= batches_in(plan.found) or total_of(steps, plan.prize).net() <= 0 {
+    panic("the smallest round is smaller, and gains the prize")
+  }
+
+  :found(round)
+}
+
+// Counts that no round can go below. When an item with just one maker falls short, only more
+// batches of that maker can help. Without this start, a thin margin could seldom be settled.
+fn least_counts(group: [Exchange], prize: ItemId, max_passes: Int) -> List<Int> {
+  needs = items_of(group)
+    .map(item => (changes(group, item), if item == prize { 1 } else { 0 }))
+    .filter(((row, _)) => row.count(change => change > 0) == 1)
+
+  var counts = List.filled(group.size, 0)
+  for _ in 0..max_passes {
+    var is_enough = true
+    for (row, least) in needs {
+      var shortfall = least
+      for i, change in row { shortfall -= counts[i] * change }
+      if shortfall <= 0 { continue }
+      maker = row.find_where(change => change > 0) else panic("the item has a maker")
+      counts[maker] += shortfall.ceil_div(row[maker])
+      is_enough = false
+    }
+
+    if is_enough { break }
+  }
+
+  counts
+}
