@@ -8,8 +8,9 @@ import ./chips { Tags, Terms, name_of }
 import ./exchange_form { EditButton }
 import ./fix_list { FixList }
 import ./ring { Ring }
-import ./totals { Totals }
-import ./words { listed, signed, two_decimals }
+import ./smallest_round { SmallestRound }
+import ./totals { Totals, gains_text }
+import ./words { listed, two_decimals }
 
 fn pace_text(pace: Pace) -> Text {
   match pace {
@@ -20,10 +21,8 @@ fn pace_text(pace: Pace) -> Text {
 }
 
 pub fn headline(plan: Plan) -> Text {
-  gains = plan.found.gains().sorted_by(gain => gain.item != plan.prize)
-  amounts = listed(gains.map(gain => "{signed(gain.net())} {name_of(gain.item)}"))
   hedge = if plan.may_pay_more { "At least " } else { "" }
-  "{hedge}{amounts} {pace_text(plan.found.pace)}"
+  "{hedge}{gains_text(plan.found, plan.prize)} {pace_text(plan.found.pace)}"
 }
 
 fn explain_pace(plan: Plan) -> Text {
@@ -90,6 +89,7 @@ pub view LoopDetail(plan: Plan) {
           </p>
         }
       </section>
+      <SmallestRound plan={plan}/>
       <FixList plan={plan}/>
     </div>
   </article>

@@ -2,6 +2,7 @@
 import fields
 import extra/data_table { column }
 import ../rules/exchange { ItemId }
+import ../rules/profit { Loop }
 import ../rules/replay { Step }
 import ./chips { ItemChip, name_of }
 import ./words { listed, signed }
@@ -43,7 +44,13 @@ pub view Totals(steps: [Step]) {
   <p class="stake muted">"In this order, a player needs {stake_text(steps)} to start with."</p>
 }
 
-fn stake_text(steps: [Step]) -> Text {
+// The prize comes first.
+pub fn gains_text(round: Loop, prize: ItemId) -> Text {
+  gains = round.gains().sorted_by(gain => gain.item != prize)
+  listed(gains.map(gain => "{signed(gain.net())} {name_of(gain.item)}"))
+}
+
+pub fn stake_text(steps: [Step]) -> Text {
   needs = replay.items_in(steps).filter_map(item => {
     count = replay.stake(steps, item)
     if count > 0 { some("{count.with_commas()} {name_of(item)}") } else { none }

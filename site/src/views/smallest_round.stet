@@ -1,0 +1,41 @@
+// The smallest round that pays, for a loop whose replay is larger.
+import worker
+import ../rules/planning { Plan }
+import ../rules/smaller_round { SmallerRound }
+import ./totals { gains_text, stake_text }
+import ./words { listed }
+
+pub view SmallestRound(plan: Plan) {
+  var last_answer: (Plan, SmallerRound)? = none
+  live answer: SmallerRound? = if @last_answer is some((asked, found)) and asked == plan {
+    found
+  } else {
+    none
+  }
+
+  // A thin margin can take a second, so this is done on another core, as the search is.
+  task look {
+    restart on plan
+
+    asked = copy plan
+    found = await worker.run(() => smaller_round.find(asked))
+    @last_answer = (asked, found else smaller_round.find(asked))
+  }
+
+  <section class="smallest" aria-busy={@answer is none}>
+    if @answer is some(:found(round)) {
+      steps = round.steps.map(step => "{step.batches.with_commas()} × {step.exchange.name}")
+      <h3 class="eyebrow muted">"The smallest round that pays"</h3>
+      <p>
+        "{listed(steps)}, for "
+        <strong>{gains_text(round, plan.prize)}</strong>
+        ". A player needs "
+        <strong>{stake_text(round.steps)}</strong>
+        " to start with."
+        if round.pace is :every(days) and days > 1 { " It takes {days.with_commas()} days." }
+      </p>
+    } else if @answer is some(:unsettled) {
+      <p>"A smaller round may pay. The one with the fewest batches couldn't be settled."</p>
+    }
+  </section>
+}
