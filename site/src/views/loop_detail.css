@@ -2,6 +2,7 @@
 .detail > * { max-width: 72rem; margin-inline: auto; }
 h2 { font-size: 1.8rem; }
 h3 { margin: 0; }
+hgroup { flex: 1 1 22rem; }
 hgroup .average { display: block; margin-top: 0.4rem; }
 
 .parts { display: grid; grid-template-columns: minmax(0, 1fr); gap: 1.25rem 2rem; margin-top: 1.25rem; }

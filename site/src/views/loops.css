@@ -33,7 +33,7 @@ h1, p { margin: 0; }
 .loop[aria-pressed="true"] { border-color: var(--gold); box-shadow: 0 0 0 1px var(--gold); }
 
 .gifts { display: grid; gap: 0.5rem; overflow-wrap: anywhere; }
-.gifts ul { display: grid; gap: 0.5rem; margin: 0; padding: 0; list-style: none; }
+.gifts ul { display: grid; gap: 0.5rem; max-height: 12rem; margin: 0; padding: 0; overflow-y: auto; list-style: none; }
 .gifts li { margin: 0; }
 .gifts .row { --gap: 0.4rem; }
 
