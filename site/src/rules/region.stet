@@ -105,12 +105,9 @@ pub fn Region.best_fractions(self, scores: [Int]) -> (List<Integer>, Integer) {
   var best = @corners.first() else panic("the region is empty")
   for corner in @corners {
     if corner.denominator.is_zero() { panic("the region has no end") }
-    if corner.weigh(scores)
-          .mul(best.denominator)
-          .compare(best.weigh(scores).mul(corner.denominator))
-        > 0 {
-      best = corner
-    }
+    score = corner.weigh(scores).mul(best.denominator)
+    score_to_beat = best.weigh(scores).mul(corner.denominator)
+    if score.compare(score_to_beat) > 0 { best = corner }
   }
 
   (best.numerators, best.denominator)
