@@ -44,7 +44,7 @@ fn quotient(number: Integer, divisor: Integer) -> Integer {
 fn Fraction.parts(self) -> (Integer, Integer) {
   match self {
     :small(top, bottom) => (Integer.from_int(top), Integer.from_int(bottom))
-    :large(parts) => (parts.0, parts.1)
+    :large(parts) => (copy parts.0, copy parts.1)
   }
 }
 
