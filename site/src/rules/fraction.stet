@@ -106,3 +106,21 @@ pub fn over_one_denominator(fractions: [Fraction]) -> (List<Integer>, Integer) {
 
   (fractions.map(it => it.parts().0.mul(quotient(common, it.parts().1))), common)
 }
+
+// The smallest whole numbers in the same proportions.
+pub fn lowest_terms(numbers: [Integer]) -> List<Integer> {
+  var common = big.Nat.zero()
+  for number in numbers { common = common.gcd(number.magnitude) }
+  divisor = common.to_integer()
+  numbers.map(number => number.div_rem_floor(divisor)?.quotient else number)
+}
+
+// Returns none if that doesn't fit in an Int.
+pub fn Fraction.rounded_down(self) -> Int? {
+  match self {
+    :small(top, bottom) => Int(top).floor_div(bottom)
+    :large(parts) => quotient(parts.0, parts.1).to_int()
+  }
+}
+
+pub fn Fraction.rounded_up(self) -> Int? { -(try @neg().rounded_down()) }

@@ -1,10 +1,13 @@
 // Works out how a player would milk a given group of exchanges: how many batches of each, and in
 // what order.
 import ./average { Average, Run }
+import ./balances
 import ./exchange { Exchange, ItemId }
 import ./profit { Loop }
 import ./region { Region }
 import ./replay { Batches, Step, max_batches, total_of }
+import ./simplex { Budget }
+import ./trail { max_stops }
 
 // The batch counts were chosen to leave the profit in `prize`. If `may_pay_more`, the best day's
 // batches couldn't be settled, and these are only some that work. There's an `average` only if a
@@ -28,21 +31,21 @@ pub fn lossless(group: [Exchange]) -> Region {
   region
 }
 
-// Whether any whole batches of these exchanges are a profit, given days enough. Fractions of a
-// batch settle that too, since they can be multiplied up.
+// Whether any whole batches of these exchanges are a profit, given days enough.
 pub fn can_profit(group: [Exchange]) -> Bool {
-  items = items_of(group)
-  not lossless(group).cut(group.map(it => items.sum(item => it.change(item))), 1).is_empty()
+  var budget = Budget.unlimited()
+  balances.most_profit(group, edit budget) is :endless(_)
 }
 
 // With daily limits, the plan is the best single day. Without them, or if no day can make a profit,
 // it's one round. The prize is the earliest of `ranking` that can be gained. Returns none if
-// there's no profit, or if no round is found within `max_batches`. The group mustn't have a smaller
-// loop inside it.
+// there's no profit, or if no round is found that fits in the tally. The group mustn't have a
+// smaller loop inside it.
 pub fn plan(group: [Exchange], ranking: [ItemId]) -> Plan? {
   require group.all(it => not it.is_gift())
   claim if result is some(best) { best.found.is_made_of(group) }
 
+  if group.size > max_stops { return none }
   safe = lossless(group)
   prizes = ranking.filter(item => group.any(it => it.is_source_of(item)))
   var is_unsettled = false
@@ -50,7 +53,7 @@ pub fn plan(group: [Exchange], ranking: [ItemId]) -> Plan? {
     day = within_limits(safe, group)
     for prize in prizes {
       gains = changes(group, prize)
-      match day.cut(gains, 1).best_whole(gains) {
+      match (copy day).cut(gains, 1).best_whole(gains) {
         :found(counts) => {
           found = replay(group, counts, ranking) else panic("the best day is a profit")
           return Plan.of(found, prize, counts.any(is_huge))
@@ -65,7 +68,7 @@ pub fn plan(group: [Exchange], ranking: [ItemId]) -> Plan? {
   }
 
   for prize in prizes {
-    round = one_round(safe.cut(changes(group, prize), 1), group) else continue
+    round = one_round((copy safe).cut(changes(group, prize), 1), group) else continue
     found = replay(group, fill_day(group, round), ranking) else panic("a round is a profit")
     return Plan.of(found, prize, is_unsettled)
   }
@@ -115,8 +118,7 @@ fn smallest(rounds: [List<Int>]) -> List<Int>? {
 // A count this large may have been held back by `max_batches`, and not by one of the game's limits.
 fn is_huge(count: Int) -> Bool { count > max_batches / 2 }
 
-fn within_limits(region: Region, group: [Exchange]) -> Region {
-  var day = copy region
+fn within_limits(take day: Region, group: [Exchange]) -> Region {
   for axis, exchange in group {
     day = day.at_most(axis, exchange.daily_limit else max_batches)
   }
@@ -156,16 +158,21 @@ fn in_playing_order(take waiting: List<Step>, ranking: [ItemId]) -> List<Step> {
   claim is_permutation(result, old waiting)
 
   purse = ranking.first_where(item => waiting.any(step => step.exchange.change(item) < 0))
-  var ordered = List<Step>()
+  var ordered = List<Step>(), makers_waiting = Map<ItemId, Int>()
+  for step in waiting {
+    for item in step.exchange.products() { makers_waiting.get_or_insert(item, 0) += 1 }
+  }
+
   while not waiting.is_empty() {
     invariant is_permutation(ordered + waiting, old waiting)
 
-    missing = waiting.map(step => step.exchange.costs().count(item => {
-      if item == purse { return false }
-      waiting.any(other => other.exchange.is_source_of(item))
-    }))
+    ready = waiting.find_where(step => {
+      step.exchange.costs().all(item => item == purse or (makers_waiting.get(item) else 0) == 0)
+    })
 
-    ordered.push(waiting.remove(missing.find(0) else 0))
+    next = waiting.remove(ready else 0)
+    for item in next.exchange.products() { makers_waiting[item] -= 1 }
+    ordered.push(next)
   }
 
   ordered

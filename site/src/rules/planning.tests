@@ -1,5 +1,7 @@
 import big { Integer }
 import random
+import ./crafting
+import ./economy { Economy }
 import ./exchange { Amount }
 import ./helpers { coal, gold, hammer, ingot, ore, trade }
 import ./markets
@@ -175,4 +177,70 @@ test "the most that a limited loop is said to pay a day can be kept up, and can'
   }
 
   expect loops_by_size[1..].all(count => count >= 5)
+}
+
+fn long_plan(game: Economy) -> Plan {
+  group = game.exchanges.filter(model.may_be_in_loop)
+  plan(group, game.ranked_items().map(item => item.id)) else panic("there's no plan")
+}
+
+test "a sword's eleven steps are played from its raw materials up" {
+  expect summary(crafting.sword_game().exchanges)
+    == "0×4 1×3 2×2 3×2 4×2 5×1 6×1 7×1 8×1 9×1 10×1, 0+5, endless"
+  expect summary(crafting.sword_game(sales: 3).exchanges)
+    == "0×12 1×9 2×6 3×6 4×6 5×3 6×3 7×3 8×3 9×3 10×3, 0+15, 1d"
+}
+
+test "a long loop's best day stops short of its limit, where another bundle wouldn't pay" {
+  // A sale costs 24 Gold, and each seventh one opens 98 Gold's worth of bundles.
+  (price, sales, gain): (Amount, Amount, Int) = each((26, 100, 196), (80, 100, 5530), (26, 7, 14))
+  best = long_plan(crafting.bundled_chain(14, price, sales))
+  expect best.found.steps.size == 30 and best.found.pace == :every(1) and not best.may_pay_more
+  expect total_of(best.found.steps, gold).net() == gain
+  expect best.average?.hundredths()
+    == if sales == 7 { none } else { some(Integer.from_int(100 * sales * (price - 24))) }
+}
+
+test "a long loop that no one day can pay for is spread over several" {
+  expect long_plan(crafting.bundled_chain(14, 26, 3)).found.pace == :every(3)
+}
+
+test "a ring of nine or ten is reported as its best day, and its average can't be beaten" {
+  set_time_limit(5m)
+  var rng = random.new(1), days = 0, slow_loops = 0
+  for round in 0..120 {
+    size = 9 + round % 2
+    group = List.filled_by(size, id => {
+      (paid, got) = [(1, 1), (1, 1), (2, 2), (1, 2), (2, 3), (3, 3), (3, 2)][rng.below(7)]
+      trade(id, [(ItemId(id), paid)], [(ItemId((id + 1) % size), got)], limit: 1 + rng.below(2))
+    })
+
+    expect can_profit(group) == model.has_profit(group)
+    reported = plan(group, List.filled_by(size, id => ItemId(id))) else continue
+    gain = total_of(reported.found.steps, reported.prize).net()
+    best = best_gains(group, 2, List.filled(size, 0))
+    :every(round_days) = reported.found.pace else panic("each step has a limit")
+    if best.find_where(most => most > 0) is some(prize) {
+      expect (reported.prize, gain, round_days) == (ItemId(prize), best[prize], 1)
+      days += 1
+    } else {
+      expect round_days > 1
+      slow_loops += 1
+    }
+
+    headline = (Integer.from_int(gain), Integer.from_int(round_days))
+    most = reported.average.map(it => (it.gain, it.days)) else headline
+    expect model.reaches_and_beats(group, reported.prize, most.0, most.1) == (true, false)
+  }
+
+  expect days >= 5 and slow_loops >= 5
+}
+
+test "a loop has a plan only if its steps fit in the tally" {
+  size = each(500, 501)
+  ring = List.filled_by(size, id => {
+    trade(id, [(ItemId(id), 1)], [(ItemId((id + 1) % size), if id == 0 { 2 } else { 1 })])
+  })
+
+  expect (plan(ring, ranking) is not none) == (size == 500)
 }

@@ -1,15 +1,18 @@
 import random
 
+// A small region can be kept either way, so each test tries both.
+fn both(size: Size) -> List<Region> { [:listed(Corners(size)), :unlisted(Conditions(size))] }
+
 test "a region with only fractions in it has proportions, but no whole point" {
   // Here x is a half and y is a third.
-  region = Region(2).cut([2, 0], 1).cut([-2, 0], -1).cut([0, 3], 1).cut([0, -3], -1)
+  region = both(2)[each(0, 1)].cut([2, 0], 1).cut([-2, 0], -1).cut([0, 3], 1).cut([0, -3], -1)
   expect region.proportions() == [[3, 2]]
   expect region.best_whole([1, 1]) == :no_point
-  expect not region.is_empty() and region.at_least(0, 1).is_empty()
+  expect region.at_least(0, 1).proportions().is_empty()
 }
 
 test "running out of tries isn't taken to mean that there's no point" {
-  region = Region(1).cut([-2], -5)
+  region = both(1)[each(0, 1)].cut([-2], -5)
   expect region.best_whole([1], max_tries: 1) == :gave_up
   expect region.best_whole([1]) == :found([2])
 }
@@ -21,9 +24,10 @@ fn weighed(weights: [Int], point: [Int]) -> Int {
 fn random_weights(edit rng: random.Rng) -> List<Int> { List.filled_by(3, _ => rng.below(13) - 6) }
 
 test "the best whole point is the one that's found by trying them all" {
+  form = each(0, 1)
   for seed in 0..400 {
     var rng = random.new(u64(seed))
-    var region = Region(3).at_most(0, 5).at_most(1, 5).at_most(2, 5)
+    var region = both(3)[form].at_most(0, 5).at_most(1, 5).at_most(2, 5)
     var points: List<List<Int>> = List.filled_by(216, n => [n % 6, n / 6 % 6, n / 36])
     for _ in 0..rng.below(5) {
       (weights, least) = (random_weights(edit rng), rng.below(9) - 4)

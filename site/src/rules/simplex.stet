@@ -7,6 +7,15 @@ import ./fraction { Fraction, one, zero }
 // Some of the counts, by their positions, each with its weight.
 pub type Weights = List<(Int, Int)>
 
+pub fn sparse(weights: [Int]) -> Weights {
+  var kept: Weights = []
+  for at, weight in weights {
+    if weight != 0 { kept.push((at, weight)) }
+  }
+
+  kept
+}
+
 // The weighted counts and the constant have to add up to zero or more.
 pub data Condition { weights: Weights, constant: Int = 0 }
 

@@ -1,8 +1,6 @@
 import big { Integer }
 import random
-import ./region { Region }
-
-fn sparse(weights: [Int]) -> Weights { List.filled_by(weights.size, at => (Int(at), weights[at])) }
+import ./corners { Corners }
 
 fn solve(rows: [(List<Int>, Int)], goals: [List<Int>], work: Int = 1_000_000) -> Outcome {
   conditions = rows.map(((weights, constant)) => Condition { weights: sparse(weights), constant })
@@ -35,7 +33,7 @@ test "on drawn conditions, it agrees with the list of corners, and its prices bo
       _ => (drawn(size, largest, edit rng), [0, 0, 0, 1, 7, -1][rng.below(6)]),
     )
     goal = drawn(size, largest, edit rng)
-    var region = Region(size)
+    var region = Corners(size)
     for (weights, constant) in rows { region = region.cut(weights, -constant) }
     match solve(rows, [goal]) {
       :best(counts, prices) => {
@@ -47,7 +45,7 @@ test "on drawn conditions, it agrees with the list of corners, and its prices bo
         (scores, denominator) = fraction.over_one_denominator([weighed(goal, counts)])
         if largest <= 5 {
           scaled = goal.map(weight => 1000 * weight * whole(denominator))
-          expect region.cut(scaled, 1000 * whole(scores[0]) + 1).is_empty()
+          expect corners.is_empty(region.cut(scaled, 1000 * whole(scores[0]) + 1))
         }
 
         if rows.any(row => row.1 < 0) { continue }
@@ -59,13 +57,13 @@ test "on drawn conditions, it agrees with the list of corners, and its prices bo
       }
       :endless(direction) => {
         seen[1] += 1
-        expect not region.is_empty() and direction.all(count => count.sign() >= 0)
+        expect not corners.is_empty(region) and direction.all(count => count.sign() >= 0)
         expect rows.all(row => weighed(row.0, direction).sign() >= 0)
         expect weighed(goal, direction).sign() > 0
       }
       :impossible => {
         seen[2] += 1
-        expect region.is_empty()
+        expect corners.is_empty(region)
       }
       :gave_up => panic("there was work to spare")
     }

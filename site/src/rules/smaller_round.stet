@@ -1,9 +1,11 @@
 // A plan's round is the neatest or the best paid, and may need a large stake. This finds the round
 // of the same loop that has the fewest batches.
+import ./conditions
 import ./exchange { Exchange, ItemId }
 import ./planning { Plan, changes, items_of, lossless }
 import ./profit { Loop }
 import ./replay { Batches, Step, gained_in, paid_in, total_of }
+import ./simplex { Condition, sparse }
 
 pub type SmallerRound = found(Loop) | no_round | unsettled
 
@@ -50,27 +52,12 @@ pub fn find(plan: Plan, max_passes: Int = 20_000) -> SmallerRound {
   :found(round)
 }
 
-// Counts that no round can go below. When an item with just one maker falls short, only more
-// batches of that maker can help. Without this start, a thin margin could seldom be settled.
+// Counts that no round can go below. Without this start, a thin margin could seldom be settled.
 fn least_counts(group: [Exchange], prize: ItemId, max_passes: Int) -> List<Int> {
-  needs = items_of(group)
-    .map(item => (changes(group, item), if item == prize { 1 } else { 0 }))
-    .filter(((row, _)) => row.count(change => change > 0) == 1)
+  needs = items_of(group).map(item => Condition {
+    weights: sparse(changes(group, item)),
+    constant: if item == prize { -1 } else { 0 },
+  })
 
-  var counts = List.filled(group.size, 0)
-  for _ in 0..max_passes {
-    var is_enough = true
-    for (row, least) in needs {
-      var shortfall = least
-      for i, change in row { shortfall -= counts[i] * change }
-      if shortfall <= 0 { continue }
-      maker = row.find_where(change => change > 0) else panic("the item has a maker")
-      counts[maker] += shortfall.ceil_div(row[maker])
-      is_enough = false
-    }
-
-    if is_enough { break }
-  }
-
-  counts
+  conditions.least_counts(needs, List.filled(group.size, 0), max_passes)
 }

@@ -1,4 +1,5 @@
 import random
+import ./crafting
 import ./helpers { coal, economy_of, gold, ore, trade }
 import ./markets
 import ./search
@@ -77,4 +78,13 @@ test "the smallest round has as few batches as the first that pays, when every r
   }
 
   expect smaller_by_size[1..].all(count => count >= 3) and smallest_already >= 50
+}
+
+test "a long loop's smallest round buys one bundle of each part" {
+  // Five sales at 30 Gold beat the 50 Gold that they start from and 98 for the parts.
+  group = crafting.bundled_chain(14, 30, 100).exchanges
+  plan = planning.plan(group, [gold]) else panic("there's no plan")
+  expect find(plan) is :found(round)
+    and batches_in(round) == 14 + 16 * 5
+    and total_of(round.steps, gold).net() == 2
 }
