@@ -5,7 +5,12 @@ import ./exchange { Exchange, ItemId }
 import ./planning { Plan, can_profit, plan }
 
 // These keep a search to a few seconds, and its answer to a list that someone could read.
-pub data Effort { max_groups: Int = 200_000, max_trials: Int = 15_000, max_loops: Int = 60 }
+pub data Effort {
+  max_groups: Int = 200_000,
+  max_trials: Int = 15_000,
+  max_loops: Int = 60,
+  max_sums: Int = 40_000_000,  // This is the Budget of the search for long loops.
+}
 
 pub data Findings {
   plans: List<Plan> = [],
@@ -44,15 +49,18 @@ data Node { exchange: Exchange, costs: List<ItemId>, products: List<ItemId> }
 
 type Graph { nodes: List<Node>, makers: Map<ItemId, List<Int>>, spenders: Map<ItemId, List<Int>> }
 
+// The exchanges that a loop may use. `helpers` relies on those with several products coming first.
+pub fn candidates(economy: Economy) -> List<Exchange> {
+  claim every it in result { economy.exchanges.has(it) and not it.is_gift() }
+
+  economy.exchanges.filter(it => not it.is_gift()).sorted_by(it => it.products().size <= 1)
+}
+
 fn Graph.new(economy: Economy) -> Graph {
   claim every node in result.nodes { economy.exchanges.has(node.exchange) }
 
-  var nodes = economy.exchanges
-    .filter(it => not it.is_gift())
+  nodes = candidates(economy)
     .map(it => Node { exchange: it, costs: it.costs(), products: it.products() })
-
-  // `helpers` relies on those with several products coming first.
-  nodes.sort_by(node => node.products.size <= 1)
   var makers = Map<ItemId, List<Int>>(), spenders = Map<ItemId, List<Int>>()
   for at, node in nodes {
     for item in node.products { makers.get_or_insert(item, []).push(at) }

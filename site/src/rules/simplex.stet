@@ -33,6 +33,9 @@ pub data Budget { left: Int }
 
 pub fn Budget.unlimited() -> Budget { Budget { left: Int.max_value() } }
 
+// For callers that can't go on without an answer.
+pub data OutOfWork {}
+
 // One variable, in terms of others that are zero for now. Most of a game's constants are zero, so
 // a made-up `nudge` to each one breaks the ties that the method would otherwise stall on.
 data Row { variable: Int, constant: Fraction, terms: Map<Int, Fraction>, nudge: Fraction = zero }

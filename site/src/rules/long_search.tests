@@ -1,0 +1,102 @@
+import ./crafting
+import ./helpers { coal, economy_of, gold, ingot, ore, trade }
+import ./markets
+import ./model
+import ./replay
+
+fn ids_of(group: [Exchange]) -> List<Int> { group.map(it => Int(it.id)).sorted() }
+
+fn group_of(plan: Plan) -> List<Exchange> { plan.found.steps.map(step => step.exchange) }
+
+// Each loop's size, its gain and its stake.
+fn figures(game: Economy) -> List<(Int, Int, Int)> {
+  findings = find_loops(game)
+  expect findings.is_settled and findings.too_large.is_empty()
+  expect (findings.clearance is none) == (findings.plans.size > 0)
+  findings.plans
+    .map(it => it.found.steps)
+    .map(steps => (Int(steps.size), replay.total_of(steps, gold).net(), replay.stake(steps, gold)))
+    .sorted()
+}
+
+test "two loops that share seven steps are both found" {
+  expect figures(crafting.sword_game()) == [(11, 5, 75)]
+  expect figures(crafting.shield_game()) == [(9, 7, 45), (11, 15, 225)]
+}
+
+test "one coin too many is found at any of 200 tiers" {
+  set_time_limit(5m)
+  expect figures(crafting.tiers(200)) == []
+  expect figures(crafting.tiers(200, raised: [15, 200])) == [(31, 1, 150), (401, 1, 2000)]
+}
+
+test "a loop is left out only if it uses a found loop's payout, and a sound game is cleared" {
+  set_time_limit(5m)
+  var sound_games = 0, left_out = 0, long_loops = 0
+  for seed in 0..360 {
+    game = markets.near_fair(seed)
+    expected = model.loops_among(game.exchanges)
+    findings = find_loops(game)
+    expect findings.is_settled and (findings.clearance is not none) == expected.is_empty()
+    found = (findings.plans.map(group_of) + findings.too_large).map(group => ids_of(group))
+    expect found.all(ids => expected.has(ids)) and Set.of(found).size == found.size
+
+    // A loop that's too large to replay names no prize, so any of its steps may be a payout.
+    payouts = ids_of(
+      findings.plans.flat_map(plan => group_of(plan).filter(it => it.change(plan.prize) > 0))
+        + findings.too_large.flat_map(group => group)
+    )
+
+    expect expected.all(ids => ids.any(id => payouts.has(id)))
+    if expected.is_empty() { sound_games += 1 }
+    left_out += expected.size - found.size
+    long_loops += found.count(ids => ids.size > 8)
+  }
+
+  expect sound_games >= 50 and left_out >= 50 and long_loops >= 5
+}
+
+test "in a crafting game, the model agrees that each loop needs all its steps, and that the rest is sound" {
+  set_time_limit(5m)
+  var long_loops = 0
+  for seed in 0..24 {
+    game = crafting.workshop(seed, 45, overpriced: seed % 4)
+    findings = find_loops(game)
+    expect findings.is_settled and findings.too_large.is_empty()
+    var rest = game.exchanges.filter(model.may_be_in_loop)
+    for plan in findings.plans {
+      group = group_of(plan)
+      expect group.all(spared => not model.has_profit(group.filter(it => it.id != spared.id)))
+      rest.retain(it => not (group.has(it) and it.change(plan.prize) > 0))
+      if group.size > 8 { long_loops += 1 }
+    }
+
+    expect not model.has_profit(rest)
+    expect (findings.clearance is none) == (findings.plans.size > 0)
+  }
+
+  expect long_loops >= 10
+}
+
+test "a loop that's too large to replay doesn't hide one with another payout" {
+  findings = find_loops(economy_of([
+    trade(1, [(gold, 10_000_000)], [(ore, 10_000_000)]),
+    trade(2, [(ore, 1)], [(coal, 10_000_000)]),
+    trade(3, [(coal, 1)], [(ingot, 1)]),
+    trade(4, [(ingot, 9_999_999)], [(gold, 1)]),
+    trade(5, [(ore, 1)], [(gold, 2)]),
+  ]))
+  expect findings.too_large.map(group => ids_of(group)) == [[1, 2, 3, 4]]
+  expect findings.plans.map(plan => ids_of(group_of(plan))) == [[1, 5]]
+}
+
+test "a search that runs out of work or of room isn't settled, and clears nothing" {
+  stopped = find_loops(crafting.shield_game(), effort: Effort { max_loops: 1 })
+  expect stopped.plans.size == 1 and not stopped.is_settled
+  for work in 0..400 {
+    findings = find_loops(crafting.shield_game(), effort: Effort { max_sums: work })
+    expect findings.clearance is none and (findings.plans.size == 2 or not findings.is_settled)
+  }
+
+  expect find_loops(crafting.tiers(9), effort: Effort { max_sums: 0 }).clearance is none
+}
