@@ -16,7 +16,7 @@ import ./views/loops { Loops }
 import ./views/toolbar { Toolbar }
 import ./whole_game
 
-const config = site.Config { base: "./" }
+const config = site.Config { base: "./", wasm: ["site/src/rules/simplex"] }
 
 view Page() {
   <div class="shell" on.keydown={commands.press(event)}>

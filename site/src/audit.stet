@@ -6,20 +6,20 @@ import ./rules/dead_ends { DeadEnd }
 import ./rules/economy { Economy }
 import ./rules/exchange { ExchangeId, ItemId }
 import ./rules/planning { Plan }
-import ./rules/search { Findings }
+import ./rules/report { Report }
 
 // These may be for an earlier game. They keep the list of loops in place, dimmed, during a search.
-pub var last_findings = Findings {}
+pub var last_findings = Report {}
 
 // What `last_findings` is the answer to.
 var searched_for: (Economy, Int)? = none
 var chosen = List<ExchangeId>()
 
 pub live is_searching = @searched_for != some((project.game, Int(project.longest)))
-pub live findings = if @is_searching { Findings {} } else { @last_findings }
-pub live is_complete = @findings.is_complete(project.longest)
-pub live has_no_loop = @findings.rules_out_loops(project.longest)
-pub live is_all_clear = @findings.is_all_clear(project.game, project.longest)
+pub live findings = if @is_searching { Report {} } else { @last_findings }
+pub live is_complete = @findings.is_complete
+pub live has_no_loop = @findings.rules_out_loops(project.game)
+pub live is_all_clear = @findings.is_all_clear(project.game)
 
 pub live unlimited_gifts = project.game.unlimited_gifts()
 pub live dead_end_of: Map<ItemId, DeadEnd> = dead_ends.by_item(project.game)
@@ -40,7 +40,7 @@ task keep_searching {
   (game, longest) = (copy project.game, Int(project.longest))
 
   // A browser that can't start the worker does the search here.
-  answer = await worker.run(() => search.find_loops(game, longest))
-  @last_findings = answer else search.find_loops(game, longest)
+  answer = await worker.run(() => report.check(game, longest))
+  @last_findings = answer else report.check(game, longest)
   @searched_for = (game, longest)
 }

@@ -1,9 +1,11 @@
 import random
 import test_tabs { BrowserTab, css, open_tab }
 import ./reading { finish_search, headlines, open_game }
+import ./rules/crafting
 import ./rules/economy { Item }
 import ./rules/exchange { Amount }
 import ./rules/helpers { gold, trade }
+import ./rules/markets
 
 with test_tabs
 
@@ -64,7 +66,7 @@ test "asking for longer loops doesn't lose one that was found" {
   expect tab.has_text(css(".alert"), "Some loops of more than 6 exchanges may be missing.")
 }
 
-test "a market where everything trades for everything is searched in part, with no all clear" {
+test "a market where everything trades for everything is cleared, though it has too many groups to search" {
   set_time_limit(300s)
   var game = Economy()
   for id in 0..14 { game.put_item(Item { id: ItemId(id), name: "Item {id}" }) }
@@ -77,6 +79,13 @@ test "a market where everything trades for everything is searched in part, with 
   }
 
   tab = open_game(game, "/")
+  tab.click("No free profit at any length")
+  expect tab.is_visible("No free profit found") and tab.count(css(".alert")) == 0
+}
+
+test "a market that's too tangled to settle is searched in part, with no all clear" {
+  set_time_limit(300s)
+  tab = open_game(markets.tangled(), "/")
   expect tab.is_visible("Some loops couldn't be checked")
   tab.click("Free profit")
   expect tab.has_text(css(".alert"), "There was too much to search.")
@@ -93,15 +102,24 @@ fn ring_game(size: Int, returned: Amount) -> Economy {
   game
 }
 
-test "a long loop ends the all clear just when the search reaches its length" {
+test "a long loop is listed once, whether or not the search reaches its length" {
   size = each(6, 7, 8)
   tab = open_game(ring_game(size, 10_000_000), "/?view=loops")
   tab.type("Longest loop to look for", "{size - 1} exchanges")
-  expect headlines(tab).is_empty()
-  expect tab.is_visible("No loop of up to {size - 1} exchanges leaves a player richer for free.")
+  expect headlines(tab) == ["+1 Item 0 a round, without limit"]
+  expect not tab.is_visible("No free profit found")
   tab.type("Longest loop to look for", "{size} exchanges")
   expect headlines(tab) == ["+1 Item 0 a round, without limit"]
   expect not tab.is_visible("No free profit found")
+}
+
+test "one coin too many at the fifteenth of 200 tiers ends the all clear" {
+  set_time_limit(300s)
+  sound = open_game(crafting.tiers(200), "/?view=loops")
+  expect sound.is_visible("No loop leaves a player richer for free, at any length.")
+  tab = open_game(crafting.tiers(200, raised: [15]), "/?view=loops")
+  expect headlines(tab) == ["+1 Gold a round, without limit"] and tab.count(css(".step")) == 31
+  expect tab.is_visible("In this order, a player needs 150 Gold to start with.")
 }
 
 test "an all clear goes when another tab raises a price by one" {

@@ -124,3 +124,21 @@ pub fn Fraction.rounded_down(self) -> Int? {
 }
 
 pub fn Fraction.rounded_up(self) -> Int? { -(try @neg().rounded_down()) }
+
+// A fraction as plain data, which can pass between Wasm and the page.
+pub type Packed = numbers(Small, Small) | bytes(List<u8>, List<u8>)
+
+pub fn Fraction.packed(self) -> Packed {
+  match self {
+    :small(top, bottom) => :numbers(top, bottom)
+    :large(parts) => :bytes(parts.0.signed_bytes(), parts.1.signed_bytes())
+  }
+}
+
+pub fn Packed.unpacked(self) -> Fraction {
+  match self {
+    :numbers(top, bottom) => :small(top, bottom)
+    :bytes(top, bottom) =>
+      :large(Frozen.of((Integer.from_signed_bytes(top), Integer.from_signed_bytes(bottom))))
+  }
+}

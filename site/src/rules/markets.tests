@@ -81,3 +81,21 @@ fn with_items(count: Int, edit rng: random.Rng) -> Economy {
 
   game
 }
+
+// Hundreds of trades that each swap two items for two others, and lose a little. There's no loop,
+// but the fractions that would show it run to hundreds of digits.
+pub fn tangled() -> Economy {
+  var rng = random.new(1)
+  var game = with_items(60, edit rng)
+  worth = List.filled_by(60, _ => 10 + rng.below(90))
+  for id in 0..500 {
+    items = List.filled_by(4, quarter => 15 * ((quarter + id) % 4) + rng.below(15))
+    counts = List.filled_by(3, at => if at < 2 { 500 + rng.below(500) } else { 1 + rng.below(90) })
+    left = counts[0] * worth[items[0]] + counts[1] * worth[items[1]] - counts[2] * worth[items[2]]
+    lines: List<(ItemId, Amount)> =
+      List.filled_by(4, at => (ItemId(items[at]), counts.get(at) else left / worth[items[3]]))
+    game.put_exchange(trade(id, lines[..2], lines[2..]))
+  }
+
+  game
+}

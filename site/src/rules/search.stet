@@ -20,26 +20,6 @@ pub data Findings {
   searched: Int = 0,
 }
 
-// Whether the page may say "No free profit found".
-pub fn Findings.is_all_clear(self, economy: Economy, longest: Int) -> Bool {
-  claim result == (@rules_out_loops(longest) and economy.unlimited_gifts().size == 0)
-
-  // There's no all clear while a player can take a free reward without end.
-  claim if result {
-    every it in economy.exchanges {
-      it.kind != :reward or it.pays.size > 0 or it.daily_limit is not none
-    }
-  }
-
-  @rules_out_loops(longest) and economy.unlimited_gifts().is_empty()
-}
-
-pub fn Findings.rules_out_loops(self, longest: Int) -> Bool {
-  claim result == (@searched >= longest and @plans.size + @too_large.size == 0)
-
-  @is_complete(longest) and @plans.is_empty() and @too_large.is_empty()
-}
-
 pub fn Findings.is_complete(self, longest: Int) -> Bool { @searched >= longest }
 
 // Positions in the Graph's exchanges, in rising order.
@@ -59,8 +39,8 @@ pub fn candidates(economy: Economy) -> List<Exchange> {
 fn Graph.new(economy: Economy) -> Graph {
   claim every node in result.nodes { economy.exchanges.has(node.exchange) }
 
-  nodes = candidates(economy)
-    .map(it => Node { exchange: it, costs: it.costs(), products: it.products() })
+  nodes =
+    candidates(economy).map(it => Node { exchange: it, costs: it.costs(), products: it.products() })
   var makers = Map<ItemId, List<Int>>(), spenders = Map<ItemId, List<Int>>()
   for at, node in nodes {
     for item in node.products { makers.get_or_insert(item, []).push(at) }

@@ -142,7 +142,6 @@ test "at every length, the search finds just the model's loops in a nearly fair 
       findings = find_loops(game, longest)
       expect (seed, reported(findings)) == (seed, expected.filter(ids => ids.size <= longest))
       expect findings.searched == longest
-      expect findings.is_all_clear(game, longest) == expected.all(ids => ids.size > longest)
 
       // Everyday amounts get a loop with its replay, and not just a warning.
       expect findings.too_large.all(

@@ -2,7 +2,7 @@
 // corners, it suits hundreds of exchanges, each of which names only a few items.
 //
 // The arithmetic is exact, so a margin of one coin in ten million is never rounded away.
-import ./fraction { Fraction, one, zero }
+import ./fraction { Fraction, Packed, one, zero }
 
 // Some of the counts, by their positions, each with its weight.
 pub type Weights = List<(Int, Int)>
@@ -19,14 +19,25 @@ pub fn sparse(weights: [Int]) -> Weights {
 // The weighted counts and the constant have to add up to zero or more.
 pub data Condition { weights: Weights, constant: Int = 0 }
 
-pub type Outcome =
+pub type Outcome = OutcomeIn<Fraction>
+
+pub type OutcomeIn<Number> =
   // A price is what the first goal would gain from one more in a condition's constant. The prices
   // only mean that if no constant is negative.
-  | best(counts: List<Fraction>, prices: List<Fraction>)
+  | best(counts: List<Number>, prices: List<Number>)
   // The counts can go on for ever in this direction, which raises a goal.
-  | endless(direction: List<Fraction>)
+  | endless(direction: List<Number>)
   | impossible
   | gave_up
+
+fn converted<From, To>(outcome: OutcomeIn<From>, convert: fn(From) -> To) -> OutcomeIn<To> {
+  match outcome {
+    :best(counts, prices) => :best(counts.map(convert), prices.map(convert))
+    :endless(direction) => :endless(direction.map(convert))
+    :impossible => :impossible
+    :gave_up => :gave_up
+  }
+}
 
 // How much work is left to do, counted in sums of small fractions.
 pub data Budget { left: Int }
@@ -77,6 +88,28 @@ type Tableau { rows: List<Row>, goals: List<Row>, settled: List<Row> = [], varia
 // Raises the first goal as far as it goes, then the second without lowering the first, and so on.
 // No count is negative.
 pub fn maximize(
+  size: Int,
+  conditions: [Condition],
+  goals: [Weights],
+  edit budget: Budget,
+) -> Outcome {
+  (outcome, left) = maximize_as_wasm(size, conditions, goals, budget)
+  budget = left
+  converted(outcome, it => it.unpacked())
+}
+
+// The page runs this as Wasm, which is several times quicker. Only plain data goes in and out.
+export fn maximize_as_wasm(
+  size: Int,
+  conditions: [Condition],
+  goals: [Weights],
+  take budget: Budget,
+) -> (OutcomeIn<Packed>, Budget) {
+  outcome = best_outcome(size, conditions, goals, edit budget)
+  (converted(outcome, it => it.packed()), budget)
+}
+
+fn best_outcome(
   size: Int,
   conditions: [Condition],
   goals: [Weights],

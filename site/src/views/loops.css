@@ -11,7 +11,7 @@
 }
 
 h1, p { margin: 0; }
-.length { margin-bottom: 0.4rem; }
+.longer { margin-bottom: 0.4rem; font-size: 0.85rem; }
 
 .loop {
   display: grid;

@@ -21,6 +21,12 @@ pub view Loops() {
           for size in 2..=project.max_length { <option value="{size}">"{size} exchanges"</option> }
         </select>
       </label>
+      <p class="muted longer">
+        "The whole game is checked for longer loops too."
+        if audit.last_findings.plans.size + audit.last_findings.too_large.size > 0 {
+          " Those that share a listed loop's payout may be left out, so closing one may reveal another."
+        }
+      </p>
       if not audit.is_searching { <Caveats/> }
       if not audit.unlimited_gifts.is_empty() { <UnlimitedGifts/> }
       for i, plan in audit.last_findings.plans key i { <LoopButton plan={plan}/> }
@@ -33,11 +39,11 @@ pub view Loops() {
       <div class="empty all-clear">
         <Icon name={icons.shield_check}/>
         <h2>"No free profit found"</h2>
-        <p>"No loop of up to {project.longest} exchanges leaves a player richer for free."</p>
+        <p>"No loop leaves a player richer for free, at any length."</p>
       </div>
     } else if audit.has_no_loop {
       <p class="empty">
-        "No loop of up to {project.longest} exchanges was found, but a free reward with no limit can still make a player as rich as they like."
+        "No loop of any length was found, but a free reward with no limit can still make a player as rich as they like."
       </p>
     }
   </main>

@@ -1,5 +1,6 @@
 import test_tabs { css, open_tab }
 import ../reading { finish_search, headlines, open_game, totals }
+import ../rules/crafting
 import ../rules/exchange { Exchange }
 import ../rules/helpers { coal, economy_of, free_reward, gold, ingot, ore, trade }
 
@@ -28,18 +29,42 @@ test "a loop's replay gives the same figures in the tally" {
   expect tab.texts(css(".outcome b")) == ["Free profit."]
 }
 
-test "a shorter search leaves out the longer loops" {
+test "the shortest search still lists the sample's three loops" {
   tab = open_tab("/?view=loops")
-  tab.type("Longest loop to look for", "3 exchanges")
-  expect headlines(tab) == ["+6 Gold a day", "+280 Gold a day"]
+  tab.type("Longest loop to look for", "2 exchanges")
+  expect headlines(tab) == ["+30 Gold a round, without limit", "+6 Gold a day", "+280 Gold a day"]
+  expect tab.has_text(css(".found"), "closing one may reveal another")
 }
 
-test "a sound economy gets an all clear that says how far it was searched" {
+test "a sword's eleven steps are a loop, and its fix brings an all clear at any length" {
+  tab = open_game(crafting.sword_game(), "/")
+  expect tab.count(css(".way:has(.danger)")) == 5
+  tab.click("Loop through Sell Sword")
+  expect headlines(tab) == ["+5 Gold a round, without limit"] and tab.count(css(".step")) == 11
+  expect tab.is_visible("In this order, a player needs 75 Gold to start with.")
+  expect tab.texts(css(".fixes p")).has("Give 75 Gold, not 80.")
+  tab.click("Replay in the tally")
+  expect totals(tab)[0] == "Gold 75 80 +5" and tab.texts(css(".outcome b")) == ["Free profit."]
+  tab.back()
+  finish_search(tab)
+  tab.click("Apply to Sell Sword")
+  expect headlines(tab).is_empty()
+  expect tab.is_visible("No loop leaves a player richer for free, at any length.")
+  expect not tab.has_text(css(".found"), "closing one may reveal another")
+}
+
+test "two long loops that share seven steps are both listed" {
+  tab = open_game(crafting.shield_game(), "/?view=loops")
+  expect headlines(tab) == ["+7 Gold a round, without limit", "+15 Gold a day"]
+  expect tab.texts(css(".loop .badge")) == ["Uses the update", "Already live"]
+  expect tab.count(css(".step")) == 9
+}
+
+test "a sound economy gets an all clear at any length" {
   tab = open_game(economy_of([trade(1, [(gold, 2)], [(ore, 1)])]), "/?view=loops")
-  expect tab.is_visible("No loop of up to 6 exchanges leaves a player richer for free.")
+  expect tab.is_visible("No loop leaves a player richer for free, at any length.")
   tab.click("Explore")
-  expect tab.texts(css(".summary a"))
-    == ["No free profit in loops of up to 6 exchanges", "5 items are dead ends"]
+  expect tab.texts(css(".summary a")) == ["No free profit at any length", "5 items are dead ends"]
 }
 
 test "a slow loop gives its days, and says when it shares its limit" {
@@ -228,7 +253,7 @@ test "a free reward with no limit is named, and holds back the all clear on both
   ad = Exchange { ..free_reward(1, [(ore, 5)]), name: "Watch an ad" }
   tab = open_game(economy_of([ad, trade(2, [(ore, 10)], [(gold, 500)])]), "/?item=1")
   expect tab.texts(css(".summary a"))[..2]
-    == ["No loop of up to 6 exchanges was found", "1 free reward has no daily limit"]
+    == ["No loop of any length was found", "1 free reward has no daily limit"]
   expect tab.count(css(".summary .sound")) == 0
   tab.click("Follow Watch an ad")
   expect tab.texts(css(".outcome b")) == ["Ahead,"]
@@ -242,8 +267,7 @@ test "a free reward with no limit is named, and holds back the all clear on both
   finish_search(tab)
   expect tab.count(css(".gifts")) == 0 and tab.is_visible("No free profit found")
   tab.click("Explore")
-  expect tab.texts(css(".summary a"))
-    == ["No free profit in loops of up to 6 exchanges", "4 items are dead ends"]
+  expect tab.texts(css(".summary a")) == ["No free profit at any length", "4 items are dead ends"]
 }
 
 test "beside any loops, only the rewards with no price and no limit are counted" {

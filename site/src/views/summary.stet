@@ -2,7 +2,6 @@
 import icons { Icon }
 import ../audit
 import ../place
-import ../project
 
 pub view Summary() {
   live loops = audit.findings.plans.size
@@ -20,9 +19,9 @@ pub view Summary() {
         } else if audit.is_searching {
           "Searching for loops…"
         } else if audit.is_all_clear {
-          "No free profit in loops of up to {project.longest} exchanges"
+          "No free profit at any length"
         } else if audit.has_no_loop {
-          "No loop of up to {project.longest} exchanges was found"
+          "No loop of any length was found"
         } else {
           "Some loops couldn't be checked"
         }

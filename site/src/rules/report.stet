@@ -1,0 +1,79 @@
+// All that the page says about free profit: the short loops, and what the whole game's check adds.
+import ./economy { Economy }
+import ./exchange { Exchange, ExchangeId }
+import ./long_search
+import ./planning { Plan }
+import ./prices { Clearance, has_no_free_profit }
+import ./search { Effort }
+
+pub data Report {
+  plans: List<Plan> = [],
+  // These groups would profit, but no round was found that's small enough to replay.
+  too_large: List<List<Exchange>> = [],
+  // Every loop of up to this many exchanges has been looked for.
+  searched: Int = 0,
+  // So has every loop of the chosen length, and any that's left out uses a listed loop's payout.
+  is_complete: Bool = false,
+  clearance: Clearance? = none,
+}
+
+// Whether the page may say "No free profit found".
+pub fn Report.is_all_clear(self, economy: Economy) -> Bool {
+  claim result == (@rules_out_loops(economy) and economy.unlimited_gifts().size == 0)
+
+  // There's no all clear while any exchanges, however many, can make a free profit.
+  claim if result { has_no_free_profit(economy.exchanges) }
+
+  // Nor while a player can take a free reward without end.
+  claim if result {
+    every it in economy.exchanges {
+      it.kind != :reward or it.pays.size > 0 or it.daily_limit is not none
+    }
+  }
+
+  @rules_out_loops(economy) and economy.unlimited_gifts().is_empty()
+}
+
+pub fn Report.rules_out_loops(self, economy: Economy) -> Bool {
+  claim result
+    == (@clearance is some(it)
+      and it.exchanges == economy.exchanges
+      and @plans.size + @too_large.size == 0)
+
+  @clearance is some(it)
+    and it.exchanges == economy.exchanges
+    and @plans.is_empty()
+    and @too_large.is_empty()
+}
+
+// Loops that nothing limits come first, and then the shorter ones. The long loops don't depend on
+// `longest`, so that choosing a longer search never finds less.
+pub fn check(economy: Economy, longest: Int, effort: Effort = Effort {}) -> Report {
+  // A loop is replayed with the prices and limits that were entered.
+  claim every it in result.plans { it.found.is_made_of(economy.exchanges) }
+
+  long = long_search.find_loops(economy, effort: effort)
+  if long.clearance is some(clearance) {
+    return Report { searched: longest, is_complete: true, clearance }
+  }
+
+  short = search.find_loops(economy, longest, effort: effort)
+  known = short.plans.map(it => it.found.ids()) + short.too_large.map(group => ids_of(group))
+  var plans = long.plans.filter(it => not known.has(it.found.ids()))
+  var too_large = long.too_large.filter(group => not known.has(ids_of(group)))
+  room = effort.max_loops - known.size
+  is_complete =
+    short.is_complete(longest) and long.is_settled and plans.size + too_large.size <= room
+  plans.truncate(room)
+  too_large.truncate(room - plans.size)
+  Report {
+    plans: (short.plans + plans).sorted_by(
+      it => (it.found.pace is not :endless, it.found.steps.size)
+    ),
+    too_large: short.too_large + too_large,
+    searched: short.searched,
+    is_complete,
+  }
+}
+
+fn ids_of(group: [Exchange]) -> List<ExchangeId> { group.map(it => it.id).sorted() }
