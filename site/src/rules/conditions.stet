@@ -135,7 +135,5 @@ pub fn Conditions.best_whole(self, scores: [Int], max_tries: Int) -> Best {
 }
 
 fn bound_of(counts: [Fraction], scores: [Int]) -> Int {
-  var score = fraction.zero
-  for axis, weight in scores { score = score.add(counts[axis].mul(Fraction.of(weight))) }
-  score.rounded_down() else panic("the region is too large")
+  fraction.weighed(counts, scores).rounded_down() else panic("the region is too large")
 }

@@ -1,6 +1,9 @@
 // The smallest changes of price that would close a loop.
+import ./balances
 import ./exchange { Amount, Bag, Exchange, ItemId, max_amount }
+import ./fraction
 import ./planning { Plan, can_profit }
+import ./simplex { Budget, Condition }
 
 pub type Lever = charge_more | give_less
 
@@ -92,12 +95,17 @@ fn smallest(others: [Exchange], exchange: Exchange, lever: Lever, item: ItemId) 
     return none
   }
 
+  // A long loop has no time for two dozen tries a step, so the likeliest amounts go first.
+  step = if lever == :charge_more { 1 } else { -1 }
+  even = from + step * surplus(others, exchange, item)
+  likeliest = [even, even + step, even - step]
   while (open - closed).abs() > 1 {
     invariant if lever == :charge_more { from <= open < closed } else { closed < open <= from }
     invariant not can_profit(others + [repriced(exchange, lever, item, closed)])
     invariant open == from or can_profit(others + [repriced(exchange, lever, item, open)])
 
-    middle = (open + closed) / 2
+    middle = likeliest.first_where(it => min(open, closed) < it < max(open, closed))
+      else (open + closed) / 2
     if can_profit(others + [repriced(copy exchange, lever, item, middle)]) {
       open = middle
     } else {
@@ -106,6 +114,16 @@ fn smallest(others: [Exchange], exchange: Exchange, lever: Lever, item: ItemId) 
   }
 
   Fix { exchange: repriced(exchange, lever, item, closed), lever, item, from, to: closed }
+}
+
+// How much of the item the loop can have left over for each batch of this exchange, rounded down.
+// That's about how much worse the deal has to get. It's only a guess, so 0 will do for no answer.
+fn surplus(others: [Exchange], exchange: Exchange, item: ItemId) -> Int {
+  var budget = Budget.unlimited()
+  one_batch = Condition { weights: [(others.size, -1)], constant: 1 }
+  group = others + [exchange]
+  :best(counts, _) = balances.most_of(item, group, [one_batch], edit budget) else return 0
+  min(fraction.weighed(counts, planning.changes(group, item)).rounded_down() else 0, max_amount)
 }
 
 fn repriced(take exchange: Exchange, lever: Lever, item: ItemId, amount: Amount) -> Exchange {

@@ -1,4 +1,6 @@
+import ./crafting
 import ./helpers { coal, gold, hammer, ore, trade }
+import ./long_search
 import ./markets
 import ./model
 import ./search
@@ -71,4 +73,27 @@ test "a step whose usual price can't close the loop gets a fix to another of its
   // Nor can this charge more, or give less of its prize.
   expect fixes_for([trade(1, [(gold, 10_000_000)], [(gold, 10_000_000), (ore, 1)])])
     == [(:give_less, gold, 9_999_999)]
+}
+
+test "the fixes of a long loop close it too, and one less leaves it open" {
+  set_time_limit(5m)
+  var checked = 0
+  for seed in 0..8 {
+    for plan in long_search.find_loops(crafting.workshop(seed, 45, overpriced: 2)).plans {
+      if not plan.is_long() { continue }
+      group = plan.found.steps.map(step => step.exchange)
+      fixes = suggest(plan)
+      for at, entered in group {
+        offered = fixes.first_where(it => it.exchange.id == entered.id)
+        expect (offered is not none) == could_be_fixed(group, at)
+        fix = offered else continue
+        one_less = if fix.lever == :give_less { fix.to + 1 } else { fix.to - 1 }
+        expect not is_open_at(group, at, fix.lever, fix.item, fix.to)
+        expect is_open_at(group, at, fix.lever, fix.item, one_less)
+        checked += 1
+      }
+    }
+  }
+
+  expect checked >= 50
 }

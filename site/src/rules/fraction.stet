@@ -96,6 +96,13 @@ pub fn Fraction.weight(self) -> Int {
   10 + (parts.0.magnitude.bit_length() + parts.1.magnitude.bit_length()) / 4
 }
 
+// The sum of the fractions, each times its weight.
+pub fn weighed(fractions: [Fraction], weights: [Int]) -> Fraction {
+  var sum = zero
+  for at, weight in weights { sum = sum.add(fractions[at].mul(Fraction.of(weight))) }
+  sum
+}
+
 // The fractions as numerators over their least common denominator.
 pub fn over_one_denominator(fractions: [Fraction]) -> (List<Integer>, Integer) {
   var common = Integer.from_int(1)

@@ -18,6 +18,9 @@ fn Plan.of(found: Loop, prize: ItemId, may_pay_more: Bool) -> Plan {
   Plan { found, prize, may_pay_more, average: higher_average(found, prize) }
 }
 
+// Whether it has more steps than the search for short loops can ever reach.
+pub fn Plan.is_long(self) -> Bool { @found.steps.size > region.max_listed_size }
+
 pub fn changes(group: [Exchange], item: ItemId) -> List<Int> { group.map(it => it.change(item)) }
 
 pub fn items_of(group: [Exchange]) -> List<ItemId> {

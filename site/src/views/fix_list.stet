@@ -1,5 +1,6 @@
 // The changes that would close a loop, each with a button that makes it.
 import widgets/toasts
+import worker
 import ../audit
 import ../project
 import ../rules/fixes { Fix }
@@ -19,13 +20,34 @@ fn apply(fix: Fix, click: PointerEvent) {
 }
 
 pub view FixList(plan: Plan) {
-  live suggested = fixes.suggest(plan)
+  if plan.is_long() { <SlowFixes plan={plan}/> } else { <Fixes suggested={fixes.suggest(plan)}/> }
+}
 
-  if not @suggested.is_empty() {
+// A long loop's fixes can take seconds, so they're worked out on another core.
+view SlowFixes(plan: Plan) {
+  var last_answer: (Plan, List<Fix>)? = none
+
+  task look {
+    restart on plan
+
+    asked = copy plan
+    found = await worker.run(() => fixes.suggest(asked))
+    @last_answer = (asked, found else fixes.suggest(asked))
+  }
+
+  if @last_answer is some((asked, found)) and asked == plan {
+    <Fixes suggested={found}/>
+  } else {
+    <p class="fixes" aria-busy="true">"Looking for changes that would close it…"</p>
+  }
+}
+
+view Fixes(suggested: [Fix]) {
+  if not suggested.is_empty() {
     <section class="fixes">
       <h3 class="eyebrow muted">"Any one of these would close it"</h3>
       <ul tabindex="-1">
-        for fix in @suggested key fix.exchange.id {
+        for fix in suggested key fix.exchange.id {
           verb = if fix.lever == :charge_more { "Charge" } else { "Give" }
           <li>
             <b>{fix.exchange.name}</b>
