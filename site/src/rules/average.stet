@@ -61,7 +61,8 @@ fn net_of(runs: [Run], item: ItemId) -> Integer {
   for at, run in runs {
     invariant net.value() == net_in(runs[..at], item)
 
-    net = net.add(run.batches.mul_int(run.exchange.change(item)))
+    change = run.exchange.change(item)
+    if change != 0 { net = net.add(run.batches.mul_int(change)) }
   }
 
   net
