@@ -1,6 +1,6 @@
 // The changes that would close a loop, each with a button that makes it.
-import widgets/toasts
 import worker
+import widgets/toasts
 import ../audit
 import ../project
 import ../rules/fixes { Fix }

@@ -16,15 +16,17 @@ hgroup .average { display: block; margin-top: 0.4rem; }
 .steps li::before {
   display: grid;
   place-items: center;
-  width: 1.7rem;
+  min-width: 1.7rem;
   height: 1.7rem;
   border: 1.5px solid var(--gold);
-  border-radius: 50%;
+  border-radius: 1rem;
   font-weight: 700;
   content: counter(step);
   counter-increment: step;
 }
 
 @container (min-width: 50rem) {
-  .parts { grid-template-columns: minmax(0, 4fr) minmax(0, 3fr); }
+  .parts:not(.long), .long .replay { grid-template-columns: minmax(0, 4fr) minmax(0, 3fr); }
+  .long .replay { display: grid; align-items: start; column-gap: 2rem; }
+  .long .replay > h3 { grid-column: 1 / -1; }
 }

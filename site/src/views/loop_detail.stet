@@ -63,9 +63,10 @@ pub view LoopDetail(plan: Plan) {
         <Icon name={icons.footprints}/>"Replay in the tally"
       </button>
     </header>
-    <div class="parts">
-      <Ring key={plan.found.ids()} plan={plan}/>
-      <section class="stack">
+    <div class="parts" class.long={plan.is_long()}>
+      // A ring has no room for more steps' names, least of all on a phone.
+      if not plan.is_long() { <Ring key={plan.found.ids()} plan={plan}/> }
+      <section class="stack replay">
         <h3 class="eyebrow muted">"The replay"</h3>
         <ol class="steps">
           for step in plan.found.steps key step.exchange.id {
@@ -81,13 +82,15 @@ pub view LoopDetail(plan: Plan) {
             </li>
           }
         </ol>
-        <Totals steps={plan.found.steps}/>
-        <SharedLimits plan={plan}/>
-        if plan.found.steps.any(step => step.exchange.pays.is_empty()) {
-          <p class="alert">
-            "This costs nothing. Give it a price, or make it a reward with a daily limit if it's meant to be free."
-          </p>
-        }
+        <div class="stack">
+          <Totals steps={plan.found.steps}/>
+          <SharedLimits plan={plan}/>
+          if plan.found.steps.any(step => step.exchange.pays.is_empty()) {
+            <p class="alert">
+              "This costs nothing. Give it a price, or make it a reward with a daily limit if it's meant to be free."
+            </p>
+          }
+        </div>
       </section>
       <SmallestRound plan={plan}/>
       <FixList plan={plan}/>
@@ -96,9 +99,9 @@ pub view LoopDetail(plan: Plan) {
 }
 
 view SharedLimits(plan: Plan) {
+  live loops = audit.last_findings.plans.map(it => it.found.ids())
   live shared = plan.found.steps.filter(step => {
-    step.exchange.daily_limit is not none
-      and audit.last_findings.plans.count(it => it.found.ids().has(step.exchange.id)) > 1
+    step.exchange.daily_limit is not none and @loops.count(ids => ids.has(step.exchange.id)) > 1
   })
 
   if not @shared.is_empty() {

@@ -32,6 +32,8 @@ h1, p { margin: 0; }
 .loop:hover { border-color: var(--gold); }
 .loop[aria-pressed="true"] { border-color: var(--gold); box-shadow: 0 0 0 1px var(--gold); }
 
+.unplayed { max-height: 16rem; overflow-y: auto; }
+
 .gifts { display: grid; gap: 0.5rem; overflow-wrap: anywhere; }
 .gifts ul { display: grid; gap: 0.5rem; max-height: 12rem; margin: 0; padding: 0; overflow-y: auto; list-style: none; }
 .gifts li { margin: 0; }

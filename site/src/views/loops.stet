@@ -72,10 +72,17 @@ view Caveats() {
     </p>
   }
   for i, group in audit.findings.too_large key i {
-    <p class="alert warning">
+    <p class="alert warning unplayed">
       "Check {listed(group.map(it => it.name))}. Their rates add up to a profit, but no round was found that's small enough to replay."
     </p>
   }
+}
+
+// A long loop is told from the others by where it ends.
+fn route(plan: Plan) -> Text {
+  names = plan.found.steps.map(step => step.exchange.name)
+  if not plan.is_long() { return names.join(" → ") }
+  "{names.size} exchanges: {names[0]} → … → {names[names.size - 3..].join(" → ")}"
 }
 
 view LoopButton(plan: Plan) {
@@ -90,7 +97,7 @@ view LoopButton(plan: Plan) {
   >
     <b>{headline(plan)}</b>
     <LongRun plan={plan}/>
-    <span class="muted">{plan.found.steps.map(step => step.exchange.name).join(" → ")}</span>
+    <span class="muted">{route(plan)}</span>
     <Origin plan={plan}/>
   </button>
 }

@@ -285,3 +285,17 @@ test "beside any loops, only the rewards with no price and no limit are counted"
   expect headlines(tab) == ["+1 Coal a round, without limit"]
   expect tab.texts(css(".gifts .row b")) == ["Trade 1", "Trade 5"]
 }
+
+test "a loop of 30 steps is a numbered list, with its average and smallest round, and fits a phone" {
+  set_time_limit(120s)
+  tab = open_game(crafting.bundled_chain(14, 26, 100), "/?view=loops")
+  tab.resize(360, 740)
+  expect headlines(tab) == ["+196 Gold a day"] and tab.count(css(".ring")) == 0
+  expect tab.texts(css(".loop .muted")) == ["30 exchanges: Start → … → Buy 14 → Make 14 → Sell"]
+  expect tab.texts(css(".average strong")) == List.filled(2, "200 Gold a day")
+  expect tab.texts(css(".step"))[27..] == ["14 × Buy 14", "98 × Make 14", "98 × Sell"]
+  expect tab.texts(css(".smallest p"))
+    == ["These batches, for +14 Gold. A player needs 168 Gold to start with."]
+  expect tab.texts(css(".smallest li"))[27..] == ["1 × Buy 14", "7 × Make 14", "7 × Sell"]
+  expect tab.count(css(".fixes li")) == 30 and not tab.overflows_horizontally(css("html"))
+}
