@@ -10,7 +10,7 @@ pub type Average { pub readonly gain: Integer, pub readonly days: Integer }
 // An exchange, and how often it's done over all of the days.
 pub data Run { exchange: Exchange, batches: Integer }
 
-spec fn net_in(runs: [Run], item: ItemId) -> Int {
+pub spec fn net_in(runs: [Run], item: ItemId) -> Int {
   runs.sum(
     run => run.batches.value()
       * ((run.exchange.gets.get(item) else 0) - (run.exchange.pays.get(item) else 0))
@@ -18,7 +18,7 @@ spec fn net_in(runs: [Run], item: ItemId) -> Int {
 }
 
 // The runs keep within the limits of that many days, and end with less of nothing.
-spec fn can_be_kept_up(runs: [Run], days: Int) -> Bool {
+pub spec fn can_be_kept_up(runs: [Run], days: Int) -> Bool {
   days > 0
     and (every run in runs { run.batches.value() >= 0 })
     and (every run in runs {
