@@ -95,6 +95,12 @@ fn higher_average(found: Loop, prize: ItemId) -> Average? {
   if best.is_above(total_of(found.steps, prize).net(), round_days) { some(best) } else { none }
 }
 
+// The batches of a round that gains the prize and loses nothing, if one fits in the tally.
+pub fn round_for(group: [Exchange], prize: ItemId) -> List<Int>? {
+  if group.size > max_stops { return none }
+  one_round(lossless(group).cut(changes(group, prize), 1), group)
+}
+
 // The neatest round uses up all that it makes. If bundle sizes that don't divide each other make
 // that one enormous, the round with the fewest batches will do.
 fn one_round(region: Region, group: [Exchange]) -> List<Int>? {
@@ -153,6 +159,13 @@ fn replay(group: [Exchange], counts: [Int], ranking: [ItemId]) -> Loop? {
   }
 
   Loop.check(in_playing_order(steps, ranking))
+}
+
+pub fn playing_order(group: [Exchange], ranking: [ItemId]) -> List<Exchange> {
+  claim every it in result { group.has(it) }
+
+  steps = group.map(exchange => Step { exchange, batches: 1 })
+  in_playing_order(steps, ranking).map(step => step.exchange)
 }
 
 // A player starts with the best ranked item that the loop spends, which is usually its currency.
