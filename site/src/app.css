@@ -25,6 +25,10 @@
   .count { position: absolute; top: 0.15rem; left: 57%; }
 }
 
-@media (48rem <= width < 66rem) {
+@media (48rem <= width < 74rem) {
   .brand span { position: absolute; clip-path: inset(50%); }
+}
+
+@media (48rem <= width < 58rem) {
+  nav :global(svg) { display: none; }
 }

@@ -11,6 +11,7 @@ import ./views/catalog { Catalog }
 import ./views/dead_end_lists { DeadEnds }
 import ./views/exchange_form { ExchangeDialog }
 import ./views/explorer { Explorer }
+import ./views/income { IncomeScreen }
 import ./views/item_form { ItemDialog }
 import ./views/loops { Loops }
 import ./views/toolbar { Toolbar }
@@ -31,6 +32,7 @@ view Page() {
     match place.screen {
       :explore => <Explorer/>
       :loops => <Loops/>
+      :income => <IncomeScreen/>
       :dead_ends => <DeadEnds/>
       :exchanges => <Catalog/>
     }
@@ -57,6 +59,7 @@ view UnreadableWarning() {
 table drawing_of(screen: Screen) -> icons.Drawing {
   :explore   => icons.compass
   :loops     => icons.refresh_cw
+  :income    => icons.coins
   :dead_ends => icons.signpost
   :exchanges => icons.scroll_text
 }

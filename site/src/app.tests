@@ -70,10 +70,21 @@ test "every screen fits a phone, where the tally's changes stay in view" {
   tab.click("Follow Daily login")
   tab.click("Follow Daily login")
   expect tab.texts(css(".strip > *")) == ["Over 2 days", "🪙 +200", "⚡ +60"]
-  for screen in ["Free profit", "Dead ends", "Exchanges", "Explore"] {
+  for screen in ["Free profit", "Income", "Dead ends", "Exchanges", "Explore"] {
     tab.click(screen)
     finish_search(tab)
     expect not tab.overflows_horizontally(css("html"))
+  }
+}
+
+test "the top bar's five screens and its buttons fit a narrow window" {
+  set_time_limit(120s)
+  tab = open_tab("/")
+  finish_search(tab)
+  for width in [770, 930, 1190] {
+    tab.resize(width, 800)
+    (last, next) = (tab.bounding_box("Exchanges"), tab.bounding_box("Commands"))
+    expect last.x + last.width <= next.x and not tab.overflows_horizontally(css("html"))
   }
 }
 

@@ -3,9 +3,8 @@ import extra/sortable
 import widgets/toasts
 import ./place
 import ./project
-import ./rules/exchange { Exchange }
-import ./rules/planning { Plan }
-import ./rules/replay { Batches }
+import ./rules/exchange { Exchange, ItemId }
+import ./rules/replay { Batches, Step }
 import ./rules/trail { Trail }
 
 pub live steps = project.followed.steps(project.game)
@@ -42,7 +41,7 @@ pub fn reorder(move: sortable.Move<u16>) {
 
 pub fn clear() { project.change(it => it.trail = Trail {}) }
 
-pub fn replay_loop(plan: Plan) {
-  project.change(it => it.trail = Trail.of(plan.found.steps))
-  place.center(plan.prize)
+pub fn replay(round: [Step], prize: ItemId) {
+  project.change(it => it.trail = Trail.of(round))
+  place.center(prize)
 }

@@ -7,6 +7,7 @@ import ./rules/exchange { ItemId }
 pub table Screen | label: Str {
   explore        | "Explore"
   loops          | "Free profit"
+  income         | "Income"
   dead_ends      | "Dead ends"
   exchanges      | "Exchanges"
 }
@@ -21,6 +22,8 @@ pub live centered: Item? = project.game.items.first_where(item => Int(item.id) =
 
 pub fn item_link(id: ItemId) -> Href { "?item={Int(id)}" }
 
+pub fn income_link(id: ItemId) -> Href { "?view=income&item={Int(id)}" }
+
 pub fn screen_link(to: Screen) -> Href {
   if @asked_for is some(item) { "?view={to.name}&item={item}" } else { "?view={to.name}" }
 }
@@ -28,3 +31,5 @@ pub fn screen_link(to: Screen) -> Href {
 pub fn center(id: ItemId) {
   if @screen != :explore or @centered?.id != id { router.step(item_link(id)) }
 }
+
+pub fn show_income(id: ItemId) { router.step(income_link(id)) }

@@ -2,6 +2,7 @@
 // figures are exact, and can outgrow an Int.
 import big { Integer }
 import ./exchange { Exchange, ItemId }
+import ./replay { Step }
 
 // A player can gain this much every so many days.
 pub type Average { pub readonly gain: Integer, pub readonly days: Integer }
@@ -9,6 +10,10 @@ pub type Average { pub readonly gain: Integer, pub readonly days: Integer }
 
 // An exchange, and how often it's done over all of the days.
 pub data Run { exchange: Exchange, batches: Integer }
+
+pub fn Run.of(step: Step) -> Run {
+  Run { exchange: step.exchange, batches: Integer.from_int(step.batches) }
+}
 
 pub spec fn net_in(runs: [Run], item: ItemId) -> Int {
   runs.sum(

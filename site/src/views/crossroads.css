@@ -17,6 +17,8 @@
 .caption { padding-top: 0.6rem; }
 .caption h1 { margin: 0; font-size: 1.45rem; line-height: 1.1; overflow-wrap: anywhere; }
 
+.income { display: block; font-size: 0.85rem; }
+
 .coin {
   display: grid;
   place-items: center;

@@ -51,6 +51,9 @@ pub view Crossroads(item: Item) {
         >
           <Icon name={icons.pencil}/>
         </button>
+        <a class="income" href={place.income_link(item.id)} aria-label="Income of {item.name}">
+          "Income"
+        </a>
       </div>
     </div>
     <Ways item={item} side={:sources} exchanges={@sources} middle={@middle}/>

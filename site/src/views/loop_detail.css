@@ -8,23 +8,6 @@ hgroup .average { display: block; margin-top: 0.4rem; }
 .parts { display: grid; grid-template-columns: minmax(0, 1fr); gap: 1.25rem 2rem; margin-top: 1.25rem; }
 .stack { --gap: 0.7rem; }
 
-.steps { display: grid; gap: 0.7rem; margin: 0; padding: 0; list-style: none; counter-reset: step; }
-.steps li { display: flex; align-items: center; gap: 0.75rem; margin: 0; }
-.steps li > div { flex: 1; min-width: 0; overflow-wrap: anywhere; }
-.steps .row { --gap: 0.4rem; }
-
-.steps li::before {
-  display: grid;
-  place-items: center;
-  min-width: 1.7rem;
-  height: 1.7rem;
-  border: 1.5px solid var(--gold);
-  border-radius: 1rem;
-  font-weight: 700;
-  content: counter(step);
-  counter-increment: step;
-}
-
 @container (min-width: 50rem) {
   .parts:not(.long), .long .replay { grid-template-columns: minmax(0, 4fr) minmax(0, 3fr); }
   .long .replay { display: grid; align-items: start; column-gap: 2rem; }

@@ -2,13 +2,14 @@
 import icons { Icon }
 import ../audit
 import ../following
+import ../rules/average { Run }
 import ../rules/planning { Plan }
 import ../rules/profit { Pace }
-import ./chips { Tags, Terms, name_of }
-import ./exchange_form { EditButton }
+import ./chips { name_of }
 import ./fix_list { FixList }
 import ./ring { Ring }
 import ./smallest_round { SmallestRound }
+import ./step_list { StepList }
 import ./totals { Totals, gains_text }
 import ./words { listed, two_decimals }
 
@@ -59,7 +60,11 @@ pub view LoopDetail(plan: Plan) {
   <article class="detail" id="loop">
     <header class="row">
       <hgroup><h2>{headline(plan)}</h2><p>{explain_pace(plan)}</p><LongRun plan={plan}/></hgroup>
-      <button class="end" disabled={audit.is_searching} on.click={following.replay_loop(plan)}>
+      <button
+        class="end"
+        disabled={audit.is_searching}
+        on.click={following.replay(plan.found.steps, plan.prize)}
+      >
         <Icon name={icons.footprints}/>"Replay in the tally"
       </button>
     </header>
@@ -68,20 +73,7 @@ pub view LoopDetail(plan: Plan) {
       if not plan.is_long() { <Ring key={plan.found.ids()} plan={plan}/> }
       <section class="stack replay">
         <h3 class="eyebrow muted">"The replay"</h3>
-        <ol class="steps">
-          for step in plan.found.steps key step.exchange.id {
-            <li>
-              <div>
-                <div class="row">
-                  <b class="step">"{step.batches.with_commas()} × {step.exchange.name}"</b>
-                  <Tags exchange={step.exchange}/>
-                  <EditButton id={step.exchange.id}/>
-                </div>
-                <Terms exchange={step.exchange}/>
-              </div>
-            </li>
-          }
-        </ol>
+        <StepList runs={plan.found.steps.map(Run.of)}/>
         <div class="stack">
           <Totals steps={plan.found.steps}/>
           <SharedLimits plan={plan}/>

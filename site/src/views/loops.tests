@@ -51,6 +51,9 @@ test "a sword's eleven steps are a loop, and its fix brings an all clear at any 
   expect headlines(tab).is_empty()
   expect tab.is_visible("No loop leaves a player richer for free, at any length.")
   expect not tab.has_text(css(".found"), "closing one may reveal another")
+  tab.click("Income")
+  finish_search(tab)
+  expect tab.texts(css(".figure")) == ["0", "0", "0"]
 }
 
 test "two long loops that share seven steps are both listed" {

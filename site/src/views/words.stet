@@ -1,5 +1,6 @@
 // Wording that several screens share.
 import big { Integer }
+import ../rules/breakdown { PerDay }
 
 pub fn signed(number: Int) -> Text {
   sign = if number > 0 { "+" } else if number < 0 { "−" } else { "" }
@@ -23,6 +24,24 @@ pub fn two_decimals(hundredths: Integer) -> Text {
   if decimals == "00" { return with_commas(whole) }
   "{with_commas(whole)}.{decimals.strip_suffix("0") else decimals}"
 }
+
+// Writes an amount that's zero or more.
+pub fn per_day(amount: PerDay) -> Text {
+  if amount.sign == 0 { "0" } else { two_decimals(amount.hundredths) }
+}
+
+pub fn signed_per_day(amount: PerDay) -> Text {
+  if amount.sign == 0 { return "0" }
+  (sign, direction) = if amount.sign > 0 { ("+", "more") } else { ("−", "less") }
+  size = two_decimals(amount.hundredths)
+  if amount.hundredths.is_zero() { "{size} {direction}" } else { "{sign}{size}" }
+}
+
+expect [0, 1, -1, 1_005, -1_999].map(
+  n => signed_per_day(PerDay.of(Integer.from_int(n), Integer.from_int(1000)))
+) == ["0", "under 0.01 more", "under 0.01 less", "+1", "−1.99"]
+
+pub fn whole_number(count: Integer) -> Text { with_commas(count.decimal()) }
 
 fn with_commas(digits: Str) -> Text {
   if digits.size <= 3 { return digits }
