@@ -118,9 +118,11 @@ fn round_from(
   // Free rewards come first, so that a round needs no stake for what they give.
   kept = exchanges.filter(it => needed.any(other => other.id == it.id))
   group = planning.playing_order(kept.sorted_by(it => not it.is_gift()), ranking)
+  prove every it in group { exchanges.has(it) }
   batches = planning.round_for(group, item).map(round => round.map(Integer.from_int))
     else lowest_terms(over_one_denominator(group.map(it => shares[it.id])).0)
 
   runs = List.filled_by(group.size, at => Run { exchange: group[at], batches: batches[at] })
+  prove every run in runs { exchanges.has(run.exchange) }
   Round.check(runs.filter(run => not run.batches.is_zero()), item) else panic("a round is a profit")
 }

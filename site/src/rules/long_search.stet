@@ -25,6 +25,9 @@ pub fn find_loops(economy: Economy, effort: Effort = Effort {}) -> LongFindings 
   var findings = LongFindings {}, left = search.candidates(economy)
   var budget = Budget { left: effort.max_sums }
   loop {
+    invariant every it in left { economy.exchanges.has(it) and not it.is_gift() }
+    invariant every it in findings.plans { it.found.is_made_of(economy.exchanges) }
+
     count = findings.plans.size + findings.too_large.size
     direction = match most_profit(left, edit budget) {
       :endless(counts) => counts
@@ -38,6 +41,7 @@ pub fn find_loops(economy: Economy, effort: Effort = Effort {}) -> LongFindings 
     if count >= effort.max_loops { return findings }
     needed = loop_within(in_use(left, direction), edit budget) catch _ { return findings }
     group = left.filter(it => needed.any(other => other.id == it.id))
+    prove every it in group { economy.exchanges.has(it) }
     plan = planning.plan(group, ranking)
     prize = plan?.prize else first_gainable(group, ranking)
     if plan is some(found) { findings.plans.push(found) } else { findings.too_large.push(group) }
