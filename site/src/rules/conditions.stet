@@ -8,6 +8,7 @@ import ./simplex { Budget, Condition, Outcome, sparse }
 
 // Branch and bound stops after this much work, since a try takes longer in a longer loop.
 const max_work = 2_000_000
+const first_passes = 2_000
 
 pub type Conditions { conditions: List<Condition>, lows: List<Int>, highs: List<Int?> }
 
@@ -77,21 +78,25 @@ pub fn Conditions.best_fractions(self, scores: [Int]) -> (List<Integer>, Integer
   over_one_denominator(@best_corner(scores) else panic("the region is empty"))
 }
 
-// Counts that no whole point can go below, given that it's no lower than `counts`. When a condition
-// that only one count can raise falls short, only more of that count can help.
-pub fn least_counts(conditions: [Condition], take counts: List<Int>, max_passes: Int) -> List<Int> {
-  needs = conditions.filter_map(condition => {
+// Counts that no whole point can go below. When a condition that only one count can raise falls
+// short, only more of that count can help.
+pub fn Conditions.least_counts(self, max_passes: Int) -> List<Int> {
+  needs = @conditions.filter_map(condition => {
     [maker] = condition.weights.filter(((_, weight)) => weight > 0) else return none
     some((condition, maker))
   })
 
+  var counts = copy @lows
   for _ in 0..max_passes {
     var is_enough = true
     for (condition, (maker, weight)) in needs {
       shortfall = -spare(condition, counts)
       if shortfall <= 0 { continue }
-      if counts[maker] + shortfall.ceil_div(weight) > max_batches { return counts }
-      counts[maker] += shortfall.ceil_div(weight)
+
+      // One past the limit is enough to show that there's no whole point, and keeps the sums small.
+      too_many = (@highs[maker] else max_batches) + 1
+      counts[maker] = min(counts[maker] + shortfall.ceil_div(weight), too_many)
+      if counts[maker] == too_many { return counts }
       is_enough = false
     }
 
@@ -107,9 +112,10 @@ data Peak { region: Conditions, counts: List<Fraction>, bound: Int }
 pub fn Conditions.best_whole(self, scores: [Int], max_tries: Int) -> Best {
   var budget = Budget { left: max_work }
   var peaks = List<Peak>(), parts: List<Conditions> = [self]
-  for _ in 0..max_tries {
+  for tries in 0..max_tries {
     for edit region in parts {
-      region.lows = least_counts(region.conditions, region.lows, 2 * scores.size)
+      // Many passes at the start often show that a day is too short for any round.
+      region.lows = region.least_counts(if tries == 0 { first_passes } else { 2 * scores.size })
       match region.best(scores, edit budget) {
         :best(counts, _) => peaks.push(Peak { region, counts, bound: bound_of(counts, scores) })
         :impossible => {}

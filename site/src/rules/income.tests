@@ -90,3 +90,9 @@ test "running out of work gives no figure" {
   expect compare(crafting.shield_game(), gold, max_sums: 0)
     is Incomes { with_update: :unsettled, without_update: :unsettled }
 }
+
+test "a crafting game of 600 exchanges is settled with a tenth of the work allowed" {
+  set_time_limit(5m)
+  expect compare(crafting.workshop(2, 600, overpriced: 4), gold, max_sums: 2_500_000)
+    is Incomes { with_update: :capped(_), without_update: :capped(_) }
+}

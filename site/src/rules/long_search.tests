@@ -100,3 +100,11 @@ test "a search that runs out of work or of room isn't settled, and clears nothin
 
   expect find_loops(crafting.tiers(9), effort: Effort { max_sums: 0 }).clearance is none
 }
+
+test "a crafting game of 600 exchanges is settled with a tenth of the work allowed" {
+  set_time_limit(5m)
+  overpriced = each(0, 4)
+  game = crafting.workshop(2, 600, overpriced: overpriced)
+  findings = find_loops(game, effort: Effort { max_sums: Effort {}.max_sums / 10 })
+  expect findings.is_settled and findings.plans.size == overpriced
+}

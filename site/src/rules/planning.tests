@@ -96,20 +96,23 @@ test "bundles that never come out even still make a round" {
   expect summary(group) == "1×1 2×1 3×1, 0+1 1+18 2+28, endless"
 }
 
+fn everyday_ring(size: Int, edit rng: random.Rng) -> List<Exchange> {
+  var ring = List<Exchange>(), gold_each = 1.0
+  for id in 0..size - 1 {
+    (paid, got) = (200 + rng.below(200), 200 + rng.below(200))
+    ring.push(trade(id, [(ItemId(id), paid)], [(ItemId(id + 1), got)]))
+    gold_each *= F64(paid) / F64(got)
+  }
+
+  sale = (300.0 * gold_each + 2.0).floor().to_int_clamped(1, 10_000_000)
+  ring + [trade(size - 1, [(ItemId(size - 1), 300)], [(gold, sale)])]
+}
+
 test "a long ring of everyday bundles has a round, if its sale is a coin or two over the odds" {
   set_time_limit(5m)
   var rng = random.new(1)
   for _ in 0..20 {
-    var ring = List<Exchange>(), gold_each = 1.0
-    for id in 0..7 {
-      (paid, got) = (200 + rng.below(200), 200 + rng.below(200))
-      ring.push(trade(id, [(ItemId(id), paid)], [(ItemId(id + 1), got)]))
-      gold_each *= F64(paid) / F64(got)
-    }
-
-    sale = (300.0 * gold_each + 2.0).floor().to_int_clamped(1, 10_000_000)
-    ring.push(trade(7, [(ItemId(7), 300)], [(gold, sale)]))
-    expect plan(ring, ranking)?.prize == gold
+    expect plan(everyday_ring(8, edit rng), ranking)?.prize == gold
   }
 }
 
@@ -243,4 +246,12 @@ test "a loop has a plan only if its steps fit in the tally" {
   })
 
   expect (plan(ring, ranking) is not none) == (size == 500)
+}
+
+test "a ring of 30 everyday bundles has a round, if its sale is a coin or two over the odds" {
+  set_time_limit(5m)
+  var rng = random.new(1)
+  for _ in 0..10 {
+    expect plan(everyday_ring(30, edit rng), ranking)?.prize == gold
+  }
 }

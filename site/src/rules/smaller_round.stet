@@ -1,11 +1,10 @@
 // A plan's round is the neatest or the best paid, and may need a large stake. This finds the round
 // of the same loop that has the fewest batches.
-import ./conditions
+import ./conditions { Conditions }
 import ./exchange { Exchange, ItemId }
 import ./planning { Plan, changes, items_of, lossless }
 import ./profit { Loop }
 import ./replay { Batches, Step, gained_in, paid_in, total_of }
-import ./simplex { Condition, sparse }
 
 pub type SmallerRound = found(Loop) | no_round | unsettled
 
@@ -54,10 +53,10 @@ pub fn find(plan: Plan, max_passes: Int = 20_000) -> SmallerRound {
 
 // Counts that no round can go below. Without this start, a thin margin could seldom be settled.
 fn least_counts(group: [Exchange], prize: ItemId, max_passes: Int) -> List<Int> {
-  needs = items_of(group).map(item => Condition {
-    weights: sparse(changes(group, item)),
-    constant: if item == prize { -1 } else { 0 },
-  })
+  var needs = Conditions(group.size)
+  for item in items_of(group) {
+    needs = needs.cut(changes(group, item), if item == prize { 1 } else { 0 })
+  }
 
-  conditions.least_counts(needs, List.filled(group.size, 0), max_passes)
+  needs.least_counts(max_passes)
 }
