@@ -61,7 +61,8 @@ test "any item can be chosen, here or from the explorer, and each has its own ad
   expect lines(tab) == ["Watch an ad | 5 | +10 | 5 a day At its limit | Live"]
   choose(tab, "griffin")
   expect figures(tab) == ["2", "0", "+2"] and lines(tab).is_empty()
-  choose(tab, "Dragon shield")
+  tab.type("Choose an item", "dragon")
+  tab.click(css("[role=option]", text: "Dragon shield"))
   tab.reload()
   expect tab.value("Choose an item") == "Dragon shield" and figures(tab) == ["0", "0", "0"]
   tab.back()
