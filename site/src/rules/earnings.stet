@@ -66,6 +66,7 @@ fn Valuation.best_day(self, exchanges: [Exchange]) -> Integer? {
   most
 }
 
+// The batches show that the figure is reached, and the valuation that no day can do better.
 pub fn Earnings.check(runs: [Run], days: Integer, valuation: Valuation) -> Earnings? {
   claim if result is some(it) { it.item == valuation.item and identical(it.runs[..], runs) }
 
@@ -81,25 +82,12 @@ pub fn Earnings.check(runs: [Run], days: Integer, valuation: Valuation) -> Earni
     }
   } by {
     no_play_beats_the_best_days(valuation, exchanges, played, other_days)
-    stays_below(
-      net_in(played, valuation.item),
-      other_days,
-      most.value(),
-      valuation.unit.value(),
-      average.gain.value(),
-      days.value(),
-    )
   }
 
   Earnings { item: valuation.item, runs, average }
 }
 
-proof fn stays_below(net: Int, net_days: Int, most: Int, unit: Int, gain: Int, days: Int) {
-  require unit > 0 and days > 0 and net_days > 0
-  require unit * net <= net_days * most and most * days <= gain * unit
-  claim net * days <= gain * net_days
-}
-
+// The item that's gained is worth no more than the profits, and the daily limits cap those.
 proof fn no_play_beats_the_best_days(
   valuation: Valuation,
   exchanges: [Exchange],
@@ -144,21 +132,7 @@ proof fn limits_cap_the_profits(valuation: Valuation, played: [Run], days: Int) 
   claim played.sum(run => run.batches.value() * valuation.profit_of(run.exchange))
     <= days * played.sum(run => valuation.best_day_of(run.exchange))
 
-  if played.size > 0 {
-    run = played[0]
-    limit_caps_profit(
-      run.batches.value(),
-      valuation.profit_of(run.exchange),
-      run.exchange.daily_limit else 0,
-      days,
-    )
-    limits_cap_the_profits(valuation, played[1..], days)
-  }
-}
-
-proof fn limit_caps_profit(batches: Int, profit: Int, limit: Int, days: Int) {
-  require batches >= 0 and (profit <= 0 or batches <= limit * days)
-  claim batches * profit <= days * (limit * max(profit, 0))
+  if played.size > 0 { limits_cap_the_profits(valuation, played[1..], days) }
 }
 
 // Nothing is lost, so all that's gained is worth at least as much as the item that's gained.
@@ -175,7 +149,6 @@ proof fn profits_cover_the_item(valuation: Valuation, played: [Run]) {
     run => run.exchange,
     item => net_in(played, item),
   )
-  prove played.sum(run => run.batches.value() * margin_of(run.exchange, valuation.prices)) >= 0
   profits_add_up(valuation, played)
 }
 

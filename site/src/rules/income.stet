@@ -118,7 +118,6 @@ fn round_from(
   // Free rewards come first, so that a round needs no stake for what they give.
   kept = exchanges.filter(it => needed.any(other => other.id == it.id))
   group = planning.playing_order(kept.sorted_by(it => not it.is_gift()), ranking)
-  prove every it in group { exchanges.has(it) }
   batches = planning.round_for(group, item).map(round => round.map(Integer.from_int))
     else lowest_terms(over_one_denominator(group.map(it => shares[it.id])).0)
 

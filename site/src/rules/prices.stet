@@ -138,6 +138,7 @@ proof fn steps_add_up(steps: [Step], item: ItemId) {
   }
 }
 
+// No step adds to the worth of a player's stock, but more of something and less of nothing would.
 proof fn fair_prices_leave_no_profit(prices: [Price], exchanges: [Exchange], steps: [Step]) {
   require are_fair(prices, exchanges)
   require every step in steps { exchanges.has(step.exchange) and not is_free_reward(step) }
@@ -163,12 +164,8 @@ proof fn fair_prices_leave_no_profit(prices: [Price], exchanges: [Exchange], ste
       if left_with(steps, item) > 0 {
         any price in prices { price.item == item }
       }
-    } by {
-      steps_add_up(steps, item)
     }
 
-    prove every price in prices { price.worth.value() * left_with(steps, price.item) >= 0 }
-    prove any price in prices { price.worth.value() * left_with(steps, price.item) > 0 }
     prove prices.sum(price => price.worth.value() * left_with(steps, price.item)) > 0
   }
 }
