@@ -13,7 +13,8 @@ pub data Entry {
   kind: Kind = :recipe,
   pays: List<Line> = [Line { id: 0 }],
   gets: List<Line> = [Line { id: 0 }],
-  daily_limit: Amount? = none,
+  daily_limit: Amount? = none,  // This is put aside while it's once only.
+  is_once_only: Bool = false,
   is_new: Bool = true,
   // Until the designer sets the box herself, saving works out the mark.
   is_mark_chosen: Bool = false,
@@ -29,6 +30,7 @@ pub fn Entry.of(exchange: Exchange, economy: Economy) -> Entry {
     pays: lines_of(exchange.pays, economy),
     gets: lines_of(exchange.gets, economy),
     daily_limit: exchange.daily_limit,
+    is_once_only: exchange.is_once_only,
     is_new: exchange.is_new,
   }
 }
@@ -47,7 +49,10 @@ fn lines_of(bag: Bag, economy: Economy) -> List<Line> {
 spec fn opens_nothing(edited: Exchange, before: Exchange) -> Bool {
   (every item: ItemId { edited.change(item) <= before.change(item) })
     and (edited.is_gift() or not before.is_gift())
-    and if before.daily_limit is some(limit) { edited.daily_limit is some(now) and now <= limit }
+    and (edited.is_once_only or not before.is_once_only)
+    and if before.daily_limit is some(limit) {
+      edited.is_once_only or edited.daily_limit is some(now) and now <= limit
+    }
 }
 
 // Returns the economy with this exchange in it, and any items that are new.
@@ -114,7 +119,8 @@ fn Entry.as_exchange(self, edit economy: Economy, edit mistakes: List<Mistake>) 
     kind: @kind,
     pays,
     gets,
-    daily_limit: @daily_limit,
+    daily_limit: if @is_once_only { none } else { @daily_limit },
+    is_once_only: @is_once_only,
     is_new: @is_new,
   }
 

@@ -1,6 +1,6 @@
 import random
 import ./economy_file
-import ./helpers { economy_of, gold, ore, random_trade, trade }
+import ./helpers { economy_of, gold, once, ore, random_trade, trade }
 import ./model
 
 fn lines(typed: [(Amount?, Str)]) -> List<Line> {
@@ -38,7 +38,8 @@ test "an exchange with no name is named for what it does" {
 }
 
 test "an exchange that's opened and saved is unchanged" {
-  exchange = trade(7, [(gold, 3)], [(ore, 2)], limit: 4)
+  limited = trade(7, [(gold, 3)], [(ore, 2)], limit: 4)
+  exchange = each(limited, once(limited))
   economy = economy_of([exchange])
   expect Entry.of(exchange, economy).saved_in(economy) == economy
 }
@@ -63,6 +64,7 @@ test "all that's typed is charged or given, and comes back from a downloaded fil
   seed: u64,
   kind: Kind,
   daily_limit: Amount?,
+  is_once_only: Bool,
   is_new: Bool,
 ) {
   var rng = random.new(seed)
@@ -71,6 +73,7 @@ test "all that's typed is charged or given, and comes back from a downloaded fil
     pays: random_lines(edit rng),
     gets: random_lines(edit rng),
     daily_limit,
+    is_once_only,
     is_new,
     is_mark_chosen: true,
   }
@@ -82,7 +85,8 @@ test "all that's typed is charged or given, and comes back from a downloaded fil
 
   economy = entry.saved_in(economy_of([]))
   saved = economy.exchanges[0]
-  expect (saved.kind, saved.daily_limit, saved.is_new) == (kind, daily_limit, is_new)
+  expect (saved.kind, saved.is_once_only, saved.is_new) == (kind, is_once_only, is_new)
+  expect saved.daily_limit == if is_once_only { none } else { daily_limit }
   for (typed, bag) in [(entry.pays, saved.pays), (entry.gets, saved.gets)] {
     expect bag.size == spellings.count(names => typed.any(line => names.has(line.name)))
     for names in spellings {

@@ -25,8 +25,9 @@ pub data Exchange {
   pays: Bag,
   gets: Bag,
   daily_limit: Amount? = none,  // This counts batches.
+  is_once_only: Bool = false,   // A player can do one batch of it, ever.
   is_new: Bool = false,         // It comes with the update that's being checked.
-}
+} where not is_once_only or daily_limit is none, "can't both be once only and have a daily limit"
 
 pub Exchange is Json
 
@@ -47,13 +48,20 @@ pub fn Exchange.is_more_generous_than(self, saved: Exchange) -> Bool {
   claim result
     == (charges_less
       or gives_more
-      or saved.daily_limit is some(was) and not (@daily_limit is some(now) and now <= was)
+      or saved.daily_limit is some(was)
+        and not (@is_once_only or @daily_limit is some(now) and now <= was)
+      or saved.is_once_only and not @is_once_only
       or was_free and (@kind != :reward or @pays.size > 0))
 
   saved.pays.any((item, count) => count_in(@pays, item) < count)
     or @gets.any((item, count) => count > count_in(saved.gets, item))
-    or saved.daily_limit is some(limit) and (@daily_limit else max_amount + 1) > limit
+    or @looseness() > saved.looseness()
     or saved.is_gift() and not @is_gift()
+}
+
+// Ranks limits from the tightest. Once only is below any daily limit, and no limit is above them.
+fn Exchange.looseness(self) -> Int {
+  if @is_once_only { 0 } else { @daily_limit else max_amount + 1 }
 }
 
 // A tool that's paid and handed back has to come from somewhere else, so this isn't its source.

@@ -30,6 +30,10 @@ pub fn free_reward(id: Int, gets: [(ItemId, Amount)]) -> Exchange {
   Exchange { ..trade(id, [], gets), kind: :reward }
 }
 
+pub fn once(exchange: Exchange) -> Exchange {
+  Exchange { ..exchange, daily_limit: none, is_once_only: true }
+}
+
 pub fn times(batches: Batches, exchange: Exchange) -> Step { Step { exchange, batches } }
 
 // Makes up an exchange among so few items that loops, tools and by-products are all common.

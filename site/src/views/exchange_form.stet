@@ -92,9 +92,14 @@ view Form(first: Entry) {
       </label>
       <label>
         "Daily limit, in batches"
-        <input inputmode="numeric" placeholder="No limit" value={edit @entry.daily_limit}/>
+        if @entry.is_once_only {
+          <input disabled placeholder="Once only"/>
+        } else {
+          <input inputmode="numeric" placeholder="No limit" value={edit @entry.daily_limit}/>
+        }
       </label>
     </div>
+    <label><input type="checkbox" checked={edit @entry.is_once_only}/>"Once only"</label>
     <label>
       <input
         type="checkbox"

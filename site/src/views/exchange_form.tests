@@ -257,3 +257,44 @@ test "Escape asks about the box only if it's been left changed" {
   tab.press("escape")
   expect tab.count(css("dialog")) == 0
 }
+
+const limit_field = "Daily limit, in batches"
+
+test "any kind of exchange can be once only, which shuts out a limit and isn't marked as new" {
+  set_time_limit(120s)
+  name = each("Smelt iron", "Refill energy", "Prize booth", "Daily login")
+  tab = open_tab("/?view=exchanges")
+  tab.click("Economy")
+  tab.click("Mark the update as shipped")
+  tab.click("Edit {name}")
+  tab.click("Once only")
+  expect tab.is_disabled(limit_field) and tab.value(limit_field) == "" and not tab.is_checked(mark)
+  tab.click("Save")
+  tab.reload()
+  tab.click("Edit {name}")
+  expect tab.is_checked("Once only") and not tab.is_checked(mark)
+  tab.click("Once only")
+  expect tab.value(limit_field) == "" and tab.is_checked(mark)
+  tab.type(limit_field, "1")
+  expect tab.is_checked(mark)
+}
+
+test "a tick that's taken back leaves the limit, and a tick doesn't excuse a better deal" {
+  tab = open_tab("/")
+  tab.click("Edit Recycle jars")
+  tab.click("Once only")
+  tab.click("Once only")
+  expect tab.value(limit_field) == "6" and not tab.is_checked(mark)
+  tab.click("Once only")
+  tab.type("Count gained 1", "12")
+  expect tab.is_checked(mark)
+}
+
+test "a mistyped limit doesn't stop an exchange from being saved as once only" {
+  tab = open_tab("/")
+  tab.click("Edit Recycle jars")
+  tab.type(limit_field, "once")
+  tab.click("Once only")
+  tab.click("Save")
+  expect tab.count(css("dialog")) == 0
+}
