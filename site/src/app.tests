@@ -1,5 +1,6 @@
 import test_tabs { css, open_tab }
-import ./reading { finish_search }
+import ./reading { finish_search, open_game }
+import ./rules/crafting
 
 with test_tabs
 
@@ -19,6 +20,17 @@ test "the page opens on gold, with every way to get and spend it" {
     == ["Buy ore", "Buy firewood", "Buy jars", "Buy moonleaf", "Buy fair tickets"]
   expect tab.count(css(".sources .wires path")) == 7 and tab.count(css(".uses .wires path")) == 5
   expect tab.count(css(".wires .limited")) == 2
+}
+
+test "a once-only free reward is tagged, has a dotted wire, and gets no warning" {
+  tab = open_game(crafting.starter_game(), "/")
+  expect tab.texts(css(".sources .badge")) == ["Once only", "1 a day"]
+  expect tab.count(css(".wires .limited")) == 2
+  expect tab.texts(css(".summary a")) == ["No free profit at any length", "2 items are dead ends"]
+  tab.click("Free profit")
+  expect tab.is_visible("No free profit found") and tab.count(css(".gifts")) == 0
+  tab.click("Dead ends")
+  expect tab.count(css(".no_source h3, .blocked h3")) == 0
 }
 
 test "an item is centered from the list or from a card, and Back returns to the last" {

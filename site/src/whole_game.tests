@@ -1,6 +1,7 @@
 import test_tabs { css, open_tab, wait }
 import ./place { Screen }
-import ./reading { headlines, totals }
+import ./reading { headlines, open_game, totals }
+import ./rules/crafting
 import ./rules/helpers { economy_of, gold, ore, trade }
 
 with test_tabs
@@ -92,4 +93,39 @@ test "a file that's refused is told what's really wrong with it" {
   tab.type(css("input[type=file]"), "game.json")
   wait(1s)
   expect tab.has_text(css(".toast"), reason) and tab.is_disabled("Undo")
+}
+
+test "once only survives a reload and a download, and a file that adds a limit to it is refused" {
+  set_time_limit(120s)
+  game = crafting.starter_game()
+  tab = open_game(game, "/")
+  tab.reload()
+  tab.click("Download")
+  text = tab.downloads()[0].text()
+  expect economy_file.parse(text) == game
+
+  other = open_tab("/", browser: "other")
+  both = text.replace(`"is_once_only": true`, `"is_once_only": true, "daily_limit": 1`)
+  other.add_file("game.json", "application/json", text.bytes)
+  other.add_file("both.json", "application/json", both.bytes)
+  for name in ["game.json", "both.json"] {
+    other.type("Open a file", name)
+    wait(1s)
+  }
+
+  expect other.has_text(css(".toast"), "can't both be once only and have a daily limit")
+  other.click("Download")
+  expect other.downloads().map(file => file.text()) == [text]
+}
+
+test "work that was saved before there were once-only exchanges opens as it was" {
+  saved = """
+    \{"economy":\{"items":[\{"id":0,"name":"Gold","icon":"🪙","is_currency":true}],"exchanges":[
+    \{"id":1,"name":"Starter pack","kind":"reward","pays":[],"gets":[[0,5000]],"daily_limit":1,
+    "is_new":false}]},"trail":\{"stops":[]},"longest":6}
+    """
+  tab = open_tab("/")
+  tab.store(:local, "gold-project", saved)
+  tab.reload()
+  expect tab.texts(css(".way h3, .way .badge")) == ["Starter pack", "1 a day"]
 }

@@ -13,11 +13,12 @@ pub fn add(
   pays: Lines,
   gets: Lines,
   limit: Amount? = none,
+  is_once_only: Bool = false,
   is_new: Bool = false,
 ) {
   (paid, got) = (side(edit game, pays), side(edit game, gets))
   kind = if pays.is_empty() { Kind.reward } else { Kind.recipe }
-  game.put_exchange(Exchange { ..trade(game.exchanges.size, paid, got, limit), name, kind, is_new })
+  game.put_exchange(Exchange { ..trade(game.exchanges.size, paid, got, limit), name, kind, is_once_only, is_new })
 }
 
 fn side(edit game: Economy, lines: Lines) -> List<(ItemId, Amount)> {
@@ -27,6 +28,13 @@ fn side(edit game: Economy, lines: Lines) -> List<(ItemId, Amount)> {
     game.put_item(Item { id, name, is_currency: name is "Gold" | "Gems" })
     (id, count)
   })
+}
+
+pub fn starter_game() -> Economy {
+  var game = Economy()
+  add(edit game, "Starter pack", [], [(5000, "Gold"), (1, "Pick")], is_once_only: true)
+  add(edit game, "Login", [], [(100, "Gold")], limit: 1)
+  game
 }
 
 pub fn sword_game(sales: Amount? = none) -> Economy {

@@ -66,7 +66,7 @@ pub fn blocked(economy: Economy) -> List<Item> {
 }
 
 // Exchanges that take a new player to every item within their reach. Amounts and limits don't
-// matter here, since whatever can be got once can be got again.
+// matter here: whatever can be got once counts as within reach, even from a once-only exchange.
 fn tour(economy: Economy) -> List<Exchange> {
   claim starts_from_nothing(economy, result)
   claim every other: List<Exchange> {

@@ -40,6 +40,9 @@ pub fn Exchange.change(self, item: ItemId) -> Int { count_in(@gets, item) - coun
 // a loop. Any other kind of exchange that costs nothing is a leak.
 pub fn Exchange.is_gift(self) -> Bool { @kind == :reward and @pays.is_empty() }
 
+// Whether a player can do as many batches as they like, straight away.
+pub fn Exchange.is_unlimited(self) -> Bool { @daily_limit is none and not @is_once_only }
+
 // Whether going from `saved` to this could open a loop, or make one pay more.
 pub fn Exchange.is_more_generous_than(self, saved: Exchange) -> Bool {
   spec charges_less = any item: ItemId { (@pays.get(item) else 0) < (saved.pays.get(item) else 0) }

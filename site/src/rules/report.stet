@@ -27,7 +27,7 @@ pub fn Report.is_all_clear(self, economy: Economy) -> Bool {
   // Nor while a player can take a free reward without end.
   claim if result {
     every it in economy.exchanges {
-      it.kind != :reward or it.pays.size > 0 or it.daily_limit is not none
+      it.kind != :reward or it.pays.size > 0 or it.daily_limit is not none or it.is_once_only
     }
   }
 

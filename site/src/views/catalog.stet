@@ -8,8 +8,18 @@ import ../rules/exchange { Exchange, ExchangeId }
 import ./chips { BagChips, KindIcon, name_of }
 import ./exchange_form { EditButton }
 
-// `pays` and `gets` hold the items' names, for the table's search.
-data Row { id: Int, name: Text, kind: Text, pays: Text, gets: Text, limit: Int?, status: Text }
+// `pays` and `gets` hold the items' names, for the table's search, and `once` is for that too. A
+// once-only exchange has a `limit` of 0, so that it sorts as the tightest.
+data Row {
+  id: Int,
+  name: Text,
+  kind: Text,
+  pays: Text,
+  gets: Text,
+  limit: Int?,
+  once: Text,
+  status: Text,
+}
 
 Row is fields.Fields
 
@@ -20,7 +30,8 @@ fn row_of(exchange: Exchange) -> Row {
     kind: exchange.kind.label,
     pays: exchange.pays.keys().map(name_of).join(", "),
     gets: exchange.gets.keys().map(name_of).join(", "),
-    limit: exchange.daily_limit,
+    limit: if exchange.is_once_only { 0 } else { exchange.daily_limit },
+    once: if exchange.is_once_only { "Once only" } else { "" },
     status: if exchange.is_new { "New" } else { "Live" },
   }
 }
@@ -31,7 +42,7 @@ pub view Catalog() {
     column("kind", "Kind", filter: true),
     column("pays", "Player pays", cell_class: "wrap"),
     column("gets", "Player gets", cell_class: "wrap"),
-    column("limit", "Daily limit"),
+    column("limit", "Daily limit", also_shows: ["once"]),
     column("status", "Status", filter: true),
     data_table.actions_column("Edit"),
   ]
@@ -59,6 +70,7 @@ pub view Catalog() {
           "kind" => <span class="bag"><KindIcon kind={exchange.kind}/>{row.kind}</span>
           "pays" => <span class="bag"><BagChips bag={exchange.pays} if_empty="Nothing"/></span>
           "gets" => <span class="bag"><BagChips bag={exchange.gets} if_empty="Nothing"/></span>
+          "limit" if exchange.is_once_only => "{row.once}"
           "status" => <span class="badge" class.primary={exchange.is_new}>{row.status}</span>
           "actions" => <EditButton id={exchange.id}/>
           else => "{@table.cell_text(row, field)}"

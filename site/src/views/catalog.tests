@@ -1,4 +1,6 @@
 import test_tabs { css, open_tab, wait }
+import ../reading { open_game }
+import ../rules/crafting
 
 with test_tabs
 
@@ -25,4 +27,16 @@ test "a shop price that's entered here appears as it was typed" {
   expect tab.texts(css("tr:last-child td"))[..4]
     == ["Sell Iron bar", "Shop", "1 Iron bar", "1,200 Gold"]
   expect tab.texts(css("tr:last-child .badge")) == ["Live"]
+}
+
+test "once only stands in place of a limit, sorts below any, and can be searched for" {
+  var game = crafting.starter_game()
+  crafting.add(edit game, "Ad", [], [(2, "Gems")], limit: 10)
+  crafting.add(edit game, "Chest", [], [(1, "Gems")], limit: 2)
+  tab = open_game(game, "/?view=exchanges")
+  tab.click(css("th button", text: "Daily limit"))
+  expect tab.texts(css("td:nth-child(5)")) == ["Once only", "1", "2", "10"]
+  tab.type(css("input[type=search]"), "once")
+  wait(1s)
+  expect tab.texts(css("td:first-child")) == ["Starter pack"]
 }

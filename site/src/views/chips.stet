@@ -48,5 +48,6 @@ pub view Tags(exchange: Exchange) {
   if exchange.daily_limit is some(limit) {
     <span class="badge">"{limit.with_commas()} a day"</span>
   }
+  if exchange.is_once_only { <span class="badge">"Once only"</span> }
   if exchange.is_new { <span class="badge primary">"New"</span> }
 }

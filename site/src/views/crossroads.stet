@@ -87,7 +87,7 @@ view Ways(item: Item, side: Side, exchanges: [Exchange], middle: Int) {
           (from, to) = if side == :sources { (card, middle) } else { (middle, card) }
           <path
             d="M0 {from} C6 {from} 4 {to} 10 {to}"
-            class.limited={exchange.daily_limit is not none}
+            class.limited={not exchange.is_unlimited()}
           />
         }
       </svg>

@@ -12,7 +12,7 @@ pub view DeadEnds() {
       <hgroup>
         <h1>"Dead ends"</h1>
         <p>
-          "Items that a player can't get, or can't do anything with. If players start with something, enter it as a free reward with a limit of 1."
+          "Items that a player can't get, or can't do anything with. If players start with something, enter it as a free reward, and tick “Once only”."
         </p>
       </hgroup>
     </header>

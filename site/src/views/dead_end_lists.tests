@@ -1,4 +1,7 @@
 import test_tabs { css, open_tab }
+import ../reading { open_game }
+import ../rules/crafting { add }
+import ../rules/economy { Economy }
 
 with test_tabs
 
@@ -7,7 +10,7 @@ test "the sample's dead ends are flagged in the explorer, and listed with their 
   expect tab.texts(css(".rail a:has(.flag)"))
     == ["Dragon scale", "Dragon shield", "Griffin feather"]
   tab.click("Dead ends")
-  expect tab.has_text(css("main > header"), "enter it as a free reward with a limit of 1.")
+  expect tab.has_text(css("main > header"), "enter it as a free reward, and tick “Once only”.")
   expect tab.texts(css(".no_source h3")) == ["Dragon scale"]
   expect tab.texts(css(".blocked h3")) == ["Dragon shield"]
   expect tab.texts(css(".no_use h3")) == ["Griffin feather"]
@@ -36,4 +39,18 @@ test "salvaging a shield for its scales doesn't hide that nothing drops any" {
   tab.type("Item paid 1", "Dragon shield")
   tab.click("Save")
   expect tab.texts(css(".blocked h3")) == ["Dragon scale", "Dragon shield"]
+}
+
+test "a once-only reward unblocks what it leads to, however little it gives" {
+  var game = Economy()
+  add(edit game, "Buy Ore", [(10, "Gold")], [(1, "Ore")])
+  add(edit game, "Sell Ore", [(1, "Ore")], [(4, "Gold")])
+  tab = open_game(game, "/?view=dead_ends")
+  expect tab.texts(css(".blocked h3")) == ["Gold", "Ore"]
+  tab.click("Add a source for Gold")
+  tab.click("Reward")
+  tab.type("Count gained 1", each("50", "1"))
+  tab.click("Once only")
+  tab.click("Save")
+  expect tab.count(css("h3")) == 0
 }
