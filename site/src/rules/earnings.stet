@@ -8,7 +8,7 @@ import ./prices { Price, gains_are_worth_their_margins, margin, margin_of, net_o
 import ./replay { Batches, Step }
 import ./trail { max_stops }
 
-// The runs have every exchange in the game, with its batches over the average's days.
+// The runs have every exchange that counts, with its batches over the average's days.
 pub type Earnings {
   pub readonly item: ItemId,
   pub readonly runs: List<Run>,

@@ -70,6 +70,8 @@ pub fn Economy.unlimited_gifts(self) -> List<Exchange> {
   @exchanges.filter(exchange => exchange.is_gift() and exchange.is_unlimited())
 }
 
+pub fn Economy.has_once_only(self) -> Bool { @exchanges.any(exchange => exchange.is_once_only) }
+
 // The currencies, and then the other items.
 pub fn Economy.ranked_items(self) -> List<Item> { @items.sorted_by(item => not item.is_currency) }
 

@@ -1,4 +1,4 @@
-// The most of an item that a player can average per day, by all of a game's exchanges.
+// The most of an item that a player can average per day, by all that they can repeat in a game.
 import big { Integer }
 import ./average { Run }
 import ./balances { in_use, most_of, pared_down }
@@ -21,18 +21,31 @@ spec fn is_income_of(income: Income, item: ItemId, exchanges: [Exchange]) -> Boo
   }
 }
 
+spec fn uses_nothing_once_only(income: Income) -> Bool {
+  match income {
+    :capped(it) => every run in it.runs { not run.exchange.is_once_only }
+    :endless(it) => every run in it.runs { not run.exchange.is_once_only }
+    :unsettled => true
+  }
+}
+
 // `max_sums` is the Budget for each of the two.
 pub fn compare(economy: Economy, item: ItemId, max_sums: Int = 25_000_000) -> Incomes {
-  claim is_income_of(result.with_update, item, economy.exchanges)
-  claim is_income_of(result.without_update, item, economy.exchanges.filter(it => not it.is_new))
+  spec counted = economy.exchanges.filter(it => not it.is_once_only)
+  claim is_income_of(result.with_update, item, counted)
+  claim is_income_of(result.without_update, item, counted.filter(it => not it.is_new))
+
+  // A once-only exchange never adds to an income.
+  claim uses_nothing_once_only(result.with_update) and uses_nothing_once_only(result.without_update)
 
   ranking = economy.ranked_items().map(it => it.id)
-  with_update = income_of(item, economy.exchanges, ranking, max_sums)
-  if economy.exchanges.all(it => not it.is_new) {
+  repeatable = economy.exchanges.filter(it => not it.is_once_only)
+  with_update = income_of(item, repeatable, ranking, max_sums)
+  if repeatable.all(it => not it.is_new) {
     return Incomes { with_update, without_update: with_update }
   }
 
-  live_game = economy.exchanges.filter(it => not it.is_new)
+  live_game = repeatable.filter(it => not it.is_new)
   Incomes { with_update, without_update: income_of(item, live_game, ranking, max_sums) }
 }
 

@@ -1,6 +1,6 @@
 import random
 import ./crafting
-import ./helpers { coal, economy_of, gold, ingot, ore, random_trade, trade }
+import ./helpers { coal, economy_of, gold, ingot, once, ore, random_trade, trade }
 import ./markets
 import ./model
 
@@ -55,6 +55,27 @@ test "the model agrees with each income in drawn games, and can spare no exchang
   }
 
   expect endless >= 50 and nothing >= 50 and several >= 50
+}
+
+test "a once-only exchange adds nothing to an income, in drawn games where a limit of 1 would" {
+  set_time_limit(5m)
+  var rng = random.new(2), lowered = 0
+  for _ in 0..200 {
+    daily = List
+      .filled_by(7, id => Exchange { ..random_trade(id, edit rng), is_new: id % 3 == 0 })
+      .map(it => if Int(it.id) < 3 { Exchange { ..it, daily_limit: 1 } } else { it })
+    exchanges = daily.map(it => if Int(it.id) < 3 { once(it) } else { it })
+    incomes = compare(economy_of(exchanges), gold)
+    _ = judged(incomes.with_update, gold, exchanges)
+    _ = judged(incomes.without_update, gold, exchanges.filter(it => not it.is_new))
+    expect incomes == compare(economy_of(exchanges[3..]), gold)
+    if incomes.with_update is :capped(it)
+        and model.reaches_and_beats(daily, gold, it.average.gain, it.average.days).1 {
+      lowered += 1
+    }
+  }
+
+  expect lowered >= 50
 }
 
 fn used_in(game: Economy) -> List<Text> {

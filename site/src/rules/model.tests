@@ -43,7 +43,8 @@ pub fn reaches_and_beats(
   // The last column is a day going by. That hands out a ticket for each batch that a limit allows.
   var nets = nets_of(group).map(row => row + [Integer.from_int(0)])
   for at, exchange in group {
-    limit = exchange.daily_limit else continue
+    // One batch in a player's life comes to none a day in the long run.
+    limit: Int = if exchange.is_once_only { 0 } else { exchange.daily_limit else continue }
     tickets = List.filled_by(group.size, column => if column == at { -1 } else { 0 }) + [limit]
     nets.push(tickets.map(Integer.from_int))
   }

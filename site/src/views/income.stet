@@ -128,6 +128,9 @@ view Answer(item: Item) {
     <p class="muted">
       "Without the update, each exchange that's marked as new is left out. An edited exchange that has the mark is left out whole, and isn't put back to its old terms."
     </p>
+    if project.game.has_once_only() {
+      <p class="muted">"Once-only exchanges are left out of both figures and their breakdowns."</p>
+    }
     <h2>"Where it comes from"</h2>
     <tabs.Tabs
       id="versions"

@@ -2,7 +2,7 @@ import test_tabs { BrowserTab, css, open_tab }
 import ../reading { finish_search, headlines, open_game, totals }
 import ../rules/crafting { add }
 import ../rules/economy_file
-import ../rules/exchange { Amount }
+import ../rules/exchange { Amount, Exchange }
 import ../rules/helpers { coal, economy_of, gold, ingot, ore, trade }
 import ../rules/markets
 
@@ -192,4 +192,72 @@ test "with no currency it starts on the first item, and with no items it says wh
   add(edit game, "Forage", [], [(2, "Berry"), (1, "Nut")], limit: 3)
   other = open_game(game, "/?view=income")
   expect other.value("Choose an item") == "Berry" and figures(other) == ["6", "6", "0"]
+}
+
+const once_note = "Once-only exchanges are left out of both figures and their breakdowns."
+
+test "a starter pack is left out, and the screen says so" {
+  tab = open_game(crafting.starter_game(), "/?view=income")
+  expect figures(tab) == ["100", "100", "0"] and tab.is_visible(once_note)
+  expect lines(tab) == ["Login | 1 | +100 | 1 a day At its limit | Live"]
+  choose(tab, "Pick")
+  expect figures(tab) == ["0", "0", "0"]
+  expect tab.is_visible(
+    "No repeatable exchanges leave a player with more Pick and less of nothing."
+  )
+}
+
+test "starting gold is no income in a game that only loses it" {
+  var game = Economy()
+  add(edit game, "Buy Ore", [(10, "Gold")], [(1, "Ore")])
+  add(edit game, "Sell Ore", [(1, "Ore")], [(4, "Gold")])
+  add(edit game, "Starting gold", [], [(50, "Gold")], is_once_only: true)
+  expect figures(open_game(game, "/?view=income")) == ["0", "0", "0"]
+}
+
+test "a welcome offer stops counting once it's ticked, and comes back as new if it's unticked" {
+  set_time_limit(120s)
+  var game = Economy()
+  add(edit game, "Watch an ad", [], [(2, "Gems")], limit: 5)
+  add(edit game, "Sack", [(10, "Gems")], [(500, "Gold")])
+  add(edit game, "Welcome offer", [(10, "Gems")], [(2000, "Gold")], limit: 1)
+  game.put_exchange(Exchange { ..game.exchanges[2], kind: :shop })
+  tab = open_game(game, "/?view=income&item=1")
+  expect figures(tab) == ["2,000", "2,000", "0"] and not tab.is_visible(once_note)
+  tab.click("Edit Welcome offer")
+  tab.click("Once only")
+  tab.click("Save")
+  expect figures(tab) == ["500", "500", "0"]
+  expect lines(tab)
+    == ["Sack | 1 | +500 | None | Live", "Watch an ad | 5 | 0 | 5 a day At its limit | Live"]
+
+  tab.click("Exchanges")
+  expect tab.texts(css("tr:last-child td"))[4..6] == ["Once only", "Live"]
+  tab.click("Edit Welcome offer")
+  tab.click("Once only")
+  tab.type("Daily limit, in batches", "1")
+  expect tab.is_checked("New in this update")
+  tab.click("Save")
+  tab.click("Income")
+  expect figures(tab) == ["2,000", "500", "+1,500"]
+}
+
+test "the sample's gold falls to 506 if its login is once only, and one Undo brings back 765" {
+  set_time_limit(120s)
+  tab = open_tab("/?view=income")
+  finish_search(tab)
+  show_without_update(tab)
+  tab.click("Edit Daily login")
+  tab.click("Once only")
+  tab.click("Save")
+  expect figures(tab) == ["without limit", "506"]
+  expect lines(tab) == [
+    "Buy a sack of gold | 1 | +500 | None | Live",
+    "Recycle jars | 6 | +66 | 6 a day At its limit | Live",
+    "Buy jars | 4 | −60 | None | Live",
+    "Watch an ad | 5 | 0 | 5 a day At its limit | Live",
+  ]
+  tab.click("Undo")
+  expect figures(tab) == ["without limit", "765"]
+  expect lines(tab).has("Daily login | 1 | +100 | 1 a day At its limit | Live")
 }

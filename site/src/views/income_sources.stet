@@ -3,6 +3,7 @@ import fields
 import icons { Icon }
 import extra/data_table { column }
 import ../following
+import ../project
 import ../rules/breakdown
 import ../rules/earnings { Earnings, Round }
 import ../rules/economy { Item }
@@ -15,7 +16,8 @@ import ./words { per_day, signed_per_day, whole_number }
 pub view Sources(income: Income, item: Item) {
   match income {
     :capped(earnings) => if earnings.average.gain.is_zero() {
-      <p>"No exchanges leave a player with more {item.name} and less of nothing."</p>
+      counted = if project.game.has_once_only() { "repeatable exchanges" } else { "exchanges" }
+      <p>"No {counted} leave a player with more {item.name} and less of nothing."</p>
     } else {
       <Breakdown earnings={earnings} item={item}/>
     }
