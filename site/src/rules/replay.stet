@@ -131,6 +131,21 @@ pub spec fn times_done(steps: [Step], id: ExchangeId) -> Int {
   steps.sum(step => if step.exchange.id == id { step.batches } else { 0 })
 }
 
+pub spec fn keeps_to_once(steps: [Step]) -> Bool {
+  every step in steps {
+    if step.exchange.is_once_only { times_done(steps, step.exchange.id) <= 1 }
+  }
+}
+
+// The steps of each once-only exchange that's done more than once. No number of days allows them.
+pub fn overdone(steps: [Step]) -> List<Step> {
+  claim result
+    == steps.filter(step => step.exchange.is_once_only and times_done(steps, step.exchange.id) > 1)
+  claim result.is_empty() == keeps_to_once(steps)
+
+  steps.filter(step => step.exchange.is_once_only and batches_of(steps, step.exchange.id) > 1)
+}
+
 pub spec fn fits_in(steps: [Step], days: Int) -> Bool {
   every step in steps {
     if step.exchange.daily_limit is some(limit) {

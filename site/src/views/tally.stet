@@ -48,11 +48,18 @@ pub view Tally() {
 pub view TallyStrip() {
   live changes = replay.tally(following.steps).filter(total => total.net() != 0)
   live days = replay.days_needed(following.steps)
+  live overdone = overdone_warning(following.steps)
 
   if not following.steps.is_empty() {
     <button class="plain strip" on.click={Window.scroll_to("tally")}>
       <b>
-        if @days == 1 { "Tally" } else { "Over {@days.with_commas()} days" }
+        if @overdone is some(warning) {
+          {warning}
+        } else if @days == 1 {
+          "Tally"
+        } else {
+          "Over {@days.with_commas()} days"
+        }
       </b>
       for total in @changes {
         <span class={if total.net() > 0 { "gain" } else { "cost" }}>
@@ -102,7 +109,9 @@ view Outcome(steps: [Step]) {
         :costly => { <b>"Not free. "</b> "The player is down {losses(steps)}." }
       }
     </p>
-    if @days > 1 {
+    if overdone_warning(steps) is some(warning) {
+      <p><b>{warning}</b></p>
+    } else if @days > 1 {
       <p><b>"This takes {@days.with_commas()} days. "</b> "{overrun_limits(steps)}."</p>
     }
   </div>
@@ -111,6 +120,15 @@ view Outcome(steps: [Step]) {
 fn losses(steps: [Step]) -> Text {
   lost = replay.tally(steps).filter(total => total.net() < 0)
   listed(lost.map(total => "{total.net().abs().with_commas()} {name_of(total.item)}"))
+}
+
+fn overdone_warning(steps: [Step]) -> Text? {
+  names = Set.of(replay.overdone(steps).map(step => step.exchange.name)).keys()
+  if names.is_empty() {
+    none
+  } else {
+    "No player can do {listed(names, last_joint: "or")} more than once."
+  }
 }
 
 fn overrun_limits(steps: [Step]) -> Text {

@@ -1,5 +1,6 @@
 import test_tabs { BrowserTab, css, open_tab }
 import ../reading { open_game, totals }
+import ../rules/crafting
 import ../rules/helpers { economy_of, free_reward, gold, ore, trade }
 
 with test_tabs
@@ -42,6 +43,31 @@ test "a profit past a daily limit is said to take more days" {
   tab.click("Follow Recycle jars")
   expect totals(tab) == ["Gold 75 77 +2", "Jar 14 15 +1"]
   expect outcome(tab)[1] == "This takes 2 days. Recycle jars is limited to 6 a day."
+}
+
+test "past a once-only exchange's batch, the tally names it and gives no number of days" {
+  set_time_limit(120s)
+  tab = open_game(crafting.starter_game(), "/")
+  for name in ["Starter pack", "Login", "Login", "Login"] { tab.click("Follow {name}") }
+  expect totals(tab) == ["Gold 0 5,300 +5,300", "Pick 0 1 +1"]
+  expect outcome(tab)[1..] == ["This takes 3 days. Login is limited to 1 a day."]
+  tab.click("Follow Starter pack")
+  expect totals(tab) == ["Gold 0 10,300 +10,300", "Pick 0 2 +2"]
+  expect outcome(tab)[1..] == ["No player can do Starter pack more than once."]
+  tab.resize(360, 740)
+  expect tab.texts(css(".strip b")) == ["No player can do Starter pack more than once."]
+}
+
+test "each once-only exchange that's overdone is named, and no other" {
+  var game = crafting.starter_game()
+  for name in ["Prologue", "Finale"] {
+    crafting.add(edit game, name, [], [(10, "Gold")], is_once_only: true)
+  }
+
+  tab = open_game(game, "/")
+  for name in ["Starter pack", "Prologue", "Finale", "Finale"] { tab.click("Follow {name}") }
+  set_batches(tab, "Starter pack", "7")
+  expect outcome(tab)[1..] == ["No player can do Starter pack or Finale more than once."]
 }
 
 test "a free reward isn't called free profit, and leaves its item in the center" {

@@ -9,9 +9,9 @@ pub fn signed(number: Int) -> Text {
 
 expect [signed(1200), signed(0), signed(-3)] == ["+1,200", "0", "−3"]
 
-pub fn listed(parts: [Text]) -> Text {
+pub fn listed(parts: [Text], last_joint: Str = "and") -> Text {
   if parts.size <= 1 { return parts.join("") }
-  "{parts[..parts.size - 1].join(", ")} and {parts[parts.size - 1]}"
+  "{parts[..parts.size - 1].join(", ")} {last_joint} {parts[parts.size - 1]}"
 }
 
 expect [listed([]), listed(["a"]), listed(["a", "b", "c"])] == ["", "a", "a, b and c"]
