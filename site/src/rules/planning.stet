@@ -9,7 +9,7 @@ import ./replay { Batches, Step, max_batches, total_of }
 import ./simplex { Budget }
 import ./trail { max_stops }
 
-// The batch counts were chosen to leave the profit in `prize`. If `may_pay_more`, the best day's
+// The batch counts were chosen to leave the profit in `prize`. If `may_pay_more`, the best
 // batches couldn't be settled, and these are only some that work. There's an `average` only if a
 // player can do better in the long run than by repeating these batches.
 pub data Plan { found: Loop, prize: ItemId, may_pay_more: Bool, average: Average? }
@@ -41,9 +41,9 @@ pub fn can_profit(group: [Exchange]) -> Bool {
 }
 
 // With daily limits, the plan is the best single day. Without them, or if no day can make a profit,
-// it's one round. The prize is the earliest of `ranking` that can be gained. Returns none if
-// there's no profit, or if no round is found that fits in the tally. The group mustn't have a
-// smaller loop inside it.
+// it's one round. With a once-only exchange, it's the best round, however many days that takes. The
+// prize is the earliest of `ranking` that can be gained. Returns none if there's no profit, or if
+// no round is found that keeps to `most_ever`. The group mustn't have a smaller loop inside it.
 pub fn plan(group: [Exchange], ranking: [ItemId]) -> Plan? {
   require group.all(it => not it.is_gift())
   claim if result is some(best) { best.found.is_made_of(group) }
@@ -52,7 +52,7 @@ pub fn plan(group: [Exchange], ranking: [ItemId]) -> Plan? {
   safe = lossless(group)
   prizes = ranking.filter(item => group.any(it => it.is_source_of(item)))
   var is_unsettled = false
-  if group.any(it => it.daily_limit is not none) {
+  if group.any(it => not it.is_unlimited()) {
     day = within_limits(safe, group)
     for prize in prizes {
       gains = changes(group, prize)
@@ -104,10 +104,10 @@ pub fn round_for(group: [Exchange], prize: ItemId) -> List<Int>? {
 // The neatest round uses up all that it makes. If bundle sizes that don't divide each other make
 // that one enormous, the round with the fewest batches will do.
 fn one_round(region: Region, group: [Exchange]) -> List<Int>? {
-  if smallest(region.proportions()) is some(neat) { return neat }
+  if smallest(region.proportions(), group) is some(neat) { return neat }
 
   var bounded = copy region
-  for axis in 0..group.size { bounded = bounded.at_most(axis, max_batches) }
+  for axis, exchange in group { bounded = bounded.at_most(axis, most_ever(exchange)) }
   if bounded.best_whole(List.filled(group.size, -1)) is :found(fewest) { return fewest }
 
   // With a thin margin, that can't be settled. But counts that leave enough over for one more batch
@@ -117,19 +117,35 @@ fn one_round(region: Region, group: [Exchange]) -> List<Int>? {
     if spare > 0 { bounded = bounded.cut(changes(group, item), spare) }
   }
 
-  smallest(bounded.rounded_up())
+  smallest(bounded.rounded_up(), group)
 }
 
-fn smallest(rounds: [List<Int>]) -> List<Int>? {
-  rounds.filter(counts => counts.all(count => count <= max_batches)).min_by(counts => counts.sum())
+fn smallest(rounds: [List<Int>], group: [Exchange]) -> List<Int>? {
+  rounds.filter(counts => can_be_played(counts, group)).min_by(counts => counts.sum())
+}
+
+fn can_be_played(counts: [Int], group: [Exchange]) -> Bool {
+  for axis, count in counts {
+    if count > most_ever(group[axis]) { return false }
+  }
+
+  true
+}
+
+// The most batches that a step can have, given days enough.
+fn most_ever(exchange: Exchange) -> Int {
+  if exchange.is_once_only { 1 } else { max_batches }
 }
 
 // A count this large may have been held back by `max_batches`, and not by one of the game's limits.
 fn is_huge(count: Int) -> Bool { count > max_batches / 2 }
 
+// A player who only gets one round can take their time over it, so no daily limit holds that back.
 fn within_limits(take day: Region, group: [Exchange]) -> Region {
+  is_once = group.any(it => it.is_once_only)
   for axis, exchange in group {
-    day = day.at_most(axis, exchange.daily_limit else max_batches)
+    most: Int = if is_once { most_ever(exchange) } else { exchange.daily_limit else max_batches }
+    day = day.at_most(axis, most)
   }
 
   day
@@ -141,7 +157,7 @@ fn fill_day(group: [Exchange], round: [Int]) -> List<Int> {
   var repeats = max_batches
   for i, count in round {
     if count > 0 {
-      repeats = min(repeats, (group[i].daily_limit else max_batches) / count)
+      repeats = min(repeats, (group[i].daily_limit else most_ever(group[i])) / count)
     }
   }
 

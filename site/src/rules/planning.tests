@@ -6,6 +6,8 @@ import ./exchange { Amount }
 import ./helpers { coal, gold, hammer, ingot, ore, trade }
 import ./markets
 import ./model
+import ./report
+import ./smaller_round
 import ./search
 
 const ranking: List<ItemId> = [gold, ore, coal, ingot, hammer]
@@ -121,7 +123,7 @@ test "a long ring of everyday bundles has a round, if its sale is a coin or two 
 fn best_gains(group: [Exchange], most: Int, take held: List<Int>) -> List<Int> {
   var best = List.filled(held.size, 0)
   exchange = group.first() else return if held.all(count => count >= 0) { held } else { best }
-  for _ in 0..=(exchange.daily_limit else most) {
+  for _ in 0..=if exchange.is_once_only { 1 } else { exchange.daily_limit else most } {
     for item, gain in best_gains(group[1..], most, copy held) { best[item] = max(best[item], gain) }
     for item, count in exchange.pays { held[Int(item)] -= count }
     for item, count in exchange.gets { held[Int(item)] += count }
@@ -158,6 +160,71 @@ test "a loop of any length is reported as its best day, in a currency if it can 
   }
 
   expect days_by_size[2..].all(count => count >= 3) and slow_loops >= 10
+}
+
+test "a loop through a once-only exchange is reported as the best round that anyone could play" {
+  set_time_limit(5m)
+  var rng = random.new(1), played = 0, slow = 0, unplayable = 0
+  for round in 0..400 {
+    size = 2 + round % 3
+    var game = markets.generous_ring(size, 2, edit rng)
+    for _ in 0..=round % 2 {
+      game.put_exchange(helpers.once(game.exchanges[rng.below(size)]))
+    }
+
+    findings = search.find_loops(game, 8)
+    for group in findings.too_large {
+      expect best_ever(group, 12, size).all(gain => gain == 0)
+      unplayable += 1
+    }
+
+    for reported in findings.plans {
+      steps = reported.found.steps
+      group = steps.map(step => step.exchange)
+      if not group.any(it => it.is_once_only) { continue }
+      expect reported.found.pace is :once(_) and reported.average is none
+      expect not reported.may_pay_more and smaller_round.find(reported) != :unsettled
+      if steps.any(step => step.batches > 12) { continue }
+      best = best_ever(group, 12, size)
+      expect total_of(steps, reported.prize).net() == best[Int(reported.prize)]
+      expect game.ranked_items().first_where(it => best[Int(it.id)] > 0)?.id == reported.prize
+      played += 1
+      if reported.found.pace != :once(1) { slow += 1 }
+    }
+  }
+
+  expect played >= 100 and slow >= 20 and unplayable >= 20
+}
+
+// With days enough, no daily limit matters.
+fn best_ever(group: [Exchange], most: Int, item_count: Int) -> List<Int> {
+  best_gains(
+    group.map(it => Exchange { ..it, daily_limit: none }),
+    most,
+    List.filled(item_count, 0),
+  )
+}
+
+test "no round does a once-only exchange twice, however thin the margin or long the loop" {
+  set_time_limit(5m)
+  var rng = random.new(1), played = 0, unplayable = 0
+  for seed in 0..360 {
+    var game = markets.near_fair(seed)
+    game.put_exchange(helpers.once(game.exchanges[rng.below(game.exchanges.size)]))
+    findings = report.check(game, 8)
+    expect findings.is_all_clear(game) == not model.has_profit(game.exchanges)
+    unplayable += findings.too_large.count(group => group.any(it => it.is_once_only))
+    for reported in findings.plans.filter(it => it.found.pace is :once(_)) {
+      smaller = if smaller_round.find(reported) is :found(it) { it } else { reported.found }
+      for step in reported.found.steps + smaller.steps {
+        expect step.batches == 1 or not step.exchange.is_once_only
+      }
+
+      played += 1
+    }
+  }
+
+  expect played >= 50 and unplayable >= 20
 }
 
 test "the most that a limited loop is said to pay a day can be kept up, and can't be beaten" {

@@ -2,12 +2,20 @@
 // Loop here, by being replayed, and the page has no other way to get one.
 import ./exchange { Exchange, ExchangeId, ItemId }
 import ./replay {
-  Step, Total, days_needed, fits_in, gained_in, is_free_reward, is_profit, leaves_richer, paid_in,
-  tally,
+  Step, Total, days_needed, fits_in, gained_in, is_free_reward, is_profit, keeps_to_once,
+  leaves_richer, overdone, paid_in, tally,
 }
 
-// How soon a player can go through a loop's steps again.
-pub type Pace = endless | every(days: Int)
+// How soon a player can go through a loop's steps again, or how long the only time takes.
+pub type Pace = endless | every(days: Int) | once(days: Int)
+
+// It's none if nothing limits the loop.
+pub fn Pace.days(self) -> Int? {
+  match self {
+    :endless => none
+    :every(days) | :once(days) => days
+  }
+}
 
 pub type Loop { pub readonly steps: List<Step>, pub readonly pace: Pace }
   claim leaves_richer(@steps)
@@ -15,28 +23,40 @@ pub type Loop { pub readonly steps: List<Step>, pub readonly pace: Pace }
   claim every step in @steps { not is_free_reward(step) }
   claim match @pace {
     :endless => every step in @steps { step.exchange.daily_limit is none }
-    :every(days) => days >= 1 and fits_in(@steps, days)
+    :every(days) | :once(days) => days >= 1 and fits_in(@steps, days)
   }
+  claim keeps_to_once(@steps)
+  claim (@pace is :once(_)) == any step in @steps { step.exchange.is_once_only }
   // No reported gain asks a player to do something more often than the game lets them.
   claim every step in @steps {
     if step.exchange.daily_limit is some(limit) {
-      @pace is :every(days) and step.batches <= limit * days
+      @pace.days() is some(days) and step.batches <= limit * days
     }
+  }
+  claim every step in @steps {
+    if step.exchange.is_once_only { step.batches == 1 }
   }
   // Nor is a leak made to look slower than it is, by a limit that it lacks or by a day to spare.
   claim if @pace is :every(_) {
     any step in @steps { step.exchange.daily_limit is not none }
   }
-  claim if @pace is :every(days) {
+  claim if @pace.days() is some(days) {
     every fewer in 1..days { not fits_in(@steps, fewer) }
   }
 
 pub fn Loop.check(steps: [Step]) -> Loop? {
   claim (result is not none)
-    == (leaves_richer(steps) and every step in steps { not is_free_reward(step) })
+    == (leaves_richer(steps)
+      and keeps_to_once(steps)
+      and every step in steps { not is_free_reward(step) })
   claim if result is some(found) { identical(found.steps[..], steps) }
 
   if not is_profit(steps) or steps.any(step => step.exchange.is_gift()) { return none }
+  if not overdone(steps).is_empty() { return none }
+  if steps.any(step => step.exchange.is_once_only) {
+    return Loop { steps, pace: :once(days_needed(steps)) }
+  }
+
   has_limit = steps.any(step => step.exchange.daily_limit is not none)
   Loop { steps, pace: if has_limit { :every(days_needed(steps)) } else { :endless } }
 }

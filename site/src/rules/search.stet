@@ -14,7 +14,8 @@ pub data Effort {
 
 pub data Findings {
   plans: List<Plan> = [],
-  // These groups would profit, but no round was found that's small enough to replay.
+  // These groups would profit, but no round was found that's small enough to replay, and does no
+  // once-only exchange twice.
   too_large: List<List<Exchange>> = [],
   // Every loop of up to this many exchanges has been looked for.
   searched: Int = 0,

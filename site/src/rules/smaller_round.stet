@@ -28,6 +28,7 @@ pub fn find(plan: Plan, max_passes: Int = 20_000) -> SmallerRound {
   var region = lossless(group).cut(gains, least_gain)
   for axis, count in least_counts(group, plan.prize, max_passes) {
     region = region.at_least(axis, count)
+    if group[axis].is_once_only { region = region.at_most(axis, 1) }
   }
 
   counts = match region.cut(scores, 1 - batches_in(plan.found)).best_whole(scores) {

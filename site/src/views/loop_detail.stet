@@ -18,6 +18,8 @@ fn pace_text(pace: Pace) -> Text {
     :endless => "a round, without limit"
     :every(1) => "a day"
     :every(days) => "every {days.with_commas()} days"
+    :once(1) => "in all, once only"
+    :once(days) => "over {days.with_commas()} days, once only"
   }
 }
 
@@ -27,11 +29,10 @@ pub fn headline(plan: Plan) -> Text {
 }
 
 fn explain_pace(plan: Plan) -> Text {
-  if plan.may_pay_more {
-    return "These batches keep to the daily limits, and carry no leftovers. The best day couldn't be settled, so it may pay more."
-  }
-
   match plan.found.pace {
+    :once(_) if plan.may_pay_more => "A player can only go round this once. The best round couldn't be settled, so it may pay more."
+    :once(_) => "A player can only go round this once. This is the most {name_of(plan.prize)} that these exchanges can ever make."
+    _ if plan.may_pay_more => "These batches keep to the daily limits, and carry no leftovers. The best day couldn't be settled, so it may pay more."
     :endless => "No daily limit touches this loop, so a player can go round it for ever."
     :every(1) => "This is the most {name_of(plan.prize)} that these exchanges can make within one day's limits, if a player carries no leftovers from day to day."
     :every(_) => "One day's limits are too tight for a profit, but a patient player can spread a round out. This carries no leftovers from round to round."
@@ -78,8 +79,9 @@ pub view LoopDetail(plan: Plan) {
           <Totals steps={plan.found.steps}/>
           <SharedLimits plan={plan}/>
           if plan.found.steps.any(step => step.exchange.pays.is_empty()) {
+            reward = if plan.found.pace is :once(_) { "reward" } else { "reward with a daily limit" }
             <p class="alert">
-              "This costs nothing. Give it a price, or make it a reward with a daily limit if it's meant to be free."
+              "This costs nothing. Give it a price, or make it a {reward} if it's meant to be free."
             </p>
           }
         </div>
@@ -93,7 +95,7 @@ pub view LoopDetail(plan: Plan) {
 view SharedLimits(plan: Plan) {
   live loops = audit.last_findings.plans.map(it => it.found.ids())
   live shared = plan.found.steps.filter(step => {
-    step.exchange.daily_limit is not none and @loops.count(ids => ids.has(step.exchange.id)) > 1
+    not step.exchange.is_unlimited() and @loops.count(ids => ids.has(step.exchange.id)) > 1
   })
 
   if not @shared.is_empty() {

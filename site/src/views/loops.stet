@@ -72,8 +72,14 @@ view Caveats() {
     </p>
   }
   for i, group in audit.findings.too_large key i {
+    once_only = group.filter(it => it.is_once_only).map(it => it.name)
     <p class="alert warning unplayed">
-      "Check {listed(group.map(it => it.name))}. Their rates add up to a profit, but no round was found that's small enough to replay."
+      "Check {listed(group.map(it => it.name))}. Their rates add up to a profit, but "
+      if once_only.is_empty() {
+        "no round was found that's small enough to replay."
+      } else {
+        "no round of just these was found that does {listed(once_only)} only once."
+      }
     </p>
   }
 }

@@ -2,7 +2,7 @@ import test_tabs { css, open_tab }
 import ../reading { finish_search, headlines, open_game, totals }
 import ../rules/crafting
 import ../rules/exchange { Exchange }
-import ../rules/helpers { coal, economy_of, free_reward, gold, ingot, ore, trade }
+import ../rules/helpers { coal, economy_of, free_reward, gold, ingot, once, ore, trade }
 
 with test_tabs
 
@@ -301,4 +301,55 @@ test "a loop of 30 steps is a numbered list, with its average and smallest round
     == ["These batches, for +14 Gold. A player needs 168 Gold to start with."]
   expect tab.texts(css(".smallest li"))[27..] == ["1 × Buy 14", "7 × Make 14", "7 × Sell"]
   expect tab.count(css(".fixes li")) == 30 and not tab.overflows_horizontally(css("html"))
+}
+
+test "a loop through a once-only offer pays once, and holds back the all clear until it's fixed" {
+  set_time_limit(120s)
+  offer = once(trade(1, [(gold, 10)], [(ore, 100)]))
+  tab = open_game(economy_of([offer, trade(2, [(ore, 1)], [(gold, 5)])]), "/?view=loops")
+  expect headlines(tab) == ["+490 Gold in all, once only"] and tab.count(css(".average")) == 0
+  expect tab.texts(css(".step")) == ["1 × Trade 1", "100 × Trade 2"]
+  expect tab.texts(css(".steps .badge")) == ["Once only"]
+  expect tab.has_text(css(".detail"), "This is the most Gold that these exchanges can ever make.")
+  tab.click("Explore")
+  expect tab.texts(css(".summary a"))[0] == "1 loop makes a free profit"
+  tab.click("Free profit")
+  expect tab.texts(css(".fixes li p")) == ["Charge 500 Gold, not 10.", "Charge 50 Ore, not 1."]
+  tab.click("Apply to Trade 1")
+  expect headlines(tab).is_empty() and tab.is_visible("No free profit found")
+}
+
+test "daily limits stretch a once-only loop over days, and loops that share its batch say so" {
+  set_time_limit(120s)
+  game = economy_of([
+    once(trade(1, [(gold, 10)], [(ore, 100)])),
+    trade(2, [(ore, 1)], [(gold, 5)], limit: 2),
+    trade(3, [(ore, 50)], [(gold, 20)]),
+  ])
+  tab = open_game(game, "/?view=loops")
+  expect headlines(tab) == ["+490 Gold over 50 days, once only", "+30 Gold in all, once only"]
+  expect tab.has_text(css(".smallest"), "1 × Trade 1 and 3 × Trade 2, for +5 Gold and +97 Ore.")
+  expect tab.has_text(css(".smallest"), "It takes 2 days.")
+  expect tab.has_text(css(".detail .alert"), "Other loops share the limit on Trade 1,")
+}
+
+test "a loop that needs a once-only offer twice gets a warning, and no replay or all clear" {
+  offer = once(trade(1, [(gold, 10)], [(ore, 5)]))
+  tab = open_game(economy_of([offer, trade(2, [(ore, 10)], [(gold, 100)])]), "/?view=loops")
+  expect headlines(tab).is_empty() and not tab.is_visible("No free profit found")
+  expect tab.texts(css(".unplayed")) == [
+    "Check Trade 1 and Trade 2. Their rates add up to a profit, but no round of just these was found that does Trade 1 only once.",
+  ]
+}
+
+test "a long loop pays once if its sale is once only" {
+  var game = crafting.sword_game()
+  game.put_exchange(once(game.exchanges[10]))
+  expect headlines(open_game(game, "/?view=loops")) == ["+5 Gold in all, once only"]
+}
+
+test "a once-only trade that costs nothing is a loop, and isn't told to get a daily limit" {
+  tab = open_game(economy_of([once(trade(1, [], [(gold, 50)]))]), "/?view=loops")
+  expect headlines(tab) == ["+50 Gold in all, once only"]
+  expect tab.has_text(css(".detail .alert"), "or make it a reward if it's meant to be free.")
 }

@@ -32,7 +32,7 @@ pub view SmallestRound(plan: Plan) {
         ". A player needs "
         <strong>{stake_text(round.steps)}</strong>
         " to start with."
-        if round.pace is :every(days) and days > 1 { " It takes {days.with_commas()} days." }
+        if round.pace.days() is some(days) and days > 1 { " It takes {days.with_commas()} days." }
       </p>
       if plan.is_long() {
         <ol>
