@@ -22,15 +22,25 @@ pub fn find_loops(economy: Economy, effort: Effort = Effort {}) -> LongFindings 
   claim every it in result.plans { it.found.is_made_of(economy.exchanges) }
 
   ranking = economy.ranked_items().map(item => item.id)
-  var findings = LongFindings {}, left = search.candidates(economy)
+  candidates = search.candidates(economy)
+  var findings = LongFindings {}, left = candidates.filter(it => not it.is_once_only)
+
+  // These join in last. A designer may never close a loop that pays once, so it mustn't hide one
+  // that can be repeated.
+  var held_back = candidates.filter(it => it.is_once_only)
   var budget = Budget { left: effort.max_sums }
   loop {
     invariant every it in left { economy.exchanges.has(it) and not it.is_gift() }
+    invariant every it in held_back { economy.exchanges.has(it) and not it.is_gift() }
     invariant every it in findings.plans { it.found.is_made_of(economy.exchanges) }
 
     count = findings.plans.size + findings.too_large.size
     direction = match most_profit(left, edit budget) {
       :endless(counts) => counts
+      :best(_, _) if not held_back.is_empty() => {
+        left.append(replace(edit held_back, []))
+        continue
+      }
       :best(_, prices) => {
         if count == 0 { findings.clearance = clearance_from(prices, left, economy) }
         return LongFindings { ..findings, is_settled: true }

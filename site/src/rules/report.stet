@@ -47,8 +47,9 @@ pub fn Report.rules_out_loops(self, economy: Economy) -> Bool {
     and @too_large.is_empty()
 }
 
-// Loops that nothing limits come first, and then the shorter ones. The long loops don't depend on
-// `longest`, so that choosing a longer search never finds less.
+// Loops that nothing limits come first, those that pay once come last, and otherwise the shorter
+// ones lead. The long loops don't depend on `longest`, so that choosing a longer search never finds
+// less.
 pub fn check(economy: Economy, longest: Int, effort: Effort = Effort {}) -> Report {
   // A loop is replayed with the prices and limits that were entered.
   claim every it in result.plans { it.found.is_made_of(economy.exchanges) }
@@ -62,14 +63,17 @@ pub fn check(economy: Economy, longest: Int, effort: Effort = Effort {}) -> Repo
   known = short.plans.map(it => it.found.ids()) + short.too_large.map(group => ids_of(group))
   var plans = long.plans.filter(it => not known.has(it.found.ids()))
   var too_large = long.too_large.filter(group => not known.has(ids_of(group)))
-  room = effort.max_loops - known.size
+
+  // A game's story quests alone could fill the list, so short loops that pay once take no room.
+  once_only = economy.exchanges.filter(it => it.is_once_only).map(it => it.id)
+  room = effort.max_loops - known.count(ids => not ids.any(id => once_only.has(id)))
   is_complete =
     short.is_complete(longest) and long.is_settled and plans.size + too_large.size <= room
   plans.truncate(room)
   too_large.truncate(room - plans.size)
   Report {
     plans: (short.plans + plans).sorted_by(
-      it => (it.found.pace is not :endless, it.found.steps.size)
+      it => (it.found.pace is not :endless, it.found.pace is :once(_), it.found.steps.size)
     ),
     too_large: short.too_large + too_large,
     searched: short.searched,

@@ -1,4 +1,5 @@
-import ./crafting
+import ./crafting { add }
+import ./helpers { once }
 import ./markets
 import ./model
 
@@ -43,4 +44,45 @@ test "the list stops at 60, with the short loops kept, and says that it's cut sh
   report = check(crafting.tiers(count, raised: List.filled_by(count, at => at + 1)), 8)
   expect report.plans.size == 60 and report.is_complete == (count == 60)
   expect report.plans[..3].map(it => it.found.steps.size) == [3, 5, 7]
+}
+
+test "a once-only bargain doesn't hide a long loop that has the same payout" {
+  var game = crafting.sword_game()
+  add(edit game, "Welcome swords", [(1, "Gold")], [(100, "Sword")], is_once_only: true)
+  expect check(game, 6).plans.map(it => (Int(it.found.steps.size), it.found.pace))
+    == [(11, :endless), (2, :once(1))]
+}
+
+test "story quests don't crowd a loop that can be repeated out of the list" {
+  set_time_limit(120s)
+  var game = crafting.sword_game(sales: 3)
+  for k in 1..=61 {
+    add(edit game, "Quest {k}", [(1, "Ore")], [(99, "Gold")], is_once_only: true)
+  }
+
+  report = check(game, 6)
+  expect report.plans[0].found.pace == :every(1) and not report.is_complete
+}
+
+test "once-only exchanges hide no loop that the game's check finds without them" {
+  set_time_limit(5m)
+  var mixed = 0
+  for seed in 0..360 {
+    var game = markets.near_fair(seed)
+    var without = copy game
+    for exchange in copy game.exchanges {
+      if (Int(exchange.id) + seed) % 4 > 0 { continue }
+      game.put_exchange(once(exchange))
+      without.remove_exchange(exchange.id)
+    }
+
+    report = check(game, 2)
+    (found, repeatable, expected) =
+      (listed(report), listed(check(without, 2)), model.loops_among(game.exchanges))
+    expect report.is_complete and report.is_all_clear(game) == expected.is_empty()
+    expect repeatable.all(ids => found.has(ids)) and found.all(ids => expected.has(ids))
+    if 0 < repeatable.size < found.size { mixed += 1 }
+  }
+
+  expect mixed >= 20
 }
