@@ -16,6 +16,7 @@ header { min-height: 2rem; }
 .invitation > :global(svg) { width: 2.5rem; height: 2.5rem; color: var(--gold); stroke-width: 1.4; }
 
 .outcome { display: grid; gap: 0.4rem; padding: 0.7rem 0.8rem; border-radius: 0.6rem; background: var(--secondary); }
+.outcome, .strip { overflow-wrap: anywhere; }
 .outcome.free_profit { background: var(--destructive-soft); }
 .outcome.free_profit b { color: var(--destructive); }
 

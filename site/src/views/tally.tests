@@ -70,6 +70,17 @@ test "each once-only exchange that's overdone is named, and no other" {
   expect outcome(tab)[1..] == ["No player can do Starter pack or Finale more than once."]
 }
 
+test "a long name that's overdone fits a phone" {
+  set_time_limit(120s)
+  var game = crafting.starter_game()
+  name = "W".repeat(60)
+  crafting.add(edit game, name, [], [(10, "Gold")], is_once_only: true)
+  tab = open_game(game, "/")
+  for _ in 0..2 { tab.click("Follow {name}") }
+  tab.resize(360, 740)
+  expect not tab.overflows_horizontally(css("html"))
+}
+
 test "a free reward isn't called free profit, and leaves its item in the center" {
   tab = open_tab("/")
   tab.click("Center Energy")
