@@ -1,5 +1,5 @@
 import ./crafting
-import ./helpers { coal, economy_of, gold, ingot, ore, trade }
+import ./helpers { coal, economy_of, gold, ingot, once, ore, trade }
 import ./markets
 import ./model
 import ./replay
@@ -107,4 +107,16 @@ test "a crafting game of 600 exchanges is settled with a tenth of the work allow
   game = crafting.workshop(2, 600, overpriced: overpriced)
   findings = find_loops(game, effort: Effort { max_sums: Effort {}.max_sums / 10 })
   expect findings.is_settled and findings.plans.size == overpriced
+}
+
+test "600 exchanges, a tenth of them once only, are settled with a fifth of the work allowed" {
+  set_time_limit(5m)
+  overpriced = each(0, 4)
+  var game = crafting.workshop(2, 600, overpriced: overpriced)
+  for exchange in game.exchanges.filter(it => Int(it.id) % 10 == 0) {
+    game.put_exchange(once(exchange))
+  }
+
+  findings = find_loops(game, effort: Effort { max_sums: Effort {}.max_sums / 5 })
+  expect findings.is_settled and findings.plans.size + findings.too_large.size == overpriced
 }

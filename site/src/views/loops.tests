@@ -353,3 +353,16 @@ test "a once-only trade that costs nothing is a loop, and isn't told to get a da
   expect headlines(tab) == ["+50 Gold in all, once only"]
   expect tab.has_text(css(".detail .alert"), "or make it a reward if it's meant to be free.")
 }
+
+test "a once-only loop's gain that couldn't be settled isn't called the most" {
+  set_time_limit(120s)
+  game = economy_of([
+    once(trade(1, [(gold, 1)], [(coal, 45_000)])),
+    trade(2, [(gold, 10_000), (coal, 1)], [(ore, 9_999)]),
+    trade(3, [(ore, 9_998)], [(gold, 9_999)]),
+  ])
+  tab = open_game(game, "/?view=loops")
+  expect headlines(tab) == ["At least +1 Gold and +25,004 Coal in all, once only"]
+  expect tab.texts(css(".step"))[0] == "1 × Trade 1"
+  expect tab.has_text(css(".detail hgroup"), "The best round couldn't be settled")
+}
