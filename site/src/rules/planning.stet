@@ -70,6 +70,8 @@ pub fn plan(group: [Exchange], ranking: [ItemId]) -> Plan? {
     }
   }
 
+  // With a once-only exchange, every round has just been ruled out, and not only a day's.
+  if group.any(it => it.is_once_only) and not is_unsettled { return none }
   for prize in prizes {
     round = one_round((copy safe).cut(changes(group, prize), 1), group) else continue
     found = replay(group, fill_day(group, round), ranking) else panic("a round is a profit")
