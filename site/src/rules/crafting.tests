@@ -18,7 +18,13 @@ pub fn add(
 ) {
   (paid, got) = (side(edit game, pays), side(edit game, gets))
   kind = if pays.is_empty() { Kind.reward } else { Kind.recipe }
-  game.put_exchange(Exchange { ..trade(game.exchanges.size, paid, got, limit), name, kind, is_once_only, is_new })
+  game.put_exchange(Exchange {
+    ..trade(game.exchanges.size, paid, got, limit),
+    name,
+    kind,
+    is_once_only,
+    is_new,
+  })
 }
 
 fn side(edit game: Economy, lines: Lines) -> List<(ItemId, Amount)> {

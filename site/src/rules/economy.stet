@@ -64,8 +64,12 @@ pub fn Economy.uses_of(self, item: ItemId) -> List<Exchange> {
 
 // These hand out as much as a player likes, so their limit was probably forgotten.
 pub fn Economy.unlimited_gifts(self) -> List<Exchange> {
-  claim result
-    == @exchanges.filter(it => it.kind == :reward and it.pays.size == 0 and it.daily_limit is none and not it.is_once_only)
+  claim result == @exchanges.filter(
+    it => it.kind == :reward
+      and it.pays.size == 0
+      and it.daily_limit is none
+      and not it.is_once_only
+  )
 
   @exchanges.filter(exchange => exchange.is_gift() and exchange.is_unlimited())
 }

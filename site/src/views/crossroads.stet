@@ -85,10 +85,7 @@ view Ways(item: Item, side: Side, exchanges: [Exchange], middle: Int) {
         for i, exchange in exchanges {
           card = @top + 2 * i + 1
           (from, to) = if side == :sources { (card, middle) } else { (middle, card) }
-          <path
-            d="M0 {from} C6 {from} 4 {to} 10 {to}"
-            class.limited={not exchange.is_unlimited()}
-          />
+          <path d="M0 {from} C6 {from} 4 {to} 10 {to}" class.limited={not exchange.is_unlimited()}/>
         }
       </svg>
     </div>

@@ -79,7 +79,11 @@ pub view LoopDetail(plan: Plan) {
           <Totals steps={plan.found.steps}/>
           <SharedLimits plan={plan}/>
           if plan.found.steps.any(step => step.exchange.pays.is_empty()) {
-            reward = if plan.found.pace is :once(_) { "reward" } else { "reward with a daily limit" }
+            reward = if plan.found.pace is :once(_) {
+              "reward"
+            } else {
+              "reward with a daily limit"
+            }
             <p class="alert">
               "This costs nothing. Give it a price, or make it a {reward} if it's meant to be free."
             </p>
