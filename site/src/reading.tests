@@ -22,6 +22,18 @@ pub fn finish_search(tab: BrowserTab) {
   expect becomes_true(10s, () => tab.count(css("[aria-busy=true]")) == 0)
 }
 
+// Whether each of these boxes has all of its parts inside its own border, and covers no other.
+pub fn are_whole(tab: BrowserTab, boxes: Str, parts: Str) -> Bool {
+  (outer, inner) = (tab.bounding_boxes(css(boxes)), tab.bounding_boxes(css("{boxes} {parts}")))
+  parts_each = inner.size / outer.size
+  for at, part in inner {
+    box = outer[at / parts_each]
+    if part.y < box.y or part.y + part.height > box.y + box.height { return false }
+  }
+
+  outer.all(box => outer.count(other => other.overlaps(box)) == 1)
+}
+
 pub fn headlines(tab: BrowserTab) -> List<Text> {
   finish_search(tab)
   tab.texts(css(".loop b"))

@@ -43,6 +43,17 @@ pub fn starter_game() -> Economy {
   game
 }
 
+// Each ore is a loop of its own, and only the fourth uses the update.
+pub fn ore_shops(count: Int) -> Economy {
+  var game = Economy()
+  for n in 1..=count {
+    add(edit game, "Buy ore {n}", [(10, "Gold")], [(1, "Ore {n}")])
+    add(edit game, "Sell ore {n}", [(1, "Ore {n}")], [(12, "Gold")], limit: 3, is_new: n == 4)
+  }
+
+  game
+}
+
 pub fn sword_game(sales: Amount? = none) -> Economy {
   var game = Economy()
   for (price, name) in [(10, "Ore"), (5, "Coal"), (4, "Log"), (6, "Hide")] {

@@ -1,6 +1,6 @@
 import test_tabs { css, open_tab }
-import ../reading { finish_search, headlines, open_game, totals }
-import ../rules/crafting
+import ../reading { are_whole, finish_search, headlines, open_game, totals }
+import ../rules/crafting { add }
 import ../rules/exchange { Exchange }
 import ../rules/helpers { coal, economy_of, free_reward, gold, ingot, once, ore, trade }
 
@@ -365,4 +365,33 @@ test "a once-only loop's gain that couldn't be settled isn't called the most" {
   expect headlines(tab) == ["At least +1 Gold and +25,004 Coal in all, once only"]
   expect tab.texts(css(".step"))[0] == "1 × Trade 1"
   expect tab.has_text(css(".detail hgroup"), "The best round couldn't be settled")
+}
+
+test "eight loops each show their whole route and badge on a desktop" {
+  set_time_limit(120s)
+  tab = open_game(crafting.ore_shops(8), "/?view=loops")
+  tab.resize(1366, 768)
+  expect headlines(tab) == List.filled(8, "+6 Gold a day")
+  expect tab.texts(css(".loop:has(.primary) > *"))
+    == ["+6 Gold a day", "Buy ore 4 → Sell ore 4", "Uses the update"]
+  expect are_whole(tab, ".loop", "> *")
+}
+
+test "ten loops and two warnings can be read in full, in a list that scrolls" {
+  set_time_limit(120s)
+  var game = crafting.ore_shops(10)
+  add(edit game, "Offer", [(1, "Gold")], [(5, "Shard")], is_once_only: true)
+  add(edit game, "Sale", [(10, "Shard")], [(90, "Gold")])
+  add(edit game, "Treat", [], [(1, "Candy")])
+  tab = open_game(game, "/?view=loops")
+  for (width, height) in [(1366, 768), (1920, 1080), (390, 800)] {
+    tab.resize(width, height)
+    expect headlines(tab).size == 10 and tab.count(css(".found .warning")) == 2
+    expect are_whole(tab, ".loop", "> *") and are_whole(tab, ".gifts", "> *")
+
+    // Its text takes three lines or more.
+    expect tab.bounding_box(css(".unplayed")).height > 70.0
+    tab.click(css(".loop:last-child"))
+    expect tab.texts(css(".step")) == ["3 × Buy ore 10", "3 × Sell ore 10"]
+  }
 }
