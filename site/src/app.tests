@@ -1,6 +1,7 @@
-import test_tabs { css, open_tab }
-import ./reading { finish_search, open_game }
-import ./rules/crafting
+import test_tabs { BrowserTab, css, open_tab }
+import ./reading { are_whole, finish_search, open_game }
+import ./rules/crafting { add }
+import ./rules/economy { Economy }
 
 with test_tabs
 
@@ -98,6 +99,50 @@ test "the top bar's five screens and its buttons fit a narrow window" {
     (last, next) = (tab.bounding_box("Exchanges"), tab.bounding_box("Commands"))
     expect last.x + last.width <= next.x and not tab.overflows_horizontally(css("html"))
   }
+}
+
+// It has many loops, many free rewards with no limit, and a warning that names 62 exchanges.
+fn crowded_game() -> Economy {
+  var game = crafting.ore_shops(20)
+  for n in 1..=12 { add(edit game, "Treat {n}", [], [(1, "Candy {n}")]) }
+  add(edit game, "Offer", [(1, "Gold")], [(1, "Link 0")], is_once_only: true)
+  for n in 1..=60 {
+    add(edit game, "Make link {n}", [(1, "Link {n - 1}")], [(1, "Link {n}")])
+  }
+
+  add(edit game, "Sale", [(2, "Link 60")], [(90, "Gold")])
+  game
+}
+
+// The height of each part of each of the screen's columns.
+fn heights(tab: BrowserTab) -> List<F64> {
+  tab.bounding_boxes(css("main > * > *, .explorer > * > *")).map(box => box.height.round())
+}
+
+test "a short window squeezes nothing on any screen, and no warning is cut off" {
+  set_time_limit(5m)
+  tab = open_game(crowded_game(), "/")
+  for n in 1..=8 {
+    tab.click("Follow Buy ore {n}")
+    tab.click("Center Gold")
+  }
+
+  for screen in Screen.all {
+    tab.click(screen.label)
+    finish_search(tab)
+    for width in [900, 1366, 1920] {
+      tab.resize(width, 9000)
+      at_ease = heights(tab)
+      tab.resize(width, 500)
+      expect (screen, width, heights(tab)) == (screen, width, at_ease)
+    }
+  }
+
+  tab.click("Free profit")
+  expect are_whole(tab, ".gifts", "li")
+
+  // A line has room for at most four of its 62 names.
+  expect tab.bounding_box(css(".unplayed")).height > 16.0 * 20.0
 }
 
 test "clicking and typing at random never breaks the page" {
