@@ -3,6 +3,7 @@
 
 .found {
   display: grid;
+  grid-auto-rows: max-content;
   align-content: start;
   gap: 0.7rem;
   padding: 1.25rem 1rem;
@@ -32,10 +33,8 @@ h1, p { margin: 0; }
 .loop:hover { border-color: var(--gold); }
 .loop[aria-pressed="true"] { border-color: var(--gold); box-shadow: 0 0 0 1px var(--gold); }
 
-.unplayed { max-height: 16rem; overflow-y: auto; }
-
 .gifts { display: grid; gap: 0.5rem; overflow-wrap: anywhere; }
-.gifts ul { display: grid; gap: 0.5rem; max-height: 12rem; margin: 0; padding: 0; overflow-y: auto; list-style: none; }
+.gifts ul { display: grid; gap: 0.5rem; margin: 0; padding: 0; list-style: none; }
 .gifts li { margin: 0; }
 .gifts .row { --gap: 0.4rem; }
 

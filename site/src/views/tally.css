@@ -9,6 +9,7 @@
   background: var(--panel);
 }
 
+.tally > :global(*) { flex: none; }
 h2, h3, p { margin: 0; }
 header { min-height: 2rem; }
 
