@@ -54,6 +54,16 @@ pub fn ore_shops(count: Int) -> Economy {
   game
 }
 
+// Seven exchanges turn 10 Gold into 1,000, with no limit.
+pub fn add_gold_mine(edit game: Economy) {
+  add(edit game, "Buy", [(10, "Gold")], [(1, "T1")])
+  for n in 2..=6 {
+    add(edit game, "Make T{n}", [(1, "T{n - 1}")], [(1, "T{n}")])
+  }
+
+  add(edit game, "Sell", [(1, "T6")], [(1000, "Gold")])
+}
+
 pub fn sword_game(sales: Amount? = none) -> Economy {
   var game = Economy()
   for (price, name) in [(10, "Ore"), (5, "Coal"), (4, "Log"), (6, "Hide")] {

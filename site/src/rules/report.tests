@@ -46,6 +46,19 @@ test "the list stops at 60, with the short loops kept, and says that it's cut sh
   expect report.plans[..3].map(it => it.found.steps.size) == [3, 5, 7]
 }
 
+test "a list that's full of daily loops still begins with the one that has no limit" {
+  set_time_limit(5m)
+  var game = Economy()
+  crafting.add_gold_mine(edit game)
+  for n in 1..=60 {
+    add(edit game, "Buy A{n}", [(10, "Gold")], [(1, "A{n}")])
+    add(edit game, "Make B{n}", [(1, "A{n}")], [(1, "B{n}")])
+    add(edit game, "Sell B{n}", [(1, "B{n}")], [(11, "Gold")], limit: 1)
+  }
+
+  expect check(game, each(2, 6, 8)).plans[0].found.pace == :endless
+}
+
 test "a once-only bargain doesn't hide a long loop that has the same payout" {
   var game = crafting.sword_game()
   add(edit game, "Welcome swords", [(1, "Gold")], [(100, "Sword")], is_once_only: true)

@@ -1,6 +1,7 @@
 import test_tabs { css, open_tab }
 import ../reading { are_whole, finish_search, headlines, open_game, totals }
 import ../rules/crafting { add }
+import ../rules/economy { Economy }
 import ../rules/exchange { Exchange }
 import ../rules/helpers { coal, economy_of, free_reward, gold, ingot, once, ore, trade }
 
@@ -393,5 +394,21 @@ test "ten loops and two warnings can be read in full, in a list that scrolls" {
     expect tab.bounding_box(css(".unplayed")).height > 70.0
     tab.click(css(".loop:last-child"))
     expect tab.texts(css(".step")) == ["3 × Buy ore 10", "3 × Sell ore 10"]
+  }
+}
+
+test "a daily deal doesn't hide the loop without limit that has the same sale" {
+  set_time_limit(120s)
+  is_deal_first = each(true, false)
+  var game = Economy()
+  if not is_deal_first { crafting.add_gold_mine(edit game) }
+  add(edit game, "Deal", [(5, "Gold")], [(1, "T6")], limit: 1)
+  if is_deal_first { crafting.add_gold_mine(edit game) }
+  tab = open_game(game, "/?view=loops")
+  for longest in [6, 2, 8] {
+    tab.type("Longest loop to look for", "{longest} exchanges")
+    expect headlines(tab) == ["+990 Gold a round, without limit", "+995 Gold a day"]
+    expect tab.texts(css(".loop .muted"))
+      == ["Buy → Make T2 → Make T3 → Make T4 → Make T5 → Make T6 → Sell", "Deal → Sell"]
   }
 }
