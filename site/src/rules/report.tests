@@ -59,6 +59,40 @@ test "a list that's full of daily loops still begins with the one that has no li
   expect check(game, each(2, 6, 8)).plans[0].found.pace == :endless
 }
 
+fn has_no_limit(exchange: Exchange) -> Bool {
+  exchange.daily_limit is none and not exchange.is_once_only
+}
+
+fn entered_backward(game: Economy) -> Economy {
+  var backward = copy game
+  for exchange in reverse game.exchanges {
+    backward.remove_exchange(exchange.id)
+    backward.put_exchange(exchange)
+  }
+
+  backward
+}
+
+test "the list begins with a loop without limit just if there is one, in any order, search or room" {
+  set_time_limit(5m)
+  var mixed = 0
+  for seed in 0..360 {
+    drawn = markets.near_fair(seed)
+    is_leaking = model.has_profit(drawn.exchanges.filter(has_no_limit))
+    for game in [entered_backward(drawn), drawn] {
+      for (longest, max_loops) in [(2, 60), (2, 1), (4, 2)] {
+        report = check(game, longest, effort: Effort { max_loops })
+        is_first = report.plans.first() is some(first) and first.found.pace is :endless
+        is_warned_of = report.too_large.any(group => group.all(has_no_limit))
+        expect (seed, is_first or is_warned_of) == (seed, is_leaking)
+        if is_first and report.plans.any(it => it.found.pace is :every(_)) { mixed += 1 }
+      }
+    }
+  }
+
+  expect mixed >= 100
+}
+
 test "a once-only bargain doesn't hide a long loop that has the same payout" {
   var game = crafting.sword_game()
   add(edit game, "Welcome swords", [(1, "Gold")], [(100, "Sword")], is_once_only: true)
