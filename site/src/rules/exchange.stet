@@ -31,6 +31,14 @@ pub data Exchange {
 
 pub Exchange is Json
 
+// The tightest kind of limit that a group of exchanges has. The worst leaks come first.
+pub type Limit = no_limit | daily | once_only
+
+pub fn limit_of(group: [Exchange]) -> Limit {
+  if group.any(it => it.is_once_only) { return :once_only }
+  if group.all(it => it.is_unlimited()) { :no_limit } else { :daily }
+}
+
 pub fn count_in(bag: Bag, item: ItemId) -> Int { bag.get(item) else 0 }
 
 // How much one batch changes a player's stock of an item.

@@ -2,7 +2,7 @@
 // out that loop's payouts, and looks again, until what's left can't profit.
 import ./balances { in_use, most_profit }
 import ./economy { Economy }
-import ./exchange { Exchange, ItemId }
+import ./exchange { Exchange, ExchangeId, ItemId, limit_of }
 import ./fraction { Fraction }
 import ./planning { Plan }
 import ./prices { Clearance, Price }
@@ -15,15 +15,42 @@ pub data LongFindings {
   // Every other loop uses a payout of one of these.
   is_settled: Bool = false,
   clearance: Clearance? = none,
+  unlimited_payouts: List<ExchangeId> = [],  // These are the payouts of the loops without limit.
 }
 
 pub fn find_loops(economy: Economy, effort: Effort = Effort {}) -> LongFindings {
   // A loop is replayed with the prices and limits that were entered.
   claim every it in result.plans { it.found.is_made_of(economy.exchanges) }
 
-  ranking = economy.ranked_items().map(item => item.id)
   candidates = search.candidates(economy)
-  var findings = LongFindings {}, left = candidates.filter(it => not it.is_once_only)
+  var findings = LongFindings {}
+  findings.is_settled = findings.add_loops_among(candidates, economy, effort)
+  groups = findings.plans.map(it => it.group()) + findings.too_large
+
+  // A designer may let a daily loop stand, so one without limit mustn't lose its payout, its room
+  // or its share of the work to that.
+  if groups.any(group => limit_of(group) == :daily) {
+    left = candidates.filter(it => it.is_unlimited() and not findings.unlimited_payouts.has(it.id))
+    if not findings.add_loops_among(left, economy, effort) { findings.is_settled = false }
+  }
+
+  findings
+}
+
+// Each call has the whole of the effort. Returns false if that ran out.
+fn LongFindings.add_loops_among(
+  edit self,
+  candidates: [Exchange],
+  economy: Economy,
+  effort: Effort,
+) -> Bool {
+  proved require every it in candidates { economy.exchanges.has(it) and not it.is_gift() }
+  proved require every it in @plans { it.found.is_made_of(economy.exchanges) }
+  claim every it in @plans { it.found.is_made_of(economy.exchanges) }
+
+  ranking = economy.ranked_items().map(item => item.id)
+  most = @plans.size + @too_large.size + effort.max_loops
+  var left = candidates.filter(it => not it.is_once_only)
 
   // These join in last. A designer may never close a loop that pays once, so it mustn't hide one
   // that can be repeated.
@@ -32,9 +59,9 @@ pub fn find_loops(economy: Economy, effort: Effort = Effort {}) -> LongFindings 
   loop {
     invariant every it in left { economy.exchanges.has(it) and not it.is_gift() }
     invariant every it in held_back { economy.exchanges.has(it) and not it.is_gift() }
-    invariant every it in findings.plans { it.found.is_made_of(economy.exchanges) }
+    invariant every it in @plans { it.found.is_made_of(economy.exchanges) }
 
-    count = findings.plans.size + findings.too_large.size
+    count = @plans.size + @too_large.size
     direction = match most_profit(left, edit budget) {
       :endless(counts) => counts
       :best(_, _) if not held_back.is_empty() => {
@@ -42,20 +69,21 @@ pub fn find_loops(economy: Economy, effort: Effort = Effort {}) -> LongFindings 
         continue
       }
       :best(_, prices) => {
-        if count == 0 { findings.clearance = clearance_from(prices, left, economy) }
-        return LongFindings { ..findings, is_settled: true }
+        if count == 0 { @clearance = clearance_from(prices, left, economy) }
+        return true
       }
-      else => return findings
+      else => return false
     }
 
-    if count >= effort.max_loops { return findings }
-    needed = loop_within(in_use(left, direction), edit budget) catch _ { return findings }
+    if count >= most { return false }
+    needed = loop_within(in_use(left, direction), edit budget) catch _ { return false }
     group = left.filter(it => needed.any(other => other.id == it.id))
     prove every it in group { economy.exchanges.has(it) }
     plan = planning.plan(group, ranking)
     prize = plan?.prize else first_gainable(group, ranking)
-    if plan is some(found) { findings.plans.push(found) } else { findings.too_large.push(group) }
     payouts = group.filter(it => it.is_source_of(prize)).map(it => it.id)
+    if limit_of(group) == :no_limit { @unlimited_payouts.extend(payouts) }
+    if plan is some(found) { @plans.push(found) } else { @too_large.push(group) }
     left.retain(it => not payouts.has(it.id))
   }
 }

@@ -91,8 +91,12 @@ test "a loop that's too large to replay doesn't hide one with another payout" {
 }
 
 test "a search that runs out of work or of room isn't settled, and clears nothing" {
-  stopped = find_loops(crafting.shield_game(), effort: Effort { max_loops: 1 })
+  stopped = find_loops(crafting.tiers(9, raised: [5, 9]), effort: Effort { max_loops: 1 })
   expect stopped.plans.size == 1 and not stopped.is_settled
+
+  // A loop without limit has room of its own.
+  mixed = find_loops(crafting.shield_game(), effort: Effort { max_loops: 1 })
+  expect mixed.plans.map(it => it.found.pace) == [:every(1), :endless] and not mixed.is_settled
   for work in 0..400 {
     findings = find_loops(crafting.shield_game(), effort: Effort { max_sums: work })
     expect findings.clearance is none and (findings.plans.size == 2 or not findings.is_settled)

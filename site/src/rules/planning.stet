@@ -18,6 +18,8 @@ fn Plan.of(found: Loop, prize: ItemId, may_pay_more: Bool) -> Plan {
   Plan { found, prize, may_pay_more, average: higher_average(found, prize) }
 }
 
+pub fn Plan.group(self) -> List<Exchange> { @found.steps.map(step => step.exchange) }
+
 // Whether it has more steps than the search for short loops can ever reach.
 pub fn Plan.is_long(self) -> Bool { @found.steps.size > region.max_listed_size }
 

@@ -1,6 +1,6 @@
 // All that the page says about free profit: the short loops, and what the whole game's check adds.
 import ./economy { Economy }
-import ./exchange { Exchange, ExchangeId }
+import ./exchange { Exchange, ExchangeId, Limit, limit_of }
 import ./long_search
 import ./planning { Plan }
 import ./prices { Clearance, has_no_free_profit }
@@ -60,17 +60,29 @@ pub fn check(economy: Economy, longest: Int, effort: Effort = Effort {}) -> Repo
   }
 
   short = search.find_loops(economy, longest, effort: effort)
-  known = short.plans.map(it => it.found.ids()) + short.too_large.map(group => ids_of(group))
-  var plans = long.plans.filter(it => not known.has(it.found.ids()))
-  var too_large = long.too_large.filter(group => not known.has(ids_of(group)))
+  groups = short.plans.map(it => it.group()) + short.too_large
+  known = groups.map(group => ids_of(group))
+  var plans = List<Plan>(), too_large = List<List<Exchange>>()
+  var is_complete = short.is_complete(longest) and long.is_settled
 
-  // A game's story quests alone could fill the list, so short loops that pay once take no room.
-  once_only = economy.exchanges.filter(it => it.is_once_only).map(it => it.id)
-  room = effort.max_loops - known.count(ids => not ids.any(id => once_only.has(id)))
-  is_complete =
-    short.is_complete(longest) and long.is_settled and plans.size + too_large.size <= room
-  plans.truncate(room)
-  too_large.truncate(room - plans.size)
+  // A loop takes no room from a worse kind of leak.
+  var room = effort.max_loops
+  for limit in Limit.all {
+    // A game's story quests alone could fill the list, so short loops that pay once take no room.
+    if limit != :once_only { room -= groups.count(group => limit_of(group) == limit) }
+    for plan in long.plans {
+      if limit_of(plan.group()) != limit or known.has(plan.found.ids()) { continue }
+      if room > 0 { plans.push(plan) } else { is_complete = false }
+      room -= 1
+    }
+
+    for group in long.too_large {
+      if limit_of(group) != limit or known.has(ids_of(group)) { continue }
+      if room > 0 { too_large.push(group) } else { is_complete = false }
+      room -= 1
+    }
+  }
+
   Report {
     plans: (short.plans + plans).sorted_by(
       it => (it.found.pace is not :endless, it.found.pace is :once(_), it.found.steps.size)
