@@ -64,6 +64,20 @@ pub fn add_gold_mine(edit game: Economy) {
   add(edit game, "Sell", [(1, "T6")], [(1000, "Gold")])
 }
 
+// Ore smelts into a Bar that sells at a profit, and each quest buys Ore once.
+pub fn quest_game(quests: Int) -> Economy {
+  var game = Economy()
+  add(edit game, "Daily deal", [(5, "Gold")], [(1, "Bar")], limit: 1)
+  add(edit game, "Sell bar", [(1, "Bar")], [(50, "Gold")])
+  add(edit game, "Buy ore", [(10, "Gold")], [(1, "Ore")])
+  add(edit game, "Smelt", [(1, "Ore")], [(1, "Bar")])
+  for n in 1..=quests {
+    add(edit game, "Quest {n}", [(1, "Ore")], [(100, "Gold")], is_once_only: true)
+  }
+
+  game
+}
+
 pub fn sword_game(sales: Amount? = none) -> Economy {
   var game = Economy()
   for (price, name) in [(10, "Ore"), (5, "Coal"), (4, "Log"), (6, "Hide")] {

@@ -412,3 +412,31 @@ test "a daily deal doesn't hide the loop without limit that has the same sale" {
       == ["Buy → Make T2 → Make T3 → Make T4 → Make T5 → Make T6 → Sell", "Deal → Sell"]
   }
 }
+
+test "story quests come after the loops that can be repeated, and hide neither" {
+  set_time_limit(120s)
+  tab = open_game(crafting.quest_game(each(59, 200)), "/?view=loops")
+  expect headlines(tab)[..2] == ["+40 Gold a round, without limit", "+45 Gold a day"]
+  expect tab.texts(css(".loop .muted"))[..2]
+    == ["Buy ore → Smelt → Sell bar", "Daily deal → Sell bar"]
+  expect headlines(tab).size >= 61
+  expect headlines(tab)[2..].all(it => it == "+90 Gold in all, once only")
+}
+
+test "sixty story chapters don't hide the update's loop" {
+  set_time_limit(120s)
+  var game = Economy()
+  add(edit game, "Refill", [(200, "Gold")], [(30, "Energy")], limit: 3)
+  for n in 1..=60 {
+    add(edit game, "Chapter {n}", [(10, "Energy")], [(300, "Gold")], is_once_only: true)
+  }
+
+  add(edit game, "Buy jars", [(15, "Gold")], [(3, "Jar")])
+  add(edit game, "Recycle", [(2, "Jar")], [(11, "Gold")], limit: 6)
+  add(edit game, "Cheap jars", [(1, "Gold")], [(3, "Jar")], is_new: true)
+  tab = open_game(game, "/?view=loops")
+  expect headlines(tab)[..2] == ["+6 Gold a day", "+62 Gold a day"]
+  expect tab.texts(css(".loop .muted"))[..2] == ["Buy jars → Recycle", "Cheap jars → Recycle"]
+  expect tab.texts(css(".loop .badge"))[..2] == ["Already live", "Uses the update"]
+  expect headlines(tab)[2..] == List.filled(60, "+100 Gold and +20 Energy in all, once only")
+}
