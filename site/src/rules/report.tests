@@ -1,4 +1,6 @@
+import random
 import ./crafting { add }
+import ./exchange { max_amount }
 import ./helpers { once }
 import ./markets
 import ./model
@@ -132,4 +134,41 @@ test "once-only exchanges hide no loop that the game's check finds without them"
   }
 
   expect mixed >= 20
+}
+
+test "however little room or work there is, the repeatable loops are those of the game with nothing once only" {
+  set_time_limit(5m)
+  var rng = random.new(3), crowded = 0
+  for seed in 0..360 {
+    without = markets.near_fair(seed)
+
+    // These once-only bargains are entered first, and compete for the game's own payouts.
+    var game = copy without
+    for exchange in without.exchanges {
+      var bargain = Exchange { ..once(exchange), id: game.unused_exchange_id() }
+      for _, edit count in bargain.gets { count = min(2 * count, max_amount) }
+      if rng.below(3) == 0 { game.put_exchange(bargain) }
+    }
+
+    for exchange in without.exchanges {
+      game.remove_exchange(exchange.id)
+      game.put_exchange(exchange)
+    }
+
+    longest = 2 + rng.below(7)
+    for effort in [
+      Effort { max_loops: 1 + rng.below(4) },
+      Effort { max_loops: 4, max_groups: rng.below(40), max_trials: rng.below(8) },
+      Effort { max_loops: 4, max_sums: rng.below(400) },
+    ] {
+      (report, expected) =
+        (check(game, longest, effort: effort), check(without, longest, effort: effort))
+      expect report.plans.filter(it => it.found.pace is not :once(_)) == expected.plans
+      expect report.too_large.filter(group => group.all(it => not it.is_once_only))
+        == expected.too_large
+      if not report.is_complete and 0 < expected.plans.size < report.plans.size { crowded += 1 }
+    }
+  }
+
+  expect crowded >= 100
 }
