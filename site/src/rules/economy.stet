@@ -147,3 +147,12 @@ pub fn Economy.remove_exchange(edit self, id: ExchangeId) {
 
   @exchanges.retain(exchange => exchange.id != id)
 }
+
+pub fn Economy.without_once_only(self) -> Economy {
+  claim result.exchanges == @exchanges.filter(exchange => not exchange.is_once_only)
+  claim identical(result.items, @items)
+
+  var repeatable = copy self
+  repeatable.exchanges.retain(exchange => not exchange.is_once_only)
+  repeatable
+}

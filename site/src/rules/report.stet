@@ -4,7 +4,7 @@ import ./exchange { Exchange, ExchangeId, Limit, limit_of }
 import ./long_search
 import ./planning { Plan }
 import ./prices { Clearance, has_no_free_profit }
-import ./search { Effort }
+import ./search { Effort, Findings }
 
 pub data Report {
   plans: List<Plan> = [],
@@ -59,7 +59,7 @@ pub fn check(economy: Economy, longest: Int, effort: Effort = Effort {}) -> Repo
     return Report { searched: longest, is_complete: true, clearance }
   }
 
-  short = search.find_loops(economy, longest, effort: effort)
+  short = short_loops(economy, longest, effort)
   groups = short.plans.map(it => it.group()) + short.too_large
   known = groups.map(group => ids_of(group))
   var plans = List<Plan>(), too_large = List<List<Exchange>>()
@@ -90,6 +90,21 @@ pub fn check(economy: Economy, longest: Int, effort: Effort = Effort {}) -> Repo
     too_large: short.too_large + too_large,
     searched: short.searched,
     is_complete,
+  }
+}
+
+// The loops that can be repeated get a search of their own, so that a game's story quests take none
+// of its room or its work.
+fn short_loops(economy: Economy, longest: Int, effort: Effort) -> Findings {
+  claim every it in result.plans { it.found.is_made_of(economy.exchanges) }
+
+  all = search.find_loops(economy, longest, effort: effort)
+  if not economy.has_once_only() { return all }
+  repeatable = search.find_loops(economy.without_once_only(), longest, effort: effort)
+  Findings {
+    plans: repeatable.plans + all.plans.filter(it => it.found.pace is :once(_)),
+    too_large: repeatable.too_large + all.too_large.filter(group => limit_of(group) == :once_only),
+    searched: min(repeatable.searched, all.searched),
   }
 }
 
