@@ -440,3 +440,17 @@ test "sixty story chapters don't hide the update's loop" {
   expect tab.texts(css(".loop .badge"))[..2] == ["Already live", "Uses the update"]
   expect headlines(tab)[2..] == List.filled(60, "+100 Gold and +20 Energy in all, once only")
 }
+
+test "a loop of 466 steps has its payout's fix in seconds, and at once on coming back" {
+  set_time_limit(120s)
+  tab = open_game(crafting.lattice(20, 30), "/?view=loops")
+  expect headlines(tab).size == 1 and tab.count(css(".loop.endless")) == 1
+  payout = css(".fixes li:has([aria-label='Apply to Sell']) p")
+  expect tab.texts(payout) == ["Give 10 Gold, not 12."]
+  expect tab.has_text(css(".fixes"), "There may be others.")
+  tab.click("Explore")
+  tab.click("Free profit")
+  expect tab.texts(payout) == ["Give 10 Gold, not 12."]
+  tab.click("Apply to Sell")
+  expect headlines(tab).is_empty() and tab.is_visible("No free profit found")
+}
