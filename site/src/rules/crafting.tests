@@ -136,12 +136,18 @@ pub fn tiers(count: Int, raised: [Int] = [], by: Int = 1, sales: Amount? = none)
 // profit. A recipe gives as many as it takes, and up to `uneven` more.
 pub fn lattice(height: Int, width: Int, uneven: Int = 0, seed: Int = 0) -> Economy {
   var game = Economy(), rng = random.new(u64(seed))
-  for j in 0..width { add(edit game, "Buy T0-{j}", [(10, "Gold")], [(1, "T0-{j}")]) }
+  for j in 0..width {
+    add(edit game, "Buy T0-{j}", [(10, "Gold")], [(1, "T0-{j}")])
+  }
+
   for t in 1..height {
     for j in 0..width {
       names = [0, 1, 5].map(over => "T{t - 1}-{(j + over) % width}")
-      parts: List<(Amount, Str)> =
-        [(1 + (t + j) % 5, names[0]), (1 + t * j % 4, names[1]), (2, names[2])]
+      parts: List<(Amount, Str)> = [
+        (1 + (t + j) % 5, names[0]),
+        (1 + t * j % 4, names[1]),
+        (2, names[2]),
+      ]
       made = parts.sum(part => Int(part.0)) + rng.below(uneven + 1)
       add(edit game, "Make T{t}-{j}", parts, [(made, "T{t}-{j}")])
     }

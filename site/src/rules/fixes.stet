@@ -2,13 +2,16 @@
 import ./balances
 import ./exchange { Amount, Bag, Exchange, ItemId, max_amount }
 import ./fraction
-import ./planning { Plan, can_profit }
-import ./simplex { Budget, Condition }
+import ./planning { Plan }
+import ./simplex { Budget, Condition, OutOfWork }
 
 pub type Lever = charge_more | give_less
 
 // `exchange` has the new amount in it.
 pub data Fix { exchange: Exchange, lever: Lever, item: ItemId, from: Amount, to: Amount }
+
+// If it isn't complete, the work ran out, and other steps may have fixes too.
+pub data Suggestions { fixes: List<Fix>, is_complete: Bool }
 
 spec fn side_of(exchange: Exchange, lever: Lever) -> Bag {
   if lever == :charge_more { exchange.pays } else { exchange.gets }
@@ -41,34 +44,60 @@ spec fn does_as_it_says(fix: Fix, entered: Exchange) -> Bool {
     and if fix.lever == :charge_more { fix.to > fix.from } else { fix.to < fix.from }
 }
 
+// The page settles whether the group's rates add up to a profit, and this is its answer.
+spec fn is_judged(group: [Exchange], is_profit: Bool) -> Bool {
+  any sums: Int { judge_within(group, sums).0 == some(is_profit) }
+}
+
 // It ends the profit, and one less of a change wouldn't, or would be no change at all.
 spec fn is_just_enough(fix: Fix, entered: Exchange, others: [Exchange]) -> Bool {
   one_less = if fix.lever == :charge_more { fix.to - 1 } else { fix.to + 1 }
-  not can_profit(others + [fix.exchange])
+  is_judged(others + [fix.exchange], false)
     and (one_less == fix.from
       or Amount.of(one_less) is some(amount)
-        and can_profit(others + [repriced(entered, fix.lever, fix.item, amount)]))
+        and is_judged(others + [repriced(entered, fix.lever, fix.item, amount)], true))
 }
 
-// Gives a fix for each step where there is one. Any one of them is enough.
-pub fn suggest(plan: Plan) -> List<Fix> {
+// Gives a fix for each step where there is one, in the steps' order, until `max_sums` runs out. Any
+// one of them is enough.
+pub fn suggest(plan: Plan, max_sums: Int = 50_000_000) -> Suggestions {
   spec exchanges = plan.found.steps.map(step => step.exchange)
-  claim every fix in result {
+  claim every fix in result.fixes {
     any entered in exchanges {
       does_as_it_says(fix, entered)
         and is_just_enough(fix, entered, exchanges.filter(other => other.id != entered.id))
     }
   }
 
-  group = plan.found.steps.map(step => step.exchange)
-  group.filter_map(exchange => {
+  group = plan.group()
+  var budget = Budget { left: max_sums }, found = List<Fix>(), is_complete = true
+
+  // The payouts go first, since that's where a price is likeliest to be wrong.
+  for exchange in group.sorted_by(it => not it.is_source_of(plan.prize)) {
     others = group.filter(other => other.id != exchange.id)
-    for (lever, item) in choices(exchange, plan.prize) {
-      if smallest(others, exchange, lever, item) is some(fix) { return some(fix) }
+    answer = fix_for(others, exchange, plan.prize, edit budget) catch _ {
+      is_complete = false
+      break
     }
 
-    none
-  })
+    if answer is some(fix) { found.push(fix) }
+  }
+
+  fixes = group.filter_map(exchange => found.first_where(fix => fix.exchange.id == exchange.id))
+  Suggestions { fixes, is_complete }
+}
+
+fn fix_for(others: [Exchange], exchange: Exchange, prize: ItemId, edit budget: Budget) -> Fix?
+    fails OutOfWork {
+  claim if succeeds and result is some(fix) {
+    does_as_it_says(fix, exchange) and is_just_enough(fix, exchange, others)
+  }
+
+  for (lever, item) in choices(exchange, prize) {
+    if smallest(others, exchange, lever, item, edit budget) is some(fix) { return fix }
+  }
+
+  none
 }
 
 // Every amount that could be changed. Giving less of the prize comes first, and then the main
@@ -83,30 +112,36 @@ fn choices(exchange: Exchange, prize: ItemId) -> List<(Lever, ItemId)> {
 }
 
 // A worse deal never helps a loop, so the amount where the profit ends can be found by halving.
-fn smallest(others: [Exchange], exchange: Exchange, lever: Lever, item: ItemId) -> Fix? {
-  claim if result is some(fix) {
+fn smallest(
+  others: [Exchange],
+  exchange: Exchange,
+  lever: Lever,
+  item: ItemId,
+  edit budget: Budget,
+) -> Fix? fails OutOfWork {
+  claim if succeeds and result is some(fix) {
     does_as_it_says(fix, exchange) and is_just_enough(fix, exchange, others)
   }
 
   from = try if lever == :charge_more { exchange.pays.get(item) } else { exchange.gets.get(item) }
   var open: Amount = from
   var closed: Amount = if lever == :charge_more { max_amount } else { 1 }
-  if closed == from or can_profit(others + [repriced(exchange, lever, item, closed)]) {
+  if closed == from or is_open(others + [repriced(exchange, lever, item, closed)], edit budget) {
     return none
   }
 
   // A long loop has no time for two dozen tries a step, so the likeliest amounts go first.
   step = if lever == :charge_more { 1 } else { -1 }
-  even = from + step * surplus(others, exchange, item)
+  even = from + step * surplus(others, exchange, item, edit budget)
   likeliest = [even, even + step, even - step]
   while (open - closed).abs() > 1 {
     invariant if lever == :charge_more { from <= open < closed } else { closed < open <= from }
-    invariant not can_profit(others + [repriced(exchange, lever, item, closed)])
-    invariant open == from or can_profit(others + [repriced(exchange, lever, item, open)])
+    invariant is_judged(others + [repriced(exchange, lever, item, closed)], false)
+    invariant open == from or is_judged(others + [repriced(exchange, lever, item, open)], true)
 
     middle = likeliest.first_where(it => min(open, closed) < it < max(open, closed))
       else (open + closed) / 2
-    if can_profit(others + [repriced(copy exchange, lever, item, middle)]) {
+    if is_open(others + [repriced(copy exchange, lever, item, middle)], edit budget) {
       open = middle
     } else {
       closed = middle
@@ -116,10 +151,25 @@ fn smallest(others: [Exchange], exchange: Exchange, lever: Lever, item: ItemId) 
   Fix { exchange: repriced(exchange, lever, item, closed), lever, item, from, to: closed }
 }
 
+fn is_open(group: [Exchange], edit budget: Budget) -> Bool fails OutOfWork {
+  claim if succeeds { is_judged(group, result) }
+
+  (answer, left) = judge_within(group, budget.left)
+  budget.left = left
+  answer else fail OutOfWork {}
+}
+
+// Whether the group can profit, if that's settled in so many sums, and how many of them are left.
+fn judge_within(group: [Exchange], sums: Int) -> (Bool?, Int) {
+  if sums <= 0 { return (none, sums) }
+  var budget = Budget { left: sums }
+  outcome = balances.most_profit(group, edit budget)
+  (if outcome is :gave_up { none } else { some(outcome is :endless(_)) }, budget.left)
+}
+
 // How much of the item the loop can have left over for each batch of this exchange, rounded down.
 // That's about how much worse the deal has to get. It's only a guess, so 0 will do for no answer.
-fn surplus(others: [Exchange], exchange: Exchange, item: ItemId) -> Int {
-  var budget = Budget.unlimited()
+fn surplus(others: [Exchange], exchange: Exchange, item: ItemId, edit budget: Budget) -> Int {
   one_batch = Condition { weights: [(others.size, -1)], constant: 1 }
   group = others + [exchange]
   :best(counts, _) = balances.most_of(item, group, [one_batch], edit budget) else return 0

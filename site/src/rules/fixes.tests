@@ -1,4 +1,5 @@
 import ./crafting
+import ./economy { Economy }
 import ./helpers { coal, gold, hammer, ore, trade }
 import ./long_search
 import ./markets
@@ -7,7 +8,7 @@ import ./search
 
 fn fixes_for(group: [Exchange]) -> List<(Lever, ItemId, Int)> {
   plan = planning.plan(group, [gold, ore, coal, hammer]) else panic("there's no loop")
-  suggest(plan).map(fix => (fix.lever, fix.item, Int(fix.to)))
+  suggest(plan).fixes.map(fix => (fix.lever, fix.item, Int(fix.to)))
 }
 
 test "each fix goes just far enough to end the profit" {
@@ -49,7 +50,8 @@ test "any one fix closes its loop, one less leaves it open, and no step that has
   for seed in 0..120 {
     for plan in search.find_loops(markets.near_fair(seed), 8).plans {
       group = plan.found.steps.map(step => step.exchange)
-      fixes = suggest(plan)
+      Suggestions { fixes, is_complete } = suggest(plan)
+      expect is_complete
       for at, entered in group {
         offered = fixes.first_where(it => it.exchange.id == entered.id)
         expect (offered is not none) == could_be_fixed(group, at)
@@ -82,7 +84,8 @@ test "the fixes of a long loop close it too, and one less leaves it open" {
     for plan in long_search.find_loops(crafting.workshop(seed, 45, overpriced: 2)).plans {
       if not plan.is_long() { continue }
       group = plan.found.steps.map(step => step.exchange)
-      fixes = suggest(plan)
+      Suggestions { fixes, is_complete } = suggest(plan)
+      expect is_complete
       for at, entered in group {
         offered = fixes.first_where(it => it.exchange.id == entered.id)
         expect (offered is not none) == could_be_fixed(group, at)
@@ -96,4 +99,35 @@ test "the fixes of a long loop close it too, and one less leaves it open" {
   }
 
   expect checked >= 50
+}
+
+test "however little work is allowed, a fix is one of the full list's, and the payouts' come first" {
+  set_time_limit(5m)
+  var cut_short = 0
+  for seed in 0..8 {
+    games: List<Economy> = [
+      crafting.lattice(3 + seed % 3, 6, uneven: seed % 4, seed: seed),
+      markets.near_fair(seed),
+    ]
+    for plan in games.flat_map(game => long_search.find_loops(game).plans) {
+      all = suggest(plan)
+      expect all.is_complete
+        and suggest(plan, max_sums: 0) == Suggestions { fixes: [], is_complete: false }
+      payouts = plan.group().filter(it => it.change(plan.prize) > 0).map(it => it.id)
+      var max_sums = 1
+      loop {
+        Suggestions { fixes, is_complete } = suggest(plan, max_sums: max_sums)
+        expect fixes == all.fixes.filter(it => is_complete or fixes.has(it))
+        if is_complete { break }
+        if fixes.any(it => not payouts.has(it.exchange.id)) {
+          expect all.fixes.all(it => fixes.has(it) or not payouts.has(it.exchange.id))
+          cut_short += 1
+        }
+
+        max_sums += 1 + max_sums / 2
+      }
+    }
+  }
+
+  expect cut_short >= 30
 }

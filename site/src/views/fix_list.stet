@@ -1,6 +1,6 @@
 // The changes that would close a loop, each with a button that makes it.
-import worker
 import widgets/toasts
+import ../advice
 import ../audit
 import ../project
 import ../rules/fixes { Fix }
@@ -20,23 +20,18 @@ fn apply(fix: Fix, click: PointerEvent) {
 }
 
 pub view FixList(plan: Plan) {
-  if plan.is_long() { <SlowFixes plan={plan}/> } else { <Fixes suggested={fixes.suggest(plan)}/> }
-}
-
-// A long loop's fixes can take seconds, so they're worked out on another core.
-view SlowFixes(plan: Plan) {
-  var last_answer: (Plan, List<Fix>)? = none
-
-  task look {
-    restart on plan
-
-    asked = copy plan
-    found = await worker.run(() => fixes.suggest(asked))
-    @last_answer = (asked, found else fixes.suggest(asked))
-  }
-
-  if @last_answer is some((asked, found)) and asked == plan {
-    <Fixes suggested={found}/>
+  if advice.fixes_for(plan) is some(found) {
+    <Fixes suggested={found.fixes}/>
+    if not found.is_complete {
+      <p class="fixes alert">
+        "There was too much work to look for a fix to every step. "
+        if found.fixes.is_empty() {
+          "No change that would close it was found, but there may be one."
+        } else {
+          "There may be others."
+        }
+      </p>
+    }
   } else {
     <p class="fixes" aria-busy="true">"Looking for changes that would close it…"</p>
   }

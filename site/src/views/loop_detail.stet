@@ -1,5 +1,6 @@
 // One loop, replayed step by step.
 import icons { Icon }
+import ../advice
 import ../audit
 import ../following
 import ../rules/average { Run }
@@ -58,6 +59,12 @@ pub view Origin(plan: Plan) {
 }
 
 pub view LoopDetail(plan: Plan) {
+  task ask_for_advice {
+    restart on plan
+
+    advice.open(plan)
+  }
+
   <article class="detail" id="loop">
     <header class="row">
       <hgroup><h2>{headline(plan)}</h2><p>{explain_pace(plan)}</p><LongRun plan={plan}/></hgroup>

@@ -447,7 +447,7 @@ test "a loop of 466 steps has its payout's fix in seconds, and at once on coming
   expect headlines(tab).size == 1 and tab.count(css(".loop.endless")) == 1
   payout = css(".fixes li:has([aria-label='Apply to Sell']) p")
   expect tab.texts(payout) == ["Give 10 Gold, not 12."]
-  expect tab.has_text(css(".fixes"), "There may be others.")
+  expect tab.has_text(css(".detail"), "There may be others.")
   tab.click("Explore")
   tab.click("Free profit")
   expect tab.texts(payout) == ["Give 10 Gold, not 12."]
@@ -482,7 +482,7 @@ test "a loop's fixes go on being looked for while the designer is on another scr
   tab.click("Explore")
   wait(10s)
   tab.click("Free profit")
-  expect tab.count(css(".fixes li")) == 11
+  expect tab.count(css(".fixes li")) == 11 and not tab.has_text(css(".detail"), "may be others")
 }
 
 test "a changed loop never shows the fixes that it had before" {

@@ -1,26 +1,11 @@
 // The smallest round that pays, for a loop whose replay is larger.
-import worker
+import ../advice
 import ../rules/planning { Plan }
-import ../rules/smaller_round { SmallerRound }
 import ./totals { gains_text, stake_text }
 import ./words { listed }
 
 pub view SmallestRound(plan: Plan) {
-  var last_answer: (Plan, SmallerRound)? = none
-  live answer: SmallerRound? = if @last_answer is some((asked, found)) and asked == plan {
-    found
-  } else {
-    none
-  }
-
-  // A thin margin can take a second, so this is done on another core, as the search is.
-  task look {
-    restart on plan
-
-    asked = copy plan
-    found = await worker.run(() => smaller_round.find(asked))
-    @last_answer = (asked, found else smaller_round.find(asked))
-  }
+  live answer = advice.round_for(plan)
 
   <section class="smallest" aria-busy={@answer is none}>
     if @answer is some(:found(round)) {
