@@ -495,3 +495,36 @@ test "a changed loop never shows the fixes that it had before" {
   expect headlines(tab) == ["+15 Gold a round, without limit"]
   expect tab.texts(css(".fixes li:last-child p")) == ["Give 75 Gold, not 90."]
 }
+
+test "a headline names three gains, but counts the rest of four, which the replay's table gives" {
+  set_time_limit(120s)
+  var game = Economy()
+  add(edit game, "Buy crate", [(10, "Gold")], [(1, "Crate")])
+  var roped = copy game
+  add(edit game, "Open crate", [(1, "Crate")], [(12, "Gold"), (1, "Nail"), (1, "Plank")])
+  expect headlines(open_game(game, "/?view=loops"))
+    == ["+2 Gold, +1 Nail and +1 Plank a round, without limit"]
+
+  add(
+    edit roped,
+    "Open crate",
+    [(1, "Crate")],
+    [(12, "Gold"), (1, "Nail"), (1, "Plank"), (1, "Rope")],
+  )
+  tab = open_game(roped, "/?view=loops")
+  expect tab.texts(css(".loop b, .detail h2"))
+    == List.filled(2, "+2 Gold and 3 other items a round, without limit")
+  expect totals(tab)[2..] == ["Nail 0 1 +1", "Plank 0 1 +1", "Rope 0 1 +1"]
+}
+
+test "the headline of a loop with hundreds of leftovers is all on the first screen" {
+  set_time_limit(5m)
+  tab = open_game(crafting.lattice(20, 30), "/?view=loops")
+  tab.resize(1366, 768)
+  expect tab.bounding_boxes(css(".loop, .detail h2")).all(box => box.y + box.height <= 768.0)
+  gains = totals(tab).filter(row => row.contains("+"))
+  net = gains[0].cut('+').1 else panic("it's a gain")
+  expect gains[0].starts_with("Gold ") and gains.size > 300
+  expect tab.texts(css(".loop b, .detail h2"))
+    == List.filled(2, "+{net} Gold and {gains.size - 1} other items a round, without limit")
+}
