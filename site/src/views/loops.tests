@@ -1,8 +1,8 @@
 import test_tabs { css, open_tab, wait }
 import ../reading { are_whole, finish_search, headlines, open_game, totals }
 import ../rules/crafting { add }
-import ../rules/economy { Economy }
-import ../rules/exchange { Exchange }
+import ../rules/economy { Economy, Item }
+import ../rules/exchange { Amount, Exchange, ItemId }
 import ../rules/helpers { coal, economy_of, free_reward, gold, ingot, once, ore, trade }
 
 with test_tabs
@@ -527,4 +527,32 @@ test "the headline of a loop with hundreds of leftovers is all on the first scre
   expect gains[0].starts_with("Gold ") and gains.size > 300
   expect tab.texts(css(".loop b, .detail h2"))
     == List.filled(2, "+{net} Gold and {gains.size - 1} other items a round, without limit")
+}
+
+test "with any mix of gains, a headline names its prize and currencies, and leaves nothing uncounted" {
+  set_time_limit(120s)
+
+  // Item n is gained n times over. The first `currencies` items are currencies, and come out last.
+  for (currencies, others, expected) in [
+    (0, 3, "+1 Item 1, +3 Item 3 and +2 Item 2"),
+    (0, 4, "+1 Item 1 and 3 other items"),
+    (1, 2, "+1 Item 1, +3 Item 3 and +2 Item 2"),
+    (1, 40, "+1 Item 1 and 40 other items"),
+    (2, 1, "+1 Item 1, +3 Item 3 and +2 Item 2"),
+    (2, 2, "+1 Item 1, +2 Item 2 and 2 other items"),
+    (3, 1, "+1 Item 1, +3 Item 3, +2 Item 2 and 1 other item"),
+    (4, 0, "+1 Item 1, +4 Item 4, +3 Item 3 and +2 Item 2"),
+  ] {
+    var game = Economy(), gets = List<(ItemId, Amount)>()
+    for n in 1..=currencies + others {
+      game.put_item(Item { id: ItemId(n), name: "Item {n}", is_currency: n <= currencies })
+      gets.insert(0, (ItemId(n), n))
+    }
+
+    game.put_exchange(trade(1, [], gets, limit: 1))
+    tab = open_game(game, "/?view=loops")
+    expect tab.texts(css(".loop b, .detail h2")) == List.filled(2, "{expected} a day")
+    expect totals(tab).size == currencies + others
+    tab.close()
+  }
 }
