@@ -26,7 +26,7 @@ fn pace_text(pace: Pace) -> Text {
 
 pub fn headline(plan: Plan) -> Text {
   hedge = if plan.may_pay_more { "At least " } else { "" }
-  "{hedge}{gains_text(plan.found, plan.prize)} {pace_text(plan.found.pace)}"
+  "{hedge}{gains_text(plan.found, plan.prize, most: 3)} {pace_text(plan.found.pace)}"
 }
 
 fn explain_pace(plan: Plan) -> Text {

@@ -1,6 +1,7 @@
 // What some steps pay and gain, item by item, and what a player needs before starting on them.
 import fields
 import extra/data_table { column }
+import ../project
 import ../rules/exchange { ItemId }
 import ../rules/profit { Loop }
 import ../rules/replay { Step }
@@ -44,11 +45,17 @@ pub view Totals(steps: [Step]) {
   <p class="stake muted">"In this order, a player needs {stake_text(steps)} to start with."</p>
 }
 
-// The prize comes first.
-pub fn gains_text(round: Loop, prize: ItemId) -> Text {
+// The prize comes first. Of over `most` gains, only it and the currencies are named.
+pub fn gains_text(round: Loop, prize: ItemId, most: Int = Int.max_value()) -> Text {
   gains = round.gains().sorted_by(gain => gain.item != prize)
-  listed(gains.map(gain => "{signed(gain.net())} {name_of(gain.item)}"))
+  named = gains.filter(it => gains.size <= most or it.item == prize or is_currency(it.item))
+  var parts = named.map(gain => "{signed(gain.net())} {name_of(gain.item)}")
+  rest = gains.size - named.size
+  if rest > 0 { parts.push(rest.with_noun("other item", "other items")) }
+  listed(parts)
 }
+
+fn is_currency(id: ItemId) -> Bool { project.game.item(id) is some(item) and item.is_currency }
 
 pub fn stake_text(steps: [Step]) -> Text {
   needs = replay.items_in(steps).filter_map(item => {
