@@ -1,6 +1,7 @@
 import test_tabs { BrowserTab, css, open_tab }
 import ../reading { open_game, totals }
 import ../rules/crafting
+import ../rules/economy { Economy }
 import ../rules/helpers { economy_of, free_reward, gold, ore, trade }
 
 with test_tabs
@@ -56,6 +57,36 @@ test "past a once-only exchange's batch, the tally names it and gives no number 
   expect outcome(tab)[1..] == ["No player can do Starter pack more than once."]
   tab.resize(360, 740)
   expect tab.texts(css(".strip b")) == ["No player can do Starter pack more than once."]
+}
+
+test "a once-only offer that's followed twice is not possible, and not free profit" {
+  set_time_limit(120s)
+  var game = Economy()
+  crafting.add(edit game, "Key offer", [(10, "Gold")], [(1, "Key")], is_once_only: true)
+  crafting.add(edit game, "Chest", [(2, "Key")], [(500, "Gold")])
+  tab = open_game(game, "/")
+  for name in ["Key offer", "Key offer", "Chest"] { tab.click("Follow {name}") }
+  expect totals(tab) == ["Gold 20 500 +480", "Key 2 2 0"]
+  expect outcome(tab) == ["Not possible.", "No player can do Key offer more than once."]
+  set_batches(tab, "Key offer", "1")
+  expect totals(tab) == ["Gold 10 500 +490", "Key 2 1 −1"]
+  expect outcome(tab) == ["Not free. The player is down 1 Key."]
+  set_batches(tab, "Key offer", "2")
+  tab.click("Edit Key offer")
+  tab.click("Once only")
+  tab.click("Save")
+  expect outcome(tab) == ["Free profit. More of something, and less of nothing."]
+}
+
+test "a starter pack puts a player ahead once, and is not possible twice" {
+  var game = Economy()
+  crafting.add(edit game, "Starter pack", [], [(5000, "Gold")], is_once_only: true)
+  tab = open_game(game, "/")
+  tab.click("Follow Starter pack")
+  expect outcome(tab) == ["Ahead, thanks to rewards that cost nothing."]
+  tab.click("Follow Starter pack")
+  expect totals(tab) == ["Gold 0 10,000 +10,000"]
+  expect outcome(tab) == ["Not possible.", "No player can do Starter pack more than once."]
 }
 
 test "each once-only exchange that's overdone is named, and no other" {
