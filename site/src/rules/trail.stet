@@ -3,7 +3,9 @@
 import json { Json }
 import ./economy { Economy }
 import ./exchange { ExchangeId, ItemId }
-import ./replay { Batches, Step, gained_in, is_free_reward, leaves_richer, paid_in, tally }
+import ./replay {
+  Batches, Step, gained_in, is_free_reward, keeps_to_once, leaves_richer, paid_in, tally,
+}
 
 // This limit keeps a tally of the largest batches of the largest amounts within an Int.
 pub const max_stops = 500
@@ -83,6 +85,9 @@ pub fn judge(steps: [Step]) -> Verdict {
   claim (result == :rewarded) == (leaves_richer(steps) and not leaves_richer(unaided))
   claim (result == :even) == every item: ItemId { gained_in(steps, item) == paid_in(steps, item) }
   claim (result == :costly) == any item: ItemId { gained_in(steps, item) < paid_in(steps, item) }
+
+  // No player is said to gain by doing a once-only exchange more than once.
+  claim if result is :free_profit | :rewarded { keeps_to_once(steps) }
 
   // A leak is never put down to rewards that the player didn't take.
   claim if result == :rewarded {
