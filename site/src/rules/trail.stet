@@ -78,13 +78,16 @@ pub type Verdict =
   | rewarded  // Nothing is lost, but that's down to rewards that cost nothing.
   | even
   | costly
+  | impossible  // A once-only exchange is done more than once.
 
 pub fn judge(steps: [Step]) -> Verdict {
   spec unaided = steps.filter(step => not is_free_reward(step))
-  claim (result == :free_profit) == (leaves_richer(steps) and leaves_richer(unaided))
-  claim (result == :rewarded) == (leaves_richer(steps) and not leaves_richer(unaided))
-  claim (result == :even) == every item: ItemId { gained_in(steps, item) == paid_in(steps, item) }
-  claim (result == :costly) == any item: ItemId { gained_in(steps, item) < paid_in(steps, item) }
+  spec is_possible = keeps_to_once(steps)
+  claim (result == :impossible) == not is_possible
+  claim (result == :free_profit) == (is_possible and leaves_richer(steps) and leaves_richer(unaided))
+  claim (result == :rewarded) == (is_possible and leaves_richer(steps) and not leaves_richer(unaided))
+  claim (result == :even) == (is_possible and every item: ItemId { gained_in(steps, item) == paid_in(steps, item) })
+  claim (result == :costly) == (is_possible and any item: ItemId { gained_in(steps, item) < paid_in(steps, item) })
 
   // No player is said to gain by doing a once-only exchange more than once.
   claim if result is :free_profit | :rewarded { keeps_to_once(steps) }
@@ -94,6 +97,7 @@ pub fn judge(steps: [Step]) -> Verdict {
     any step in steps { is_free_reward(step) }
   }
 
+  if not replay.overdone(steps).is_empty() { return :impossible }
   if not replay.is_profit(steps) {
     return if tally(steps).any(total => total.net() < 0) { :costly } else { :even }
   }

@@ -107,6 +107,7 @@ view Outcome(steps: [Step]) {
         :rewarded => { <b>"Ahead, "</b> "thanks to rewards that cost nothing." }
         :even => { <b>"Even. "</b> "Nothing is gained or lost." }
         :costly => { <b>"Not free. "</b> "The player is down {losses(steps)}." }
+        :impossible => <b>"Not possible."</b>
       }
     </p>
     if overdone_warning(steps) is some(warning) {
