@@ -80,10 +80,11 @@ fn LongFindings.add_loops_among(
     group = left.filter(it => needed.any(other => other.id == it.id))
     prove every it in group { economy.exchanges.has(it) }
     plan = planning.plan(group, ranking)
+    prove if plan is some(found) { found.found.is_made_of(economy.exchanges) }
     prize = plan?.prize else first_gainable(group, ranking)
+    if plan is some(found) { @plans.push(found) } else { @too_large.push(group) }
     payouts = group.filter(it => it.is_source_of(prize)).map(it => it.id)
     if limit_of(group) == :no_limit { @unlimited_payouts.extend(payouts) }
-    if plan is some(found) { @plans.push(found) } else { @too_large.push(group) }
     left.retain(it => not payouts.has(it.id))
   }
 }
