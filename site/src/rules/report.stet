@@ -48,8 +48,8 @@ pub fn Report.rules_out_loops(self, economy: Economy) -> Bool {
 }
 
 // Loops that nothing limits come first, those that pay once come last, and otherwise the shorter
-// ones lead. The long loops don't depend on `longest`, so that choosing a longer search never finds
-// less.
+// ones lead. The long loops don't depend on `longest`, so that a longer search never finds less,
+// unless it fills the list.
 pub fn check(economy: Economy, longest: Int, effort: Effort = Effort {}) -> Report {
   // A loop is replayed with the prices and limits that were entered.
   claim every it in result.plans { it.found.is_made_of(economy.exchanges) }

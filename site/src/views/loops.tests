@@ -109,6 +109,16 @@ test "the ring carries each item from its maker to its spender" {
     ]
 }
 
+test "each of the sample's limited loops has a fix for every step" {
+  tab = open_tab("/?view=loops")
+  finish_search(tab)
+  tab.click(css(".loop:nth-last-child(2)"))
+  expect tab.texts(css(".fixes p")) == ["Charge 17 Gold, not 15.", "Give 10 Gold, not 11."]
+  tab.click(css(".loop:last-child"))
+  expect tab.texts(css(".fixes p"))
+    == ["Charge 125 Gold, not 90.", "Charge 6 Fair ticket, not 4.", "Give 360 Gold, not 500."]
+}
+
 test "a suggested fix closes its loop, and can be undone" {
   tab = open_tab("/?view=loops")
   finish_search(tab)
