@@ -78,6 +78,35 @@ pub fn quest_game(quests: Int) -> Economy {
   game
 }
 
+// It has a once-only loop, two daily ones and one without limit, entered in that order.
+pub fn every_limit_game() -> Economy {
+  var game = Economy()
+  add(edit game, "Offer", [(10, "Gold")], [(1, "Key")], is_once_only: true)
+  add(edit game, "Chest", [(1, "Key")], [(50, "Gold")])
+  add(edit game, "Buy ore", [(10, "Gold")], [(1, "Ore")])
+  add(edit game, "Smelt", [(1, "Ore")], [(1, "Bar")])
+  add(edit game, "Sell bar", [(1, "Bar")], [(13, "Gold")], limit: 2)
+  add(edit game, "Buy egg", [(5, "Gold")], [(1, "Egg")])
+  add(edit game, "Sell egg", [(1, "Egg")], [(6, "Gold")], limit: 4)
+  add(edit game, "Buy log", [(4, "Gold")], [(1, "Log")])
+  add(edit game, "Saw", [(1, "Log")], [(1, "Plank")])
+  add(edit game, "Sell plank", [(1, "Plank")], [(7, "Gold")])
+  game
+}
+
+// The gold mine comes first, and then enough short daily loops to fill the list.
+pub fn full_list_game() -> Economy {
+  var game = Economy()
+  add_gold_mine(edit game)
+  for n in 1..=60 {
+    add(edit game, "Buy A{n}", [(10, "Gold")], [(1, "A{n}")])
+    add(edit game, "Make B{n}", [(1, "A{n}")], [(1, "B{n}")])
+    add(edit game, "Sell B{n}", [(1, "B{n}")], [(11, "Gold")], limit: 1)
+  }
+
+  game
+}
+
 pub fn sword_game(sales: Amount? = none) -> Economy {
   var game = Economy()
   for (price, name) in [(10, "Ore"), (5, "Coal"), (4, "Log"), (6, "Hide")] {

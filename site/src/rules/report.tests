@@ -50,15 +50,7 @@ test "the list stops at 60, with the short loops kept, and says that it's cut sh
 
 test "a list that's full of daily loops still begins with the one that has no limit" {
   set_time_limit(5m)
-  var game = Economy()
-  crafting.add_gold_mine(edit game)
-  for n in 1..=60 {
-    add(edit game, "Buy A{n}", [(10, "Gold")], [(1, "A{n}")])
-    add(edit game, "Make B{n}", [(1, "A{n}")], [(1, "B{n}")])
-    add(edit game, "Sell B{n}", [(1, "B{n}")], [(11, "Gold")], limit: 1)
-  }
-
-  expect check(game, each(2, 6, 8)).plans[0].found.pace == :endless
+  expect check(crafting.full_list_game(), each(2, 6, 8)).plans[0].found.pace == :endless
 }
 
 fn has_no_limit(exchange: Exchange) -> Bool {

@@ -1,7 +1,7 @@
 import test_tabs { css, open_tab }
 import ../reading { open_game }
 import ../rules/crafting { add }
-import ../rules/economy { Economy }
+import ../rules/economy { Economy, Item }
 
 with test_tabs
 
@@ -53,4 +53,19 @@ test "a once-only reward unblocks what it leads to, however little it gives" {
   tab.click("Once only")
   tab.click("Save")
   expect tab.count(css("h3")) == 0
+}
+
+test "an item that no exchange names is one dead end, with no source and no use" {
+  var game = Economy()
+  add(edit game, "Login", [], [(100, "Gold")], limit: 1)
+  add(edit game, "Tax", [(10, "Gold")], [])
+  game.put_item(Item { id: game.unused_item_id(), name: "Rope" })
+  tab = open_game(game, "/")
+  expect tab.texts(css(".summary a")) == ["No free profit at any length", "1 item is a dead end"]
+  tab.click("Dead ends")
+  for list in [".no_source", ".no_use"] {
+    expect tab.texts(css("{list} :is(h3, .reason)")) == ["Rope", "It isn't part of any exchange."]
+  }
+
+  expect tab.texts(css(".blocked > :not(hgroup)")) == ["There are none."]
 }

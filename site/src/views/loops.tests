@@ -566,3 +566,72 @@ test "with any mix of gains, a headline names its prize and currencies, and leav
     tab.close()
   }
 }
+
+test "loops are listed by their kind of limit, and then the shorter first, at any length of search" {
+  set_time_limit(120s)
+  tab = open_game(crafting.every_limit_game(), "/?view=loops")
+  for longest in [6, 2] {
+    tab.type("Longest loop to look for", "{longest} exchanges")
+    expect headlines(tab) == [
+      "+3 Gold a round, without limit",
+      "+4 Gold a day",
+      "+6 Gold a day",
+      "+40 Gold in all, once only",
+    ]
+    expect tab.count(css(".warning")) == 0
+  }
+}
+
+test "the open loop stays open when one of its prices is edited" {
+  set_time_limit(120s)
+  tab = open_game(crafting.every_limit_game(), "/?view=loops")
+  tab.click(css(".loop b", text: "+6 Gold a day"))
+  tab.click("Edit Sell bar")
+  tab.type("Count gained 1", "15")
+  tab.click("Save")
+  finish_search(tab)
+  expect tab.texts(css(".detail h2")) == ["+10 Gold a day"]
+  expect tab.texts(css(".loop[aria-pressed=true] > *"))
+    == ["+10 Gold a day", "Buy ore → Smelt → Sell bar", "Uses the update"]
+  expect tab.texts(css(".fixes p"))
+    == ["Charge 15 Gold, not 10.", "Charge 2 Ore, not 1.", "Give 10 Gold, not 15."]
+}
+
+test "a loop that can't keep to its two once-only offers gets one warning, at any length of search" {
+  set_time_limit(120s)
+  var game = Economy()
+  add(edit game, "Offer", [(10, "Gold")], [(1, "Key")], is_once_only: true)
+  add(edit game, "Permit", [(10, "Gold")], [(1, "Pass")], is_once_only: true)
+  add(edit game, "Chest", [(2, "Key"), (1, "Pass")], [(500, "Gold")])
+  tab = open_game(game, "/?view=loops")
+
+  // At 2, it's the whole game's check that finds it, and that takes once-only exchanges last.
+  for (longest, names) in [(6, "Offer, Permit and Chest"), (2, "Chest, Offer and Permit")] {
+    tab.type("Longest loop to look for", "{longest} exchanges")
+    expect headlines(tab).is_empty() and not tab.is_visible("No free profit found")
+    expect tab.texts(css(".warning")) == [
+      "Check {names}. Their rates add up to a profit, but no round of just these was found that does Offer and Permit only once.",
+    ]
+  }
+}
+
+test "a loop without limit is listed on top of sixty daily ones" {
+  set_time_limit(120s)
+  tab = open_game(crafting.full_list_game(), "/?view=loops")
+  expect headlines(tab)[0] == "+990 Gold a round, without limit"
+  expect headlines(tab)[1..] == List.filled(60, "+1 Gold a day")
+  expect tab.texts(css(".warning"))
+    == ["There was too much to search. Some loops of more than 6 exchanges may be missing."]
+}
+
+test "a loop that no one day can pay for says so, and has its fixes" {
+  var game = Economy()
+  add(edit game, "Buy", [(10, "Gold")], [(1, "Ore")], limit: 1)
+  add(edit game, "Sell", [(3, "Ore")], [(36, "Gold")])
+  tab = open_game(game, "/?view=loops")
+  expect tab.texts(css(".detail hgroup > *")) == [
+    "+6 Gold every 3 days",
+    "One day's limits are too tight for a profit, but a patient player can spread a round out. This carries no leftovers from round to round.",
+  ]
+  expect tab.texts(css(".fixes p")) == ["Charge 12 Gold, not 10.", "Give 30 Gold, not 36."]
+}

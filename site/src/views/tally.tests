@@ -1,8 +1,10 @@
+import json
 import test_tabs { BrowserTab, css, open_tab }
 import ../reading { open_game, totals }
 import ../rules/crafting
 import ../rules/economy { Economy }
-import ../rules/helpers { economy_of, free_reward, gold, ore, trade }
+import ../rules/helpers { economy_of, free_reward, gold, ore, times, trade }
+import ../rules/trail { Trail }
 
 with test_tabs
 
@@ -190,4 +192,21 @@ test "the totals fit beside the item" {
   tab = open_tab("/")
   for name in ["Buy ore", "Smelt iron", "Forge a dragon shield"] { tab.click("Follow {name}") }
   expect totals(tab).size == 6 and not tab.overflows_horizontally(css(".totals"))
+}
+
+test "a full tally refuses another step, but takes another batch of its last" {
+  set_time_limit(5m)
+  var game = Economy()
+  crafting.add(edit game, "Buy", [(10, "Gold")], [(1, "Ore")])
+  crafting.add(edit game, "Sell", [(1, "Ore")], [(8, "Gold")])
+  full = Trail.of(List.filled_by(500, at => times(1, game.exchanges[at % 2])))
+  tab = open_tab("/")
+  tab.store(:local, "gold-project", json.encode(project.Project { economy: game, trail: full }))
+  tab.click("Follow Buy")
+  expect tab.is_visible("The tally is full. Remove a step, or clear it.")
+  expect tab.texts(css("h1")) == ["Gold"]
+  expect totals(tab) == ["Gold 2,500 2,000 −500", "Ore 250 250 0"]
+  tab.click("Follow Sell")
+  expect tab.count(css(".stop")) == 500
+  expect totals(tab) == ["Gold 2,500 2,008 −492", "Ore 251 250 −1"]
 }
