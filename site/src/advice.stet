@@ -26,7 +26,7 @@ task look_for_fixes {
   plan = copy @opened else return
   if not plan.is_long() or fixes_for(plan) is not none { return }
   found = await worker.run(() => fixes.suggest(plan))
-  @known_fixes.retain(it => audit.last_findings.plans.has(it.0))
+  @known_fixes.retain(it => audit.last_plans.has(it.0))
   @known_fixes.push((plan, found else fixes.suggest(plan)))
 }
 
@@ -36,6 +36,6 @@ task look_for_round {
   plan = copy @opened else return
   if round_for(plan) is not none { return }
   found = await worker.run(() => smaller_round.find(plan))
-  @known_rounds.retain(it => audit.last_findings.plans.has(it.0))
+  @known_rounds.retain(it => audit.last_plans.has(it.0))
   @known_rounds.push((plan, found else smaller_round.find(plan)))
 }

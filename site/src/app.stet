@@ -73,8 +73,8 @@ view Navigation() {
         aria-current={if screen == place.screen { "page" }}
       >
         <Icon name={drawing_of(screen)}/>{screen.label}
-        if screen == :loops and not audit.findings.plans.is_empty() {
-          <span class="count">"{audit.findings.plans.size}"</span>
+        if screen == :loops and not audit.plans.is_empty() {
+          <span class="count">"{audit.plans.size}"</span>
         }
         if screen == :dead_ends and not audit.dead_end_of.is_empty() {
           <span class="count mild">"{audit.dead_end_of.size}"</span>

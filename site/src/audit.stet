@@ -5,6 +5,7 @@ import ./project
 import ./rules/dead_ends { DeadEnd }
 import ./rules/economy { Economy }
 import ./rules/exchange { ExchangeId, ItemId }
+import ./rules/leak { plans_of }
 import ./rules/planning { Plan }
 import ./rules/report { Report }
 
@@ -17,6 +18,8 @@ var chosen = List<ExchangeId>()
 
 pub live is_searching = @searched_for != some((project.game, Int(project.longest)))
 pub live findings = if @is_searching { Report {} } else { @last_findings }
+pub live last_plans = plans_of(@last_findings.leaks)
+pub live plans: List<Plan> = if @is_searching { [] } else { @last_plans }
 pub live is_complete = @findings.is_complete
 pub live has_no_loop = @findings.rules_out_loops(project.game)
 pub live is_all_clear = @findings.is_all_clear(project.game)
@@ -25,13 +28,13 @@ pub live unlimited_gifts = project.game.unlimited_gifts()
 pub live dead_end_of: Map<ItemId, DeadEnd> = dead_ends.by_item(project.game)
 
 // The loop that's open. If a change closes it, the first of the others takes its place.
-pub live shown: Plan? = @last_findings.plans.first_where(it => it.found.ids() == @chosen)
-  else @last_findings.plans.first()
+pub live shown: Plan? =
+  @last_plans.first_where(it => it.found.ids() == @chosen) else @last_plans.first()
 
 pub fn choose(plan: Plan) { @chosen = plan.found.ids() }
 
 pub fn loop_through(id: ExchangeId) -> Plan? {
-  @findings.plans.first_where(plan => plan.found.steps.any(step => step.exchange.id == id))
+  @plans.first_where(plan => plan.found.steps.any(step => step.exchange.id == id))
 }
 
 task keep_searching {

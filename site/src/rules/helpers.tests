@@ -2,6 +2,7 @@
 import random
 import ./economy { Economy, Item }
 import ./exchange { Amount, Exchange, ExchangeId, ItemId, Kind }
+import ./leak { Leak }
 import ./replay { Batches, Step }
 
 pub const gold = ItemId(0)
@@ -35,6 +36,9 @@ pub fn once(exchange: Exchange) -> Exchange {
 }
 
 pub fn times(batches: Batches, exchange: Exchange) -> Step { Step { exchange, batches } }
+
+// Each loop as its sorted ids, which is how the model lists them.
+pub fn id_lists(leaks: [Leak]) -> List<List<Int>> { leaks.map(it => it.ids().map(id => Int(id))) }
 
 // Makes up an exchange among so few items that loops, tools and by-products are all common.
 pub fn random_trade(id: Int, edit rng: random.Rng) -> Exchange {

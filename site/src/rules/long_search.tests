@@ -1,19 +1,16 @@
 import ./crafting
-import ./helpers { coal, economy_of, gold, ingot, once, ore, trade }
+import ./helpers { coal, economy_of, gold, id_lists, ingot, once, ore, trade }
+import ./leak { plans_of, unplanned_groups }
 import ./markets
 import ./model
 import ./replay
 
-fn ids_of(group: [Exchange]) -> List<Int> { group.map(it => Int(it.id)).sorted() }
-
-fn group_of(plan: Plan) -> List<Exchange> { plan.found.steps.map(step => step.exchange) }
-
 // Each loop's size, its gain and its stake.
 fn figures(game: Economy) -> List<(Int, Int, Int)> {
   findings = find_loops(game)
-  expect findings.is_settled and findings.too_large.is_empty()
-  expect (findings.clearance is none) == (findings.plans.size > 0)
-  findings.plans
+  expect findings.is_settled and unplanned_groups(findings.leaks).is_empty()
+  expect (findings.clearance is none) == (plans_of(findings.leaks).size > 0)
+  plans_of(findings.leaks)
     .map(it => it.found.steps)
     .map(steps => (Int(steps.size), replay.total_of(steps, gold).net(), replay.stake(steps, gold)))
     .sorted()
@@ -38,16 +35,16 @@ test "a loop is left out only if it uses a found loop's payout, and a sound game
     expected = model.loops_among(game.exchanges)
     findings = find_loops(game)
     expect findings.is_settled and (findings.clearance is not none) == expected.is_empty()
-    found = (findings.plans.map(group_of) + findings.too_large).map(group => ids_of(group))
+    found = id_lists(findings.leaks)
     expect found.all(ids => expected.has(ids)) and Set.of(found).size == found.size
 
-    // A loop that's too large to replay names no prize, so any of its steps may be a payout.
-    payouts = ids_of(
-      findings.plans.flat_map(plan => group_of(plan).filter(it => it.change(plan.prize) > 0))
-        + findings.too_large.flat_map(group => group)
-    )
+    // No replay shows what an unplanned loop pays in, so any of its steps may be a payout.
+    payouts = findings.leaks.flat_map(leak => match leak {
+      :planned(plan) => plan.group().filter(it => it.change(plan.prize) > 0)
+      :unplanned(group, _) => group
+    })
 
-    expect expected.all(ids => ids.any(id => payouts.has(id)))
+    expect expected.all(ids => payouts.any(it => ids.has(Int(it.id))))
     if expected.is_empty() { sound_games += 1 }
     left_out += expected.size - found.size
     long_loops += found.count(ids => ids.size > 8)
@@ -62,17 +59,17 @@ test "in a crafting game, the model agrees that each loop needs all its steps, a
   for seed in 0..24 {
     game = crafting.workshop(seed, 45, overpriced: seed % 4)
     findings = find_loops(game)
-    expect findings.is_settled and findings.too_large.is_empty()
+    expect findings.is_settled and unplanned_groups(findings.leaks).is_empty()
     var rest = game.exchanges.filter(model.may_be_in_loop)
-    for plan in findings.plans {
-      group = group_of(plan)
+    for plan in plans_of(findings.leaks) {
+      group = plan.group()
       expect group.all(spared => not model.has_profit(group.filter(it => it.id != spared.id)))
       rest.retain(it => not (group.has(it) and it.change(plan.prize) > 0))
       if group.size > 8 { long_loops += 1 }
     }
 
     expect not model.has_profit(rest)
-    expect (findings.clearance is none) == (findings.plans.size > 0)
+    expect (findings.clearance is none) == (plans_of(findings.leaks).size > 0)
   }
 
   expect long_loops >= 10
@@ -86,20 +83,22 @@ test "a loop that's too large to replay doesn't hide one with another payout" {
     trade(4, [(ingot, 9_999_999)], [(gold, 1)]),
     trade(5, [(ore, 1)], [(gold, 2)]),
   ]))
-  expect findings.too_large.map(group => ids_of(group)) == [[1, 2, 3, 4]]
-  expect findings.plans.map(plan => ids_of(group_of(plan))) == [[1, 5]]
+  expect id_lists(findings.leaks.filter(it => it is :unplanned(_, _))) == [[1, 2, 3, 4]]
+  expect id_lists(findings.leaks.filter(it => it is :planned(_))) == [[1, 5]]
 }
 
 test "a search that runs out of work or of room isn't settled, and clears nothing" {
   stopped = find_loops(crafting.tiers(9, raised: [5, 9]), effort: Effort { max_loops: 1 })
-  expect stopped.plans.size == 1 and not stopped.is_settled
+  expect plans_of(stopped.leaks).size == 1 and not stopped.is_settled
 
   // A loop without limit has room of its own.
   mixed = find_loops(crafting.shield_game(), effort: Effort { max_loops: 1 })
-  expect mixed.plans.map(it => it.found.pace) == [:every(1), :endless] and not mixed.is_settled
+  expect plans_of(mixed.leaks).map(it => it.found.pace) == [:every(1), :endless]
+    and not mixed.is_settled
   for work in 0..400 {
     findings = find_loops(crafting.shield_game(), effort: Effort { max_sums: work })
-    expect findings.clearance is none and (findings.plans.size == 2 or not findings.is_settled)
+    expect findings.clearance is none
+      and (plans_of(findings.leaks).size == 2 or not findings.is_settled)
   }
 
   expect find_loops(crafting.tiers(9), effort: Effort { max_sums: 0 }).clearance is none
@@ -110,7 +109,7 @@ test "a crafting game of 600 exchanges is settled with a tenth of the work allow
   overpriced = each(0, 4)
   game = crafting.workshop(2, 600, overpriced: overpriced)
   findings = find_loops(game, effort: Effort { max_sums: Effort {}.max_sums / 10 })
-  expect findings.is_settled and findings.plans.size == overpriced
+  expect findings.is_settled and plans_of(findings.leaks).size == overpriced
 }
 
 test "600 exchanges, a tenth of them once only, are settled with a fifth of the work allowed" {
@@ -122,5 +121,5 @@ test "600 exchanges, a tenth of them once only, are settled with a fifth of the 
   }
 
   findings = find_loops(game, effort: Effort { max_sums: Effort {}.max_sums / 5 })
-  expect findings.is_settled and findings.plans.size + findings.too_large.size == overpriced
+  expect findings.is_settled and findings.leaks.size == overpriced
 }

@@ -4,6 +4,7 @@ import ./crafting
 import ./economy { Economy }
 import ./exchange { Amount }
 import ./helpers { coal, gold, hammer, ingot, ore, trade }
+import ./leak { plans_of, unplanned_groups }
 import ./markets
 import ./model
 import ./report
@@ -138,7 +139,7 @@ test "a loop of any length is reported as its best day, in a currency if it can 
   for round in 0..700 {
     (size, most) = [(2, 40), (3, 12), (4, 7), (5, 5), (6, 4), (7, 3), (8, 3)][round % 7]
     game = markets.generous_ring(size, most, edit rng)
-    for reported in search.find_loops(game, 8).plans {
+    for reported in plans_of(search.find_loops(game, 8).leaks) {
       group = reported.found.steps.map(step => step.exchange)
       if group.all(it => it.daily_limit is none) { continue }
       best = best_gains(group, most, List.filled(size, 0))
@@ -173,12 +174,12 @@ test "a loop through a once-only exchange is reported as the best round that any
     }
 
     findings = search.find_loops(game, 8)
-    for group in findings.too_large {
+    for group in unplanned_groups(findings.leaks) {
       expect best_ever(group, 12, size).all(gain => gain == 0)
       unplayable += 1
     }
 
-    for reported in findings.plans {
+    for reported in plans_of(findings.leaks) {
       steps = reported.found.steps
       group = steps.map(step => step.exchange)
       if not group.any(it => it.is_once_only) { continue }
@@ -213,8 +214,8 @@ test "no round does a once-only exchange twice, however thin the margin or long 
     game.put_exchange(helpers.once(game.exchanges[rng.below(game.exchanges.size)]))
     findings = report.check(game, 8)
     expect findings.is_all_clear(game) == not model.has_profit(game.exchanges)
-    unplayable += findings.too_large.count(group => group.any(it => it.is_once_only))
-    for reported in findings.plans.filter(it => it.found.pace is :once(_)) {
+    unplayable += unplanned_groups(findings.leaks).count(group => group.any(it => it.is_once_only))
+    for reported in plans_of(findings.leaks).filter(it => it.found.pace is :once(_)) {
       smaller = if smaller_round.find(reported) is :found(it) { it } else { reported.found }
       for step in reported.found.steps + smaller.steps {
         expect step.batches == 1 or not step.exchange.is_once_only
@@ -232,7 +233,7 @@ test "the most that a limited loop is said to pay a day can be kept up, and can'
   var rng = random.new(1), loops_by_size = List.filled(9, 0)
   for seed in 0..240 {
     for game in [markets.generous_ring(2 + seed % 7, 12, edit rng), markets.near_fair(seed)] {
-      for reported in search.find_loops(game, 8).plans {
+      for reported in plans_of(search.find_loops(game, 8).leaks) {
         :every(days) = reported.found.pace else continue
         group = reported.found.steps.map(step => step.exchange)
         gain = reported.found.gains().first_where(it => it.item == reported.prize)?.net() else 0

@@ -1,6 +1,6 @@
 // What it takes for a loop to be called free profit. The search only proposes steps. They become a
 // Loop here, by being replayed, and the page has no other way to get one.
-import ./exchange { Exchange, ExchangeId, ItemId }
+import ./exchange { Exchange, ExchangeId, ItemId, Limit }
 import ./replay {
   Step, Total, days_needed, fits_in, gained_in, is_free_reward, is_profit, keeps_to_once,
   leaves_richer, overdone, paid_in, tally,
@@ -14,6 +14,14 @@ pub fn Pace.days(self) -> Int? {
   match self {
     :endless => none
     :every(days) | :once(days) => days
+  }
+}
+
+pub fn Pace.limit(self) -> Limit {
+  match self {
+    :endless => :no_limit
+    :every(_) => :daily
+    :once(_) => :once_only
   }
 }
 

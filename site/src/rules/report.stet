@@ -1,16 +1,13 @@
 // All that the page says about free profit: the short loops, and what the whole game's check adds.
 import ./economy { Economy }
-import ./exchange { Exchange, ExchangeId, Limit, limit_of }
+import ./exchange { Limit }
+import ./leak { Leak }
 import ./long_search
-import ./planning { Plan }
 import ./prices { Clearance, has_no_free_profit }
 import ./search { Effort, Findings }
 
 pub data Report {
-  plans: List<Plan> = [],
-  // These groups would profit, but no round was found that's small enough to replay, and does no
-  // once-only exchange twice.
-  too_large: List<List<Exchange>> = [],
+  leaks: List<Leak> = [],
   // Every loop of up to this many exchanges has been looked for.
   searched: Int = 0,
   // So has every loop of the chosen length, and any that's left out uses a listed loop's payout.
@@ -37,14 +34,9 @@ pub fn Report.is_all_clear(self, economy: Economy) -> Bool {
 
 pub fn Report.rules_out_loops(self, economy: Economy) -> Bool {
   claim result
-    == (@clearance is some(it)
-      and it.exchanges == economy.exchanges
-      and @plans.size + @too_large.size == 0)
+    == (@clearance is some(it) and it.exchanges == economy.exchanges and @leaks.size == 0)
 
-  @clearance is some(it)
-    and it.exchanges == economy.exchanges
-    and @plans.is_empty()
-    and @too_large.is_empty()
+  @clearance is some(it) and it.exchanges == economy.exchanges and @leaks.is_empty()
 }
 
 // Loops that nothing limits come first, those that pay once come last, and otherwise the shorter
@@ -52,7 +44,7 @@ pub fn Report.rules_out_loops(self, economy: Economy) -> Bool {
 // unless it fills the list.
 pub fn check(economy: Economy, longest: Int, effort: Effort = Effort {}) -> Report {
   // A loop is replayed with the prices and limits that were entered.
-  claim every it in result.plans { it.found.is_made_of(economy.exchanges) }
+  claim every it in result.leaks { it.is_made_of(economy.exchanges) }
 
   long = long_search.find_loops(economy, effort: effort)
   if long.clearance is some(clearance) {
@@ -60,52 +52,42 @@ pub fn check(economy: Economy, longest: Int, effort: Effort = Effort {}) -> Repo
   }
 
   short = short_loops(economy, longest, effort)
-  groups = short.plans.map(it => it.group()) + short.too_large
-  known = groups.map(group => ids_of(group))
-  var plans = List<Plan>(), too_large = List<List<Exchange>>()
+  known = short.leaks.map(it => it.ids())
+  waiting = long.leaks.filter(it => not known.has(it.ids())).sorted_by(it => it is :unplanned(_, _))
+  var leaks = copy short.leaks
   var is_complete = short.is_complete(longest) and long.is_settled
 
   // A loop takes no room from a worse kind of leak.
   var room = effort.max_loops
   for limit in Limit.all {
     // A game's story quests alone could fill the list, so short loops that pay once take no room.
-    if limit != :once_only { room -= groups.count(group => limit_of(group) == limit) }
-    for plan in long.plans {
-      if limit_of(plan.group()) != limit or known.has(plan.found.ids()) { continue }
-      if room > 0 { plans.push(plan) } else { is_complete = false }
-      room -= 1
-    }
-
-    for group in long.too_large {
-      if limit_of(group) != limit or known.has(ids_of(group)) { continue }
-      if room > 0 { too_large.push(group) } else { is_complete = false }
+    if limit != :once_only { room -= short.leaks.count(it => it.limit() == limit) }
+    for leak in waiting {
+      if leak.limit() != limit { continue }
+      if room > 0 { leaks.push(leak) } else { is_complete = false }
       room -= 1
     }
   }
 
-  Report {
-    plans: (short.plans + plans).sorted_by(
-      it => (it.found.pace is not :endless, it.found.pace is :once(_), it.found.steps.size)
-    ),
-    too_large: short.too_large + too_large,
-    searched: short.searched,
-    is_complete,
-  }
+  Report { leaks: leaks.sorted_by(place_in_list), searched: short.searched, is_complete }
+}
+
+// Cards go worst first, and then shortest first. Warnings follow, in the order that they came in.
+fn place_in_list(leak: Leak) -> (Int, Int) {
+  :planned(plan) = leak else return (Limit.all.size, 0)
+  (Int(leak.limit()), plan.found.steps.size)
 }
 
 // The loops that can be repeated get a search of their own, so that a game's story quests take none
 // of its room or its work.
 fn short_loops(economy: Economy, longest: Int, effort: Effort) -> Findings {
-  claim every it in result.plans { it.found.is_made_of(economy.exchanges) }
+  claim every it in result.leaks { it.is_made_of(economy.exchanges) }
 
   all = search.find_loops(economy, longest, effort: effort)
   if not economy.has_once_only() { return all }
   repeatable = search.find_loops(economy.without_once_only(), longest, effort: effort)
   Findings {
-    plans: repeatable.plans + all.plans.filter(it => it.found.pace is :once(_)),
-    too_large: repeatable.too_large + all.too_large.filter(group => limit_of(group) == :once_only),
+    leaks: repeatable.leaks + all.leaks.filter(it => it.limit() == :once_only),
     searched: min(repeatable.searched, all.searched),
   }
 }
-
-fn ids_of(group: [Exchange]) -> List<ExchangeId> { group.map(it => it.id).sorted() }

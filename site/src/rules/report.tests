@@ -1,15 +1,10 @@
 import random
 import ./crafting { add }
-import ./exchange { max_amount }
-import ./helpers { once }
+import ./exchange { Exchange, max_amount }
+import ./helpers { id_lists, once }
+import ./leak { plans_of, unplanned_groups }
 import ./markets
 import ./model
-
-fn listed(report: Report) -> List<List<Int>> {
-  (report.plans.map(it => it.found.ids()) + report.too_large.map(group => ids_of(group))).map(
-    ids => ids.map(id => Int(id))
-  )
-}
 
 test "at any length of search, each loop is listed once, and just the sound games are all clear" {
   set_time_limit(5m)
@@ -19,7 +14,7 @@ test "at any length of search, each loop is listed once, and just the sound game
     var shorter = List<List<Int>>()
     for longest in [2, 5, 8] {
       report = check(game, longest)
-      found = listed(report)
+      found = id_lists(report.leaks)
       expect report.is_complete and report.is_all_clear(game) == expected.is_empty()
       expect found.all(ids => expected.has(ids)) and Set.of(found).size == found.size
       expect (expected.filter(ids => ids.size <= longest) + shorter).all(ids => found.has(ids))
@@ -44,13 +39,13 @@ test "the list stops at 60, with the short loops kept, and says that it's cut sh
   set_time_limit(5m)
   count = each(60, 61)
   report = check(crafting.tiers(count, raised: List.filled_by(count, at => at + 1)), 8)
-  expect report.plans.size == 60 and report.is_complete == (count == 60)
-  expect report.plans[..3].map(it => it.found.steps.size) == [3, 5, 7]
+  expect plans_of(report.leaks).size == 60 and report.is_complete == (count == 60)
+  expect plans_of(report.leaks)[..3].map(it => it.found.steps.size) == [3, 5, 7]
 }
 
 test "a list that's full of daily loops still begins with the one that has no limit" {
   set_time_limit(5m)
-  expect check(crafting.full_list_game(), each(2, 6, 8)).plans[0].found.pace == :endless
+  expect plans_of(check(crafting.full_list_game(), each(2, 6, 8)).leaks)[0].found.pace == :endless
 }
 
 fn has_no_limit(exchange: Exchange) -> Bool {
@@ -76,10 +71,10 @@ test "the list begins with a loop without limit just if there is one, in any ord
     for game in [entered_backward(drawn), drawn] {
       for (longest, max_loops) in [(2, 60), (2, 1), (4, 2)] {
         report = check(game, longest, effort: Effort { max_loops })
-        is_first = report.plans.first() is some(first) and first.found.pace is :endless
-        is_warned_of = report.too_large.any(group => group.all(has_no_limit))
+        is_first = plans_of(report.leaks).first() is some(first) and first.found.pace is :endless
+        is_warned_of = unplanned_groups(report.leaks).any(group => group.all(has_no_limit))
         expect (seed, is_first or is_warned_of) == (seed, is_leaking)
-        if is_first and report.plans.any(it => it.found.pace is :every(_)) { mixed += 1 }
+        if is_first and plans_of(report.leaks).any(it => it.found.pace is :every(_)) { mixed += 1 }
       }
     }
   }
@@ -90,7 +85,7 @@ test "the list begins with a loop without limit just if there is one, in any ord
 test "a once-only bargain doesn't hide a long loop that has the same payout" {
   var game = crafting.sword_game()
   add(edit game, "Welcome swords", [(1, "Gold")], [(100, "Sword")], is_once_only: true)
-  expect check(game, 6).plans.map(it => (Int(it.found.steps.size), it.found.pace))
+  expect plans_of(check(game, 6).leaks).map(it => (Int(it.found.steps.size), it.found.pace))
     == [(11, :endless), (2, :once(1))]
 }
 
@@ -102,7 +97,7 @@ test "story quests don't crowd a loop that can be repeated out of the list" {
   }
 
   report = check(game, 6)
-  expect report.plans[0].found.pace == :every(1) and not report.is_complete
+  expect plans_of(report.leaks)[0].found.pace == :every(1) and not report.is_complete
 }
 
 test "once-only exchanges hide no loop that the game's check finds without them" {
@@ -119,7 +114,7 @@ test "once-only exchanges hide no loop that the game's check finds without them"
 
     report = check(game, 2)
     (found, repeatable, expected) =
-      (listed(report), listed(check(without, 2)), model.loops_among(game.exchanges))
+      (id_lists(report.leaks), id_lists(check(without, 2).leaks), model.loops_among(game.exchanges))
     expect report.is_complete and report.is_all_clear(game) == expected.is_empty()
     expect repeatable.all(ids => found.has(ids)) and found.all(ids => expected.has(ids))
     if 0 < repeatable.size < found.size { mixed += 1 }
@@ -155,10 +150,14 @@ test "however little room or work there is, the repeatable loops are those of th
     ] {
       (report, expected) =
         (check(game, longest, effort: effort), check(without, longest, effort: effort))
-      expect report.plans.filter(it => it.found.pace is not :once(_)) == expected.plans
-      expect report.too_large.filter(group => group.all(it => not it.is_once_only))
-        == expected.too_large
-      if not report.is_complete and 0 < expected.plans.size < report.plans.size { crowded += 1 }
+      expect plans_of(report.leaks).filter(it => it.found.pace is not :once(_))
+        == plans_of(expected.leaks)
+      expect unplanned_groups(report.leaks).filter(group => group.all(it => not it.is_once_only))
+        == unplanned_groups(expected.leaks)
+      if not report.is_complete
+          and 0 < plans_of(expected.leaks).size < plans_of(report.leaks).size {
+        crowded += 1
+      }
     }
   }
 

@@ -2,7 +2,8 @@
 // two and so on, so a loop that's found never has a shorter one inside it.
 import ./economy { Economy }
 import ./exchange { Exchange, ItemId }
-import ./planning { Plan, can_profit, plan }
+import ./leak { Leak }
+import ./planning { can_profit }
 
 // These keep a search to a few seconds, and its answer to a list that someone could read.
 pub data Effort {
@@ -13,10 +14,7 @@ pub data Effort {
 }
 
 pub data Findings {
-  plans: List<Plan> = [],
-  // These groups would profit, but no round was found that's small enough to replay, and does no
-  // once-only exchange twice.
-  too_large: List<List<Exchange>> = [],
+  leaks: List<Leak> = [],  // The shortest come first.
   // Every loop of up to this many exchanges has been looked for.
   searched: Int = 0,
 }
@@ -111,12 +109,8 @@ type Search {
   findings: Findings = Findings {},
 }
   // A group that's been found to profit is never dropped, even if it can't be replayed.
-  claim @findings.plans.size + @findings.too_large.size == @profitable.size
-  claim every it in @findings.plans {
-    every step in it.found.steps {
-      any node in @graph.nodes { node.exchange == step.exchange }
-    }
-  }
+  claim @findings.leaks.size == @profitable.size
+  claim every it in @findings.leaks { it.is_made_of(@graph.nodes.map(node => node.exchange)) }
 
 // Records the group if it's a loop, and otherwise returns the exchanges to try adding to it.
 // Returns none if the group needs a trial, and the search has no effort left for one.
@@ -133,11 +127,7 @@ fn Search.examine(edit self, group: Group) -> List<Int>? {
   if not can_profit(exchanges) { return @graph.helpers(group) }
 
   @profitable.push(group)
-  match plan(exchanges, @ranking) {
-    some(found) => @findings.plans.push(found)
-    none => @findings.too_large.push(exchanges)
-  }
-
+  @findings.leaks.push(Leak.of(exchanges, @ranking))
   []
 }
 
@@ -161,7 +151,7 @@ fn Search.next_size(edit self, groups: [Group], longest: Int) -> List<Group>? {
 }
 
 fn search_up_to(economy: Economy, longest: Int, effort: Effort) -> Search {
-  claim every it in result.findings.plans { it.found.is_made_of(economy.exchanges) }
+  claim every it in result.findings.leaks { it.is_made_of(economy.exchanges) }
 
   ranking = economy.ranked_items().map(item => item.id)
   var search = Search { graph: Graph(economy), ranking, effort }
@@ -170,10 +160,9 @@ fn search_up_to(economy: Economy, longest: Int, effort: Effort) -> Search {
   search
 }
 
-// Loops that nothing limits come first, and then the shorter ones.
 pub fn find_loops(economy: Economy, longest: Int, effort: Effort = Effort {}) -> Findings {
   // A loop is replayed with the prices and limits that were entered.
-  claim every it in result.plans { it.found.is_made_of(economy.exchanges) }
+  claim every it in result.leaks { it.is_made_of(economy.exchanges) }
 
   var search = search_up_to(economy, longest, effort)
 
@@ -184,6 +173,5 @@ pub fn find_loops(economy: Economy, longest: Int, effort: Effort = Effort {}) ->
     search = search_up_to(economy, next, effort)
   }
 
-  search.findings.plans.sort_by(it => it.found.pace is not :endless)
   search.findings
 }

@@ -1,14 +1,14 @@
 import random
-import ./helpers { coal, economy_of, free_reward, gold, hammer, ingot, ore, random_trade, trade }
+import ./helpers {
+  coal, economy_of, free_reward, gold, hammer, id_lists, ingot, ore, random_trade, trade,
+}
+import ./leak { plans_of, unplanned_groups }
 import ./markets
 import ./model
 
-fn id_lists(findings: Findings) -> List<List<Int>> {
-  findings.plans.map(it => it.found.ids().map(id => Int(id)))
-}
-
+// The loops that get a replay.
 fn loops_in(exchanges: [Exchange], longest: Int = 5) -> List<List<Int>> {
-  id_lists(find_loops(economy_of(exchanges), longest))
+  id_lists(find_loops(economy_of(exchanges), longest).leaks.filter(it => it is :planned(_)))
 }
 
 const buy_ore = trade(1, [(gold, 10)], [(ore, 3)])
@@ -42,7 +42,7 @@ test "a search that's cut short says how far it got" {
   expect find_loops(economy, 5, effort: Effort { max_groups: 0 }).searched == 2
   expect find_loops(economy, 5, effort: Effort { max_trials: 1 }).searched == 3
   stopped = find_loops(economy, 5, effort: Effort { max_loops: 1 })
-  expect stopped.searched == 3 and stopped.plans.size == 1
+  expect stopped.searched == 3 and plans_of(stopped.leaks).size == 1
 }
 
 test "a loop too large to replay is set apart, and isn't called free profit" {
@@ -53,12 +53,12 @@ test "a loop too large to replay is set apart, and isn't called free profit" {
     trade(4, [(ingot, 9_999_999)], [(gold, 1)]),
   ])
   findings = find_loops(economy, 4)
-  expect findings.plans.is_empty() and findings.too_large.size == 1
+  expect findings.leaks is [:unplanned(_, _)]
 }
 
 test "a thin margin on amounts under 400 gets a replay, and not just a warning" {
   findings = find_loops(markets.near_fair(5588), 8)
-  expect findings.too_large.size == 0 and findings.plans.size >= 2
+  expect unplanned_groups(findings.leaks).size == 0 and plans_of(findings.leaks).size >= 2
 }
 
 fn random_trades(seed: Int, count: Size) -> List<Exchange> {
@@ -102,7 +102,7 @@ test "no small way of playing beats the reported day, or profits where no loop i
   var days_compared = 0
   for seed in 0..300 {
     exchanges = random_trades(seed, 3).filter(model.may_be_in_loop)
-    plans = find_loops(economy_of(exchanges), 3).plans
+    plans = plans_of(find_loops(economy_of(exchanges), 3).leaks)
     for n in 0..1000 {
       counts = [n % 10, n / 10 % 10, n / 100]
       played = exchanges.filter(it => counts[Int(it.id)] > 0)
@@ -126,12 +126,6 @@ test "no small way of playing beats the reported day, or profits where no loop i
   expect days_compared > 100
 }
 
-// Every group that the page would report, as a loop or in a warning.
-fn reported(findings: Findings) -> List<List<Int>> {
-  warned = findings.too_large.map(group => group.map(it => Int(it.id)).sorted())
-  (id_lists(findings) + warned).sorted()
-}
-
 test "at every length, the search finds just the model's loops in a nearly fair market" {
   set_time_limit(5m)
   var loops_by_size = List.filled(14, 0), sound_games = 0
@@ -140,13 +134,13 @@ test "at every length, the search finds just the model's loops in a nearly fair 
     expected = model.loops_among(game.exchanges)
     for longest in 2..=8 {
       findings = find_loops(game, longest)
-      expect (seed, reported(findings)) == (seed, expected.filter(ids => ids.size <= longest))
+      expect (seed, id_lists(findings.leaks).sorted())
+        == (seed, expected.filter(ids => ids.size <= longest))
       expect findings.searched == longest
 
       // Everyday amounts get a loop with its replay, and not just a warning.
-      expect findings.too_large.all(
-        group => group.any(it => it.gets.any((_, count) => count > 10_000))
-      )
+      expect unplanned_groups(findings.leaks)
+        .all(group => group.any(it => it.gets.any((_, count) => count > 10_000)))
     }
 
     for ids in expected { loops_by_size[ids.size] += 1 }
@@ -168,7 +162,7 @@ test "a search that's cut short has found every loop of the length that it says"
       Effort { max_loops: rng.below(4) },
     ] {
       findings = find_loops(game, 8, effort: effort)
-      missed = expected.filter(ids => ids.size <= 8 and not reported(findings).has(ids))
+      missed = expected.filter(ids => ids.size <= 8 and not id_lists(findings.leaks).has(ids))
       expect missed.all(ids => ids.size > findings.searched)
       expect missed.is_empty() or not findings.is_complete(8)
       if not missed.is_empty() { with_loops_missed += 1 }
@@ -193,7 +187,7 @@ test "with the same effort, a longer search gets as far as a shorter one, and ha
     for longest in 2..=8 {
       longer = find_loops(game, longest, effort: effort)
       expect longer.searched >= shorter.searched
-      expect reported(shorter).all(ids => reported(longer).has(ids))
+      expect id_lists(shorter.leaks).all(ids => id_lists(longer.leaks).has(ids))
       shorter = longer
     }
 

@@ -1,10 +1,13 @@
 import random
 import ./crafting
 import ./helpers { coal, economy_of, gold, ore, trade }
+import ./leak { plans_of }
 import ./markets
 import ./search
 
-fn plan_for(group: [Exchange]) -> Plan { search.find_loops(economy_of(group), 8).plans[0] }
+fn plan_for(group: [Exchange]) -> Plan {
+  plans_of(search.find_loops(economy_of(group), 8).leaks)[0]
+}
 
 fn counts_of(round: Loop) -> List<Int> { round.steps.map(step => Int(step.batches)) }
 
@@ -51,7 +54,7 @@ test "the smallest round has as few batches as the first that pays, when every r
   var rng = random.new(1), smaller_by_size = List.filled(9, 0), smallest_already = 0
   for seed in 0..210 {
     for game in [markets.generous_ring(2 + seed % 7, 40, edit rng), markets.near_fair(seed)] {
-      for plan in search.find_loops(game, 8).plans {
+      for plan in plans_of(search.find_loops(game, 8).leaks) {
         group = plan.found.steps.map(step => step.exchange)
         fewest = match find(plan) {
           :found(round) => {

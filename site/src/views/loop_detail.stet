@@ -104,7 +104,7 @@ pub view LoopDetail(plan: Plan) {
 }
 
 view SharedLimits(plan: Plan) {
-  live loops = audit.last_findings.plans.map(it => it.found.ids())
+  live loops = audit.last_plans.map(it => it.found.ids())
   live shared = plan.found.steps.filter(step => {
     not step.exchange.is_unlimited() and @loops.count(ids => ids.has(step.exchange.id)) > 1
   })

@@ -2,6 +2,7 @@
 import icons { Icon }
 import ../audit
 import ../project
+import ../rules/leak { unplanned_groups }
 import ../rules/planning { Plan }
 import ./chips { Terms }
 import ./exchange_form { EditButton }
@@ -23,13 +24,13 @@ pub view Loops() {
       </label>
       <p class="muted longer">
         "The whole game is checked for longer loops too."
-        if audit.last_findings.plans.size + audit.last_findings.too_large.size > 0 {
+        if not audit.last_findings.leaks.is_empty() {
           " Those that share a listed loop's payout may be left out, so closing one may reveal another."
         }
       </p>
       if not audit.is_searching { <Caveats/> }
       if not audit.unlimited_gifts.is_empty() { <UnlimitedGifts/> }
-      for i, plan in audit.last_findings.plans key i { <LoopButton plan={plan}/> }
+      for i, plan in audit.last_plans key i { <LoopButton plan={plan}/> }
     </section>
     if audit.shown is some(plan) {
       <LoopDetail plan={plan}/>
@@ -71,7 +72,7 @@ view Caveats() {
       "There was too much to search. Some loops of more than {audit.findings.searched.with_noun("exchange", "exchanges")} may be missing."
     </p>
   }
-  for i, group in audit.findings.too_large key i {
+  for i, group in unplanned_groups(audit.findings.leaks) key i {
     once_only = group.filter(it => it.is_once_only).map(it => it.name)
     <p class="alert warning unplayed">
       "Check {listed(group.map(it => it.name))}. Their rates add up to a profit, but "

@@ -4,8 +4,8 @@ import ../audit
 import ../place
 
 pub view Summary() {
-  live loops = audit.findings.plans.size
-  live endless = audit.findings.plans.count(plan => plan.found.pace is :endless)
+  live loops = audit.plans.size
+  live endless = audit.plans.count(plan => plan.found.pace is :endless)
   live gifts = audit.unlimited_gifts.size
   live stranded = audit.dead_end_of.size
 
