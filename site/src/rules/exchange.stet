@@ -34,6 +34,9 @@ pub Exchange is Json
 // The tightest kind of limit that a group of exchanges has. The worst leaks come first.
 pub type Limit = no_limit | daily | once_only
 
+// The worse the leak, the lower its rank.
+pub fn Limit.rank(self) -> Int { Int(self) }
+
 pub fn limit_of(group: [Exchange]) -> Limit {
   if group.any(it => it.is_once_only) { return :once_only }
   if group.all(it => it.is_unlimited()) { :no_limit } else { :daily }

@@ -2,7 +2,7 @@ import ./crafting
 import ./economy { Economy }
 import ./helpers { coal, gold, hammer, ore, trade }
 import ./leak { plans_of }
-import ./long_search
+import ./listing
 import ./markets
 import ./model
 import ./search
@@ -82,7 +82,7 @@ test "the fixes of a long loop close it too, and one less leaves it open" {
   set_time_limit(5m)
   var checked = 0
   for seed in 0..8 {
-    for plan in plans_of(long_search.find_loops(crafting.workshop(seed, 45, overpriced: 2)).leaks) {
+    for plan in plans_of(listing.long_loops(crafting.workshop(seed, 45, overpriced: 2)).leaks) {
       if not plan.is_long() { continue }
       group = plan.found.steps.map(step => step.exchange)
       Suggestions { fixes, is_complete } = suggest(plan)
@@ -110,7 +110,7 @@ test "however little work is allowed, a fix is one of the full list's, and the p
       crafting.lattice(3 + seed % 3, 6, uneven: seed % 4, seed: seed),
       markets.near_fair(seed),
     ]
-    for plan in games.flat_map(game => plans_of(long_search.find_loops(game).leaks)) {
+    for plan in games.flat_map(game => plans_of(listing.long_loops(game).leaks)) {
       all = suggest(plan)
       expect all.is_complete
         and suggest(plan, max_sums: 0) == Suggestions { fixes: [], is_complete: false }

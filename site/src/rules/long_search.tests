@@ -1,13 +1,14 @@
 import ./crafting
 import ./helpers { coal, economy_of, gold, id_lists, ingot, once, ore, trade }
 import ./leak { plans_of, unplanned_groups }
+import ./listing { long_loops }
 import ./markets
 import ./model
 import ./replay
 
 // Each loop's size, its gain and its stake.
 fn figures(game: Economy) -> List<(Int, Int, Int)> {
-  findings = find_loops(game)
+  findings = long_loops(game)
   expect findings.is_settled and unplanned_groups(findings.leaks).is_empty()
   expect (findings.clearance is none) == (plans_of(findings.leaks).size > 0)
   plans_of(findings.leaks)
@@ -29,11 +30,11 @@ test "one coin too many is found at any of 200 tiers" {
 
 test "a loop is left out only if it uses a found loop's payout, and a sound game is cleared" {
   set_time_limit(5m)
-  var sound_games = 0, left_out = 0, long_loops = 0
+  var sound_games = 0, left_out = 0, over_eight = 0
   for seed in 0..360 {
     game = markets.near_fair(seed)
     expected = model.loops_among(game.exchanges)
-    findings = find_loops(game)
+    findings = long_loops(game)
     expect findings.is_settled and (findings.clearance is not none) == expected.is_empty()
     found = id_lists(findings.leaks)
     expect found.all(ids => expected.has(ids)) and Set.of(found).size == found.size
@@ -47,36 +48,36 @@ test "a loop is left out only if it uses a found loop's payout, and a sound game
     expect expected.all(ids => payouts.any(it => ids.has(Int(it.id))))
     if expected.is_empty() { sound_games += 1 }
     left_out += expected.size - found.size
-    long_loops += found.count(ids => ids.size > 8)
+    over_eight += found.count(ids => ids.size > 8)
   }
 
-  expect sound_games >= 50 and left_out >= 50 and long_loops >= 5
+  expect sound_games >= 50 and left_out >= 50 and over_eight >= 5
 }
 
 test "in a crafting game, the model agrees that each loop needs all its steps, and that the rest is sound" {
   set_time_limit(5m)
-  var long_loops = 0
+  var over_eight = 0
   for seed in 0..24 {
     game = crafting.workshop(seed, 45, overpriced: seed % 4)
-    findings = find_loops(game)
+    findings = long_loops(game)
     expect findings.is_settled and unplanned_groups(findings.leaks).is_empty()
     var rest = game.exchanges.filter(model.may_be_in_loop)
     for plan in plans_of(findings.leaks) {
       group = plan.group()
       expect group.all(spared => not model.has_profit(group.filter(it => it.id != spared.id)))
       rest.retain(it => not (group.has(it) and it.change(plan.prize) > 0))
-      if group.size > 8 { long_loops += 1 }
+      if group.size > 8 { over_eight += 1 }
     }
 
     expect not model.has_profit(rest)
     expect (findings.clearance is none) == (plans_of(findings.leaks).size > 0)
   }
 
-  expect long_loops >= 10
+  expect over_eight >= 10
 }
 
 test "a loop that's too large to replay doesn't hide one with another payout" {
-  findings = find_loops(economy_of([
+  findings = long_loops(economy_of([
     trade(1, [(gold, 10_000_000)], [(ore, 10_000_000)]),
     trade(2, [(ore, 1)], [(coal, 10_000_000)]),
     trade(3, [(coal, 1)], [(ingot, 1)]),
@@ -88,27 +89,27 @@ test "a loop that's too large to replay doesn't hide one with another payout" {
 }
 
 test "a search that runs out of work or of room isn't settled, and clears nothing" {
-  stopped = find_loops(crafting.tiers(9, raised: [5, 9]), effort: Effort { max_loops: 1 })
+  stopped = long_loops(crafting.tiers(9, raised: [5, 9]), effort: Effort { max_loops: 1 })
   expect plans_of(stopped.leaks).size == 1 and not stopped.is_settled
 
   // A loop without limit has room of its own.
-  mixed = find_loops(crafting.shield_game(), effort: Effort { max_loops: 1 })
+  mixed = long_loops(crafting.shield_game(), effort: Effort { max_loops: 1 })
   expect plans_of(mixed.leaks).map(it => it.found.pace) == [:every(1), :endless]
     and not mixed.is_settled
   for work in 0..400 {
-    findings = find_loops(crafting.shield_game(), effort: Effort { max_sums: work })
+    findings = long_loops(crafting.shield_game(), effort: Effort { max_sums: work })
     expect findings.clearance is none
       and (plans_of(findings.leaks).size == 2 or not findings.is_settled)
   }
 
-  expect find_loops(crafting.tiers(9), effort: Effort { max_sums: 0 }).clearance is none
+  expect long_loops(crafting.tiers(9), effort: Effort { max_sums: 0 }).clearance is none
 }
 
 test "a crafting game of 600 exchanges is settled with a tenth of the work allowed" {
   set_time_limit(5m)
   overpriced = each(0, 4)
   game = crafting.workshop(2, 600, overpriced: overpriced)
-  findings = find_loops(game, effort: Effort { max_sums: Effort {}.max_sums / 10 })
+  findings = long_loops(game, effort: Effort { max_sums: Effort {}.max_sums / 10 })
   expect findings.is_settled and plans_of(findings.leaks).size == overpriced
 }
 
@@ -120,6 +121,6 @@ test "600 exchanges, a tenth of them once only, are settled with a fifth of the 
     game.put_exchange(once(exchange))
   }
 
-  findings = find_loops(game, effort: Effort { max_sums: Effort {}.max_sums / 5 })
+  findings = long_loops(game, effort: Effort { max_sums: Effort {}.max_sums / 5 })
   expect findings.is_settled and findings.leaks.size == overpriced
 }
