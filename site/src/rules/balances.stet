@@ -32,6 +32,12 @@ pub fn most_profit(group: [Exchange], edit budget: Budget) -> Outcome {
   simplex.maximize(group.size, conditions, [simplex.sparse(totals)], edit budget)
 }
 
+// Whether any whole batches of these exchanges are a profit, given days enough.
+pub fn can_profit(group: [Exchange]) -> Bool {
+  var budget = Budget.unlimited()
+  most_profit(group, edit budget) is :endless(_)
+}
+
 // Asks for the most of one item, and then for the fewest batches, with `more` conditions on them.
 pub fn most_of(item: ItemId, group: [Exchange], more: [Condition], edit budget: Budget) -> Outcome {
   changes = changes_by_item(group)

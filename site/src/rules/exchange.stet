@@ -42,6 +42,13 @@ pub fn limit_of(group: [Exchange]) -> Limit {
   if group.all(it => it.is_unlimited()) { :no_limit } else { :daily }
 }
 
+// How much one batch of each exchange changes a player's stock of the item.
+pub fn changes(group: [Exchange], item: ItemId) -> List<Int> { group.map(it => it.change(item)) }
+
+pub fn items_of(group: [Exchange]) -> List<ItemId> {
+  Set.of(group.flat_map(it => it.items())).keys()
+}
+
 pub fn count_in(bag: Bag, item: ItemId) -> Int { bag.get(item) else 0 }
 
 // How much one batch changes a player's stock of an item.

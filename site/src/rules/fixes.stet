@@ -1,6 +1,6 @@
 // The smallest changes of price that would close a loop.
 import ./balances
-import ./exchange { Amount, Bag, Exchange, ItemId, max_amount }
+import ./exchange { Amount, Bag, Exchange, ItemId, changes, max_amount }
 import ./fraction
 import ./planning { Plan }
 import ./simplex { Budget, Condition, OutOfWork }
@@ -173,7 +173,7 @@ fn surplus(others: [Exchange], exchange: Exchange, item: ItemId, edit budget: Bu
   one_batch = Condition { weights: [(others.size, -1)], constant: 1 }
   group = others + [exchange]
   :best(counts, _) = balances.most_of(item, group, [one_batch], edit budget) else return 0
-  min(fraction.weighed(counts, planning.changes(group, item)).rounded_down() else 0, max_amount)
+  min(fraction.weighed(counts, changes(group, item)).rounded_down() else 0, max_amount)
 }
 
 fn repriced(take exchange: Exchange, lever: Lever, item: ItemId, amount: Amount) -> Exchange {

@@ -4,10 +4,10 @@ import ./average { Run }
 import ./balances { in_use, most_of, pared_down }
 import ./earnings { Earnings, Round, Valuation }
 import ./economy { Economy }
-import ./exchange { Exchange, ExchangeId, ItemId }
+import ./exchange { Exchange, ExchangeId, ItemId, changes }
 import ./fraction { Fraction, lowest_terms, over_one_denominator }
-import ./planning
 import ./prices { Price }
+import ./rounds
 import ./simplex { Budget, Condition, Outcome }
 
 pub type Income = capped(Earnings) | endless(Round) | unsettled
@@ -91,11 +91,11 @@ fn earnings_from(
 
   // A limit only has a price if every best day uses it up.
   needed = Set.of(in_use(limited, prices[items.size..]).map(it => it.id))
-  most = fraction.weighed(counts, planning.changes(exchanges, item))
+  most = fraction.weighed(counts, changes(exchanges, item))
   var best = by_id(exchanges, counts)
   _ = pared_down(in_use(exchanges, counts), needed, fewer => {
     :best(others, _) = best_day(item, fewer, edit budget) else return none
-    if fraction.weighed(others, planning.changes(fewer, item)) != most { return none }
+    if fraction.weighed(others, changes(fewer, item)) != most { return none }
     best = by_id(fewer, others)
     some(in_use(fewer, others))
   })
@@ -130,8 +130,8 @@ fn round_from(
 
   // Free rewards come first, so that a round needs no stake for what they give.
   kept = exchanges.filter(it => needed.any(other => other.id == it.id))
-  group = planning.playing_order(kept.sorted_by(it => not it.is_gift()), ranking)
-  batches = planning.round_for(group, item).map(round => round.map(Integer.from_int))
+  group = rounds.playing_order(kept.sorted_by(it => not it.is_gift()), ranking)
+  batches = rounds.batches_to_gain(item, group).map(round => round.map(Integer.from_int))
     else lowest_terms(over_one_denominator(group.map(it => shares[it.id])).0)
 
   runs = List.filled_by(group.size, at => Run { exchange: group[at], batches: batches[at] })

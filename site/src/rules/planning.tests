@@ -1,5 +1,6 @@
 import big { Integer }
 import random
+import ./balances { can_profit }
 import ./crafting
 import ./economy { Economy }
 import ./exchange { Amount }

@@ -9,6 +9,22 @@ pub type Batches = Int
 
 pub data Step { exchange: Exchange, batches: Batches }
 
+// A step for each exchange whose count is above zero. Returns none if a count is too large.
+pub fn steps_of(group: [Exchange], counts: [Int]) -> List<Step>? {
+  claim if result is some(steps) {
+    every step in steps { group.has(step.exchange) }
+  }
+
+  var steps = List<Step>()
+  for at, count in counts {
+    if count > 0 {
+      steps.push(Step { exchange: group[at], batches: try Batches.of(count) })
+    }
+  }
+
+  steps
+}
+
 // One item's line in a tally.
 pub data Total { key item: ItemId, paid: Int, gained: Int }
 

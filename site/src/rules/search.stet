@@ -1,9 +1,9 @@
 // Looks for small groups of exchanges that make a free profit. It tries every group of one, then of
 // two and so on, so a loop that's found never has a shorter one inside it.
+import ./balances { can_profit }
 import ./economy { Economy }
 import ./exchange { Exchange, ItemId }
 import ./leak { Leak }
-import ./planning { can_profit }
 
 // These keep a search to a few seconds, and its answer to a list that someone could read.
 pub data Effort {

@@ -1,10 +1,11 @@
 // A plan's round is the neatest or the best paid, and may need a large stake. This finds the round
 // of the same loop that has the fewest batches.
 import ./conditions { Conditions }
-import ./exchange { Exchange, ItemId }
-import ./planning { Plan, changes, items_of, lossless }
+import ./exchange { Exchange, ItemId, changes, items_of }
+import ./planning { Plan }
 import ./profit { Loop }
-import ./replay { Batches, Step, gained_in, paid_in, total_of }
+import ./replay { gained_in, paid_in, steps_of, total_of }
+import ./rounds { lossless }
 
 pub type SmallerRound = found(Loop) | no_round | unsettled
 
@@ -18,7 +19,7 @@ pub fn find(plan: Plan, max_passes: Int = 20_000) -> SmallerRound {
       and round.is_made_of(plan.found.steps.map(step => step.exchange))
   }
 
-  group = plan.found.steps.map(step => step.exchange)
+  group = plan.group()
   scores = List.filled(group.size, -1)
   gains = changes(group, plan.prize)
 
@@ -37,13 +38,7 @@ pub fn find(plan: Plan, max_passes: Int = 20_000) -> SmallerRound {
     :gave_up => return :unsettled
   }
 
-  var steps = List<Step>()
-  for i, count in counts {
-    if count > 0 {
-      steps.push(Step { exchange: group[i], batches: Batches.of(count) else return :unsettled })
-    }
-  }
-
+  steps = steps_of(group, counts) else return :unsettled
   round = Loop.check(steps) else panic("the smallest round is a profit")
   if batches_in(round) >= batches_in(plan.found) or total_of(steps, plan.prize).net() <= 0 {
     panic("the smallest round is smaller, and gains the prize")
