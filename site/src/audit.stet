@@ -29,12 +29,12 @@ pub live dead_end_of: Map<ItemId, DeadEnd> = dead_ends.by_item(project.game)
 
 // The loop that's open. If a change closes it, the first of the others takes its place.
 pub live shown: Plan? =
-  @last_plans.first_where(it => it.found.ids() == @chosen) else @last_plans.first()
+  @last_plans.first_where(it => it.round.ids() == @chosen) else @last_plans.first()
 
-pub fn choose(plan: Plan) { @chosen = plan.found.ids() }
+pub fn choose(plan: Plan) { @chosen = plan.round.ids() }
 
 pub fn loop_through(id: ExchangeId) -> Plan? {
-  @plans.first_where(plan => plan.found.steps.any(step => step.exchange.id == id))
+  @plans.first_where(plan => plan.round.steps.any(step => step.exchange.id == id))
 }
 
 task keep_searching {

@@ -61,7 +61,7 @@ spec fn is_just_enough(fix: Fix, entered: Exchange, others: [Exchange]) -> Bool 
 // Gives a fix for each step where there is one, in the steps' order, until `max_sums` runs out. Any
 // one of them is enough.
 pub fn suggest(plan: Plan, max_sums: Int = 50_000_000) -> Suggestions {
-  spec exchanges = plan.found.steps.map(step => step.exchange)
+  spec exchanges = plan.round.steps.map(step => step.exchange)
   claim every fix in result.fixes {
     any entered in exchanges {
       does_as_it_says(fix, entered)

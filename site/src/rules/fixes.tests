@@ -50,7 +50,7 @@ test "any one fix closes its loop, one less leaves it open, and no step that has
   var fixes_by_loop_size = List.filled(9, 0)
   for seed in 0..120 {
     for plan in plans_of(search.find_loops(markets.near_fair(seed), 8).leaks) {
-      group = plan.found.steps.map(step => step.exchange)
+      group = plan.group()
       Suggestions { fixes, is_complete } = suggest(plan)
       expect is_complete
       for at, entered in group {
@@ -84,7 +84,7 @@ test "the fixes of a long loop close it too, and one less leaves it open" {
   for seed in 0..8 {
     for plan in plans_of(listing.long_loops(crafting.workshop(seed, 45, overpriced: 2)).leaks) {
       if not plan.is_long() { continue }
-      group = plan.found.steps.map(step => step.exchange)
+      group = plan.group()
       Suggestions { fixes, is_complete } = suggest(plan)
       expect is_complete
       for at, entered in group {

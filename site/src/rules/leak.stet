@@ -31,14 +31,14 @@ fn first_gainable(group: [Exchange], ranking: [ItemId]) -> ItemId {
 
 pub fn Leak.ids(self) -> List<ExchangeId> {
   match self {
-    :planned(plan) => plan.found.ids()
+    :planned(plan) => plan.round.ids()
     :unplanned(group, _) => group.map(it => it.id).sorted()
   }
 }
 
 pub fn Leak.limit(self) -> Limit {
   match self {
-    :planned(plan) => plan.found.pace.limit()
+    :planned(plan) => plan.round.pace.limit()
     :unplanned(group, _) => limit_of(group)
   }
 }
@@ -57,7 +57,7 @@ fn sources_among(group: [Exchange], item: ItemId) -> List<ExchangeId> {
 
 pub spec fn Leak.is_made_of(self, exchanges: [Exchange]) -> Bool {
   match self {
-    :planned(plan) => plan.found.is_made_of(exchanges)
+    :planned(plan) => plan.round.is_made_of(exchanges)
     :unplanned(group, _) => every it in group { exchanges.has(it) }
   }
 }

@@ -78,5 +78,5 @@ fn place_in_queue(leak: Leak) -> (Int, Bool) { (leak.limit().rank(), leak is :un
 // Cards go worst first, and then shortest first. Warnings follow, in the order that they came in.
 fn place_in_list(leak: Leak) -> (Int, Int) {
   :planned(plan) = leak else return (Limit.all.size, 0)
-  (leak.limit().rank(), plan.found.steps.size)
+  (leak.limit().rank(), plan.round.steps.size)
 }

@@ -12,7 +12,7 @@ fn figures(game: Economy) -> List<(Int, Int, Int)> {
   expect findings.is_settled and unplanned_groups(findings.leaks).is_empty()
   expect (findings.clearance is none) == (plans_of(findings.leaks).size > 0)
   plans_of(findings.leaks)
-    .map(it => it.found.steps)
+    .map(it => it.round.steps)
     .map(steps => (Int(steps.size), replay.total_of(steps, gold).net(), replay.stake(steps, gold)))
     .sorted()
 }
@@ -94,7 +94,7 @@ test "a search that runs out of work or of room isn't settled, and clears nothin
 
   // A loop without limit has room of its own.
   mixed = long_loops(crafting.shield_game(), effort: Effort { max_loops: 1 })
-  expect plans_of(mixed.leaks).map(it => it.found.pace) == [:every(1), :endless]
+  expect plans_of(mixed.leaks).map(it => it.round.pace) == [:every(1), :endless]
     and not mixed.is_settled
   for work in 0..400 {
     findings = long_loops(crafting.shield_game(), effort: Effort { max_sums: work })

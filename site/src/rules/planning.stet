@@ -8,22 +8,24 @@ import ./replay { max_batches, steps_of, total_of }
 import ./rounds { most_ever }
 import ./trail { max_stops }
 
-// The batch counts were chosen to leave the profit in `prize`. If `may_pay_more`, the best
-// batches couldn't be settled, and these are only some that work. There's an `average` only if a
-// player can do better in the long run than by repeating these batches.
-pub data Plan { found: Loop, prize: ItemId, may_pay_more: Bool, average: Average? }
+// The `round` is what the page replays, and its batches were chosen to leave the profit in `prize`.
+// If `may_pay_more`, the best batches couldn't be settled, and these are only some that work.
+// There's an `average` only if a player can do better in the long run than by repeating them.
+pub data Plan { round: Loop, prize: ItemId, may_pay_more: Bool, average: Average? }
 
-pub fn Plan.group(self) -> List<Exchange> { @found.steps.map(step => step.exchange) }
+pub fn Plan.group(self) -> List<Exchange> { @round.steps.map(step => step.exchange) }
 
-// Whether it has more steps than the search for short loops can ever reach.
-pub fn Plan.is_long(self) -> Bool { @found.steps.size > region.max_listed_size }
+// A longer loop has no ring, and its route is shortened. Its fixes are worked out off the page.
+const max_short_steps = 8
+
+pub fn Plan.is_long(self) -> Bool { @round.steps.size > max_short_steps }
 
 // The prize is the earliest of `ranking` that can be gained. Returns none if there's no profit, or
 // if no round is found that fits in the tally and does no once-only exchange twice. The group
 // mustn't have a smaller loop inside it.
 pub fn plan(group: [Exchange], ranking: [ItemId]) -> Plan? {
   require group.all(it => not it.is_gift())
-  claim if result is some(best) { best.found.is_made_of(group) }
+  claim if result is some(best) { best.round.is_made_of(group) }
 
   if group.size > max_stops { return none }
   prizes = ranking.filter(item => group.any(it => it.is_source_of(item)))
@@ -34,8 +36,8 @@ pub fn plan(group: [Exchange], ranking: [ItemId]) -> Plan? {
     :once_only => planner.best_round_ever()
   }
 
-  found = as_loop(group, counts, ranking) else panic("the chosen batches are a profit")
-  Plan { found, prize, may_pay_more, average: higher_average(found, prize) }
+  round = as_loop(group, counts, ranking) else panic("the chosen batches are a profit")
+  Plan { round, prize, may_pay_more, average: higher_average(round, prize) }
 }
 
 // `prizes` are the items to try for, best first.
@@ -109,16 +111,16 @@ fn fill_day(group: [Exchange], round: [Int]) -> List<Int> {
 }
 
 fn as_loop(group: [Exchange], counts: [Int], ranking: [ItemId]) -> Loop? {
-  claim if result is some(found) { found.is_made_of(group) }
+  claim if result is some(round) { round.is_made_of(group) }
 
   Loop.check(rounds.in_playing_order(try steps_of(group, counts), ranking))
 }
 
 // Leftovers let a player do a fraction of a batch a day. One daily limit holds back every step,
 // since steps that could go on without it would be a smaller loop.
-fn higher_average(found: Loop, prize: ItemId) -> Average? {
-  :every(round_days) = found.pace else return none
-  group = found.steps.map(step => step.exchange)
+fn higher_average(round: Loop, prize: ItemId) -> Average? {
+  :every(round_days) = round.pace else return none
+  group = round.steps.map(step => step.exchange)
   var day = rounds.lossless(group)
   for axis, exchange in group {
     if exchange.daily_limit is some(limit) { day = day.at_most(axis, limit) }
@@ -127,5 +129,5 @@ fn higher_average(found: Loop, prize: ItemId) -> Average? {
   (batches, days) = day.best_fractions(changes(group, prize))
   runs = List.filled_by(group.size, i => Run { exchange: group[i], batches: batches[i] })
   best = Average.check(runs, days, prize) else panic("the best average keeps to the rules")
-  if best.is_above(total_of(found.steps, prize).net(), round_days) { some(best) } else { none }
+  if best.is_above(total_of(round.steps, prize).net(), round_days) { some(best) } else { none }
 }

@@ -16,10 +16,10 @@ const ranking: List<ItemId> = [gold, ore, coal, ingot, hammer]
 
 // Gives each step as id×batches, then the gains as item+count, and then the pace.
 fn summary(group: [Exchange]) -> Text {
-  Plan { found, may_pay_more, .. } = plan(group, ranking) else return "none"
-  steps = found.steps.map(step => "{Int(step.exchange.id)}×{step.batches}").join(" ")
-  gains = found.gains().map(gain => "{Int(gain.item)}+{gain.net()}").join(" ")
-  pace = if found.pace is :every(days) { "{days}d" } else { "endless" }
+  Plan { round, may_pay_more, .. } = plan(group, ranking) else return "none"
+  steps = round.steps.map(step => "{Int(step.exchange.id)}×{step.batches}").join(" ")
+  gains = round.gains().map(gain => "{Int(gain.item)}+{gain.net()}").join(" ")
+  pace = if round.pace is :every(days) { "{days}d" } else { "endless" }
   "{steps}, {gains}, {pace}{if may_pay_more { " or more" } else { "" }}"
 }
 
@@ -141,13 +141,13 @@ test "a loop of any length is reported as its best day, in a currency if it can 
     (size, most) = [(2, 40), (3, 12), (4, 7), (5, 5), (6, 4), (7, 3), (8, 3)][round % 7]
     game = markets.generous_ring(size, most, edit rng)
     for reported in plans_of(search.find_loops(game, 8).leaks) {
-      group = reported.found.steps.map(step => step.exchange)
+      group = reported.group()
       if group.all(it => it.daily_limit is none) { continue }
       best = best_gains(group, most, List.filled(size, 0))
-      gain = reported.found.gains().first_where(it => it.item == reported.prize)?.net() else 0
+      gain = reported.round.gains().first_where(it => it.item == reported.prize)?.net() else 0
       gainable = game.items.filter(item => best[Int(item.id)] > 0)
       expect gain > 0 and gain >= best[Int(reported.prize)] and not reported.may_pay_more
-      expect gainable.is_empty() or reported.found.pace == :every(1)
+      expect gainable.is_empty() or reported.round.pace == :every(1)
 
       // If each exchange has a limit, every possible day has been played.
       if group.any(it => it.daily_limit is none) { continue }
@@ -155,7 +155,7 @@ test "a loop of any length is reported as its best day, in a currency if it can 
         expect (reported.prize, gain) == (prize.id, best[Int(prize.id)])
         days_by_size[group.size] += 1
       } else {
-        expect reported.found.pace is :every(days) and days > 1
+        expect reported.round.pace is :every(days) and days > 1
         slow_loops += 1
       }
     }
@@ -181,17 +181,17 @@ test "a loop through a once-only exchange is reported as the best round that any
     }
 
     for reported in plans_of(findings.leaks) {
-      steps = reported.found.steps
-      group = steps.map(step => step.exchange)
+      steps = reported.round.steps
+      group = reported.group()
       if not group.any(it => it.is_once_only) { continue }
-      expect reported.found.pace is :once(_) and reported.average is none
+      expect reported.round.pace is :once(_) and reported.average is none
       expect not reported.may_pay_more and smaller_round.find(reported) != :unsettled
       if steps.any(step => step.batches > 12) { continue }
       best = best_ever(group, 12, size)
       expect total_of(steps, reported.prize).net() == best[Int(reported.prize)]
       expect game.ranked_items().first_where(it => best[Int(it.id)] > 0)?.id == reported.prize
       played += 1
-      if reported.found.pace != :once(1) { slow += 1 }
+      if reported.round.pace != :once(1) { slow += 1 }
     }
   }
 
@@ -216,9 +216,9 @@ test "no round does a once-only exchange twice, however thin the margin or long 
     findings = report.check(game, 8)
     expect findings.is_all_clear(game) == not model.has_profit(game.exchanges)
     unplayable += unplanned_groups(findings.leaks).count(group => group.any(it => it.is_once_only))
-    for reported in plans_of(findings.leaks).filter(it => it.found.pace is :once(_)) {
-      smaller = if smaller_round.find(reported) is :found(it) { it } else { reported.found }
-      for step in reported.found.steps + smaller.steps {
+    for reported in plans_of(findings.leaks).filter(it => it.round.pace is :once(_)) {
+      smaller = if smaller_round.find(reported) is :found(it) { it } else { reported.round }
+      for step in reported.round.steps + smaller.steps {
         expect step.batches == 1 or not step.exchange.is_once_only
       }
 
@@ -235,9 +235,9 @@ test "the most that a limited loop is said to pay a day can be kept up, and can'
   for seed in 0..240 {
     for game in [markets.generous_ring(2 + seed % 7, 12, edit rng), markets.near_fair(seed)] {
       for reported in plans_of(search.find_loops(game, 8).leaks) {
-        :every(days) = reported.found.pace else continue
-        group = reported.found.steps.map(step => step.exchange)
-        gain = reported.found.gains().first_where(it => it.item == reported.prize)?.net() else 0
+        :every(days) = reported.round.pace else continue
+        group = reported.group()
+        gain = reported.round.gains().first_where(it => it.item == reported.prize)?.net() else 0
         headline = (Integer.from_int(gain), Integer.from_int(days))
         most = reported.average.map(it => (it.gain, it.days)) else headline
         expect model.reaches_and_beats(group, reported.prize, most.0, most.1) == (true, false)
@@ -267,14 +267,14 @@ test "a long loop's best day stops short of its limit, where another bundle woul
   // A sale costs 24 Gold, and each seventh one opens 98 Gold's worth of bundles.
   (price, sales, gain): (Amount, Amount, Int) = each((26, 100, 196), (80, 100, 5530), (26, 7, 14))
   best = long_plan(crafting.bundled_chain(14, price, sales))
-  expect best.found.steps.size == 30 and best.found.pace == :every(1) and not best.may_pay_more
-  expect total_of(best.found.steps, gold).net() == gain
+  expect best.round.steps.size == 30 and best.round.pace == :every(1) and not best.may_pay_more
+  expect total_of(best.round.steps, gold).net() == gain
   expect best.average?.hundredths()
     == if sales == 7 { none } else { some(Integer.from_int(100 * sales * (price - 24))) }
 }
 
 test "a long loop that no one day can pay for is spread over several" {
-  expect long_plan(crafting.bundled_chain(14, 26, 3)).found.pace == :every(3)
+  expect long_plan(crafting.bundled_chain(14, 26, 3)).round.pace == :every(3)
 }
 
 test "a ring of nine or ten is reported as its best day, and its average can't be beaten" {
@@ -289,9 +289,9 @@ test "a ring of nine or ten is reported as its best day, and its average can't b
 
     expect can_profit(group) == model.has_profit(group)
     reported = plan(group, List.filled_by(size, id => ItemId(id))) else continue
-    gain = total_of(reported.found.steps, reported.prize).net()
+    gain = total_of(reported.round.steps, reported.prize).net()
     best = best_gains(group, 2, List.filled(size, 0))
-    :every(round_days) = reported.found.pace else panic("each step has a limit")
+    :every(round_days) = reported.round.pace else panic("each step has a limit")
     if best.find_where(most => most > 0) is some(prize) {
       expect (reported.prize, gain, round_days) == (ItemId(prize), best[prize], 1)
       days += 1

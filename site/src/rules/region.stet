@@ -5,7 +5,7 @@ import big { Integer }
 import ./conditions { Conditions }
 import ./corners { Corners }
 
-pub const max_listed_size = 8
+const max_listed_size = 8
 
 pub type Region = listed(Corners) | unlisted(Conditions)
 pub type Best = found(List<Int>) | no_point | gave_up

@@ -40,12 +40,12 @@ test "the list stops at 60, with the short loops kept, and says that it's cut sh
   count = each(60, 61)
   report = check(crafting.tiers(count, raised: List.filled_by(count, at => at + 1)), 8)
   expect plans_of(report.leaks).size == 60 and report.is_complete == (count == 60)
-  expect plans_of(report.leaks)[..3].map(it => it.found.steps.size) == [3, 5, 7]
+  expect plans_of(report.leaks)[..3].map(it => it.round.steps.size) == [3, 5, 7]
 }
 
 test "a list that's full of daily loops still begins with the one that has no limit" {
   set_time_limit(5m)
-  expect plans_of(check(crafting.full_list_game(), each(2, 6, 8)).leaks)[0].found.pace == :endless
+  expect plans_of(check(crafting.full_list_game(), each(2, 6, 8)).leaks)[0].round.pace == :endless
 }
 
 fn has_no_limit(exchange: Exchange) -> Bool {
@@ -71,10 +71,10 @@ test "the list begins with a loop without limit just if there is one, in any ord
     for game in [entered_backward(drawn), drawn] {
       for (longest, max_loops) in [(2, 60), (2, 1), (4, 2)] {
         report = check(game, longest, effort: Effort { max_loops })
-        is_first = plans_of(report.leaks).first() is some(first) and first.found.pace is :endless
+        is_first = plans_of(report.leaks).first() is some(first) and first.round.pace is :endless
         is_warned_of = unplanned_groups(report.leaks).any(group => group.all(has_no_limit))
         expect (seed, is_first or is_warned_of) == (seed, is_leaking)
-        if is_first and plans_of(report.leaks).any(it => it.found.pace is :every(_)) { mixed += 1 }
+        if is_first and plans_of(report.leaks).any(it => it.round.pace is :every(_)) { mixed += 1 }
       }
     }
   }
@@ -85,7 +85,7 @@ test "the list begins with a loop without limit just if there is one, in any ord
 test "a once-only bargain doesn't hide a long loop that has the same payout" {
   var game = crafting.sword_game()
   add(edit game, "Welcome swords", [(1, "Gold")], [(100, "Sword")], is_once_only: true)
-  expect plans_of(check(game, 6).leaks).map(it => (Int(it.found.steps.size), it.found.pace))
+  expect plans_of(check(game, 6).leaks).map(it => (Int(it.round.steps.size), it.round.pace))
     == [(11, :endless), (2, :once(1))]
 }
 
@@ -97,7 +97,7 @@ test "story quests don't crowd a loop that can be repeated out of the list" {
   }
 
   report = check(game, 6)
-  expect plans_of(report.leaks)[0].found.pace == :every(1) and not report.is_complete
+  expect plans_of(report.leaks)[0].round.pace == :every(1) and not report.is_complete
 }
 
 test "once-only exchanges hide no loop that the game's check finds without them" {
@@ -150,7 +150,7 @@ test "however little room or work there is, the repeatable loops are those of th
     ] {
       (report, expected) =
         (check(game, longest, effort: effort), check(without, longest, effort: effort))
-      expect plans_of(report.leaks).filter(it => it.found.pace is not :once(_))
+      expect plans_of(report.leaks).filter(it => it.round.pace is not :once(_))
         == plans_of(expected.leaks)
       expect unplanned_groups(report.leaks).filter(group => group.all(it => not it.is_once_only))
         == unplanned_groups(expected.leaks)

@@ -6,7 +6,7 @@ test "the sample has three loops, and one dead end of each kind" {
   game = economy()
   plans = plans_of(search.find_loops(game, 5).leaks)
   expect plans.map(
-    it => it.found.steps.map(step => "{step.batches} {step.exchange.name}").join(", ")
+    it => it.round.steps.map(step => "{step.batches} {step.exchange.name}").join(", ")
   )
     == [
       "4 Buy jars, 6 Recycle jars",

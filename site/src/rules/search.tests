@@ -112,13 +112,13 @@ test "no small way of playing beats the reported day, or profits where no loop i
 
       if nets.any(net => net < 0) or nets.sum() == 0 { continue }
       ids = played.map(it => it.id)
-      expect plans.any(it => it.found.ids().all(id => ids.has(id)))
+      expect plans.any(it => it.round.ids().all(id => ids.has(id)))
 
       if played.any(it => counts[Int(it.id)] > (it.daily_limit else 9)) { continue }
-      best = plans.first_where(it => it.found.ids() == ids and it.found.pace is not :endless)
+      best = plans.first_where(it => it.round.ids() == ids and it.round.pace is not :endless)
         else continue
-      gain = best.found.gains().first_where(it => it.item == best.prize)?.net() else 0
-      expect best.found.pace == :every(1) and gain >= nets[Int(best.prize)]
+      gain = best.round.gains().first_where(it => it.item == best.prize)?.net() else 0
+      expect best.round.pace == :every(1) and gain >= nets[Int(best.prize)]
       days_compared += 1
     }
   }

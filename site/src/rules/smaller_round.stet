@@ -14,9 +14,9 @@ fn batches_in(round: Loop) -> Int { round.steps.sum(step => step.batches) }
 // The round may take several days, so daily limits don't come into it.
 pub fn find(plan: Plan, max_passes: Int = 20_000) -> SmallerRound {
   claim if result is :found(round) {
-    batches_in(round) < batches_in(plan.found)
+    batches_in(round) < batches_in(plan.round)
       and gained_in(round.steps, plan.prize) > paid_in(round.steps, plan.prize)
-      and round.is_made_of(plan.found.steps.map(step => step.exchange))
+      and round.is_made_of(plan.round.steps.map(step => step.exchange))
   }
 
   group = plan.group()
@@ -32,7 +32,7 @@ pub fn find(plan: Plan, max_passes: Int = 20_000) -> SmallerRound {
     if group[axis].is_once_only { region = region.at_most(axis, 1) }
   }
 
-  counts = match region.cut(scores, 1 - batches_in(plan.found)).best_whole(scores) {
+  counts = match region.cut(scores, 1 - batches_in(plan.round)).best_whole(scores) {
     :found(fewest) => fewest
     :no_point => return :no_round
     :gave_up => return :unsettled
@@ -40,7 +40,7 @@ pub fn find(plan: Plan, max_passes: Int = 20_000) -> SmallerRound {
 
   steps = steps_of(group, counts) else return :unsettled
   round = Loop.check(steps) else panic("the smallest round is a profit")
-  if batches_in(round) >= batches_in(plan.found) or total_of(steps, plan.prize).net() <= 0 {
+  if batches_in(round) >= batches_in(plan.round) or total_of(steps, plan.prize).net() <= 0 {
     panic("the smallest round is smaller, and gains the prize")
   }
 

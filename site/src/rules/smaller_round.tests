@@ -27,7 +27,7 @@ test "a round that's already the smallest is known to be, though two steps make 
     trade(2, [(coal, 89)], [(ore, 85)]),
     trade(3, [(ore, 170)], [(gold, 112)]),
   ])
-  expect counts_of(plan.found) == [170, 170, 171] and find(plan) is :no_round
+  expect counts_of(plan.round) == [170, 170, 171] and find(plan) is :no_round
 }
 
 test "a smaller round that only gains a by-product doesn't count" {
@@ -55,7 +55,7 @@ test "the smallest round has as few batches as the first that pays, when every r
   for seed in 0..210 {
     for game in [markets.generous_ring(2 + seed % 7, 40, edit rng), markets.near_fair(seed)] {
       for plan in plans_of(search.find_loops(game, 8).leaks) {
-        group = plan.found.steps.map(step => step.exchange)
+        group = plan.group()
         fewest = match find(plan) {
           :found(round) => {
             smaller_by_size[group.size] += 1
@@ -63,11 +63,11 @@ test "the smallest round has as few batches as the first that pays, when every r
           }
           :no_round => {
             smallest_already += 1
-            batches_in(plan.found)
+            batches_in(plan.round)
           }
           :unsettled => {
             // Giving up mustn't be a way to pass.
-            expect batches_in(plan.found) > 10_000
+            expect batches_in(plan.round) > 10_000
             continue
           }
         }

@@ -26,11 +26,11 @@ fn pace_text(pace: Pace) -> Text {
 
 pub fn headline(plan: Plan) -> Text {
   hedge = if plan.may_pay_more { "At least " } else { "" }
-  "{hedge}{gains_text(plan.found, plan.prize, most: 3)} {pace_text(plan.found.pace)}"
+  "{hedge}{gains_text(plan.round, plan.prize, most: 3)} {pace_text(plan.round.pace)}"
 }
 
 fn explain_pace(plan: Plan) -> Text {
-  match plan.found.pace {
+  match plan.round.pace {
     :once(_) if plan.may_pay_more => "A player can only go round this once. The best round couldn't be settled, so it may pay more."
     :once(_) => "A player can only go round this once. This is the most {name_of(plan.prize)} that these exchanges can ever make."
     _ if plan.may_pay_more => "These batches keep to the daily limits, and carry no leftovers. The best day couldn't be settled, so it may pay more."
@@ -51,7 +51,7 @@ pub view LongRun(plan: Plan) {
 }
 
 pub view Origin(plan: Plan) {
-  if plan.found.steps.any(step => step.exchange.is_new) {
+  if plan.round.steps.any(step => step.exchange.is_new) {
     <span class="badge primary">"Uses the update"</span>
   } else {
     <span class="badge">"Already live"</span>
@@ -71,22 +71,22 @@ pub view LoopDetail(plan: Plan) {
       <button
         class="end"
         disabled={audit.is_searching}
-        on.click={following.replay(plan.found.steps, plan.prize)}
+        on.click={following.replay(plan.round.steps, plan.prize)}
       >
         <Icon name={icons.footprints}/>"Replay in the tally"
       </button>
     </header>
     <div class="parts" class.long={plan.is_long()}>
       // A ring has no room for more steps' names, least of all on a phone.
-      if not plan.is_long() { <Ring key={plan.found.ids()} plan={plan}/> }
+      if not plan.is_long() { <Ring key={plan.round.ids()} plan={plan}/> }
       <section class="stack replay">
         <h3 class="eyebrow muted">"The replay"</h3>
-        <StepList runs={plan.found.steps.map(Run.of)}/>
+        <StepList runs={plan.round.steps.map(Run.of)}/>
         <div class="stack">
-          <Totals steps={plan.found.steps}/>
+          <Totals steps={plan.round.steps}/>
           <SharedLimits plan={plan}/>
-          if plan.found.steps.any(step => step.exchange.pays.is_empty()) {
-            reward = if plan.found.pace is :once(_) {
+          if plan.round.steps.any(step => step.exchange.pays.is_empty()) {
+            reward = if plan.round.pace is :once(_) {
               "reward"
             } else {
               "reward with a daily limit"
@@ -104,8 +104,8 @@ pub view LoopDetail(plan: Plan) {
 }
 
 view SharedLimits(plan: Plan) {
-  live loops = audit.last_plans.map(it => it.found.ids())
-  live shared = plan.found.steps.filter(step => {
+  live loops = audit.last_plans.map(it => it.round.ids())
+  live shared = plan.round.steps.filter(step => {
     not step.exchange.is_unlimited() and @loops.count(ids => ids.has(step.exchange.id)) > 1
   })
 

@@ -87,7 +87,7 @@ view Caveats() {
 
 // A long loop is told from the others by where it ends.
 fn route(plan: Plan) -> Text {
-  names = plan.found.steps.map(step => step.exchange.name)
+  names = plan.round.steps.map(step => step.exchange.name)
   if not plan.is_long() { return names.join(" → ") }
   "{names.size} exchanges: {names[0]} → … → {names[names.size - 3..].join(" → ")}"
 }
@@ -95,7 +95,7 @@ fn route(plan: Plan) -> Text {
 view LoopButton(plan: Plan) {
   <button
     class="plain loop"
-    class.endless={plan.found.pace is :endless}
+    class.endless={plan.round.pace is :endless}
     aria-pressed={audit.shown == plan}
     on.click={
       audit.choose(plan)

@@ -61,9 +61,9 @@ test "a flow runs clockwise from beside its maker to beside its spender" {
 }
 
 pub view Ring(plan: Plan) {
-  live steps = plan.found.steps
+  live steps = plan.round.steps
 
-  <figure class="ring" class.endless={plan.found.pace is :endless}>
+  <figure class="ring" class.endless={plan.round.pace is :endless}>
     <svg viewBox="0 0 {width} {height}" role="group" aria-label="How items pass round the loop">
       <marker
         id="arrow"

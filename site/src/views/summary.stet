@@ -5,7 +5,7 @@ import ../place
 
 pub view Summary() {
   live loops = audit.plans.size
-  live endless = audit.plans.count(plan => plan.found.pace is :endless)
+  live endless = audit.plans.count(plan => plan.round.pace is :endless)
   live gifts = audit.unlimited_gifts.size
   live stranded = audit.dead_end_of.size
 
