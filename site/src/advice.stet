@@ -1,41 +1,44 @@
 // The open loop's fixes and smallest round. Either can take seconds, so they're worked out on
 // another core, and kept while the designer looks at other screens and loops.
-import worker
 import ./audit
+import ./off_page
 import ./rules/fixes { Suggestions }
 import ./rules/planning { Plan }
 import ./rules/smaller_round { SmallerRound }
 
 var opened: Plan? = none
-var known_fixes = List<(Plan, Suggestions)>()
-var known_rounds = List<(Plan, SmallerRound)>()
+
+// A short loop's fixes take no time, so they aren't waited for.
+live opened_if_long: Plan? = if @opened is some(plan) and plan.is_long() { plan } else { none }
+live known_fixes = kept_answers(@opened_if_long, Question { work_out: fixes.suggest(_) })
+live known_rounds = kept_answers(@opened, Question { work_out: smaller_round.find(_) })
 
 pub fn open(plan: Plan) { @opened = plan }
 
-// These are none until they've been worked out. A short loop's fixes take no time.
+// These are none until they've been worked out.
 pub fn fixes_for(plan: Plan) -> Suggestions? {
-  if not plan.is_long() { return fixes.suggest(plan) }
-  @known_fixes.first_where(it => it.0 == plan)?.1
+  if plan.is_long() { @known_fixes.answer_for(plan) } else { fixes.suggest(plan) }
 }
 
-pub fn round_for(plan: Plan) -> SmallerRound? { @known_rounds.first_where(it => it.0 == plan)?.1 }
+pub fn smaller_round_for(plan: Plan) -> SmallerRound? { @known_rounds.answer_for(plan) }
 
-task look_for_fixes {
-  restart on @opened
+// A function has to be in a record to be sent to another core.
+data Question<T> { work_out: fn(Plan) -> T }
 
-  plan = copy @opened else return
-  if not plan.is_long() or fixes_for(plan) is not none { return }
-  found = await worker.run(() => fixes.suggest(plan))
-  @known_fixes.retain(it => audit.last_plans.has(it.0))
-  @known_fixes.push((plan, found else fixes.suggest(plan)))
-}
+// Works out an answer for the loop that's `wanted`, and keeps it while that loop is listed.
+helper kept_answers<T: Owned + Copy>(wanted: Plan?, question: Question<T>) {
+  var known = List<(Plan, T)>()
 
-task look_for_round {
-  restart on @opened
+  pub fn answer_for(plan: Plan) -> T? { @known.first_where(it => it.0 == plan)?.1 }
 
-  plan = copy @opened else return
-  if round_for(plan) is not none { return }
-  found = await worker.run(() => smaller_round.find(plan))
-  @known_rounds.retain(it => audit.last_plans.has(it.0))
-  @known_rounds.push((plan, found else smaller_round.find(plan)))
+  task look_for_answer {
+    restart on wanted
+
+    plan = copy wanted else return
+    if answer_for(plan) is not none { return }
+    work_out = question.work_out
+    answer = await off_page.run(() => work_out(plan))
+    @known.retain(it => audit.last_plans.has(it.0))
+    @known.push((plan, answer))
+  }
 }

@@ -1,6 +1,5 @@
-// Checks the economy again after each change. The search for loops runs on another core, so that
-// the page never waits for it.
-import worker
+// Checks the economy again after each change.
+import ./off_page
 import ./project
 import ./rules/dead_ends { DeadEnd }
 import ./rules/economy { Economy }
@@ -41,9 +40,6 @@ task keep_searching {
   restart on project.game, project.longest
 
   (game, longest) = (copy project.game, Int(project.longest))
-
-  // A browser that can't start the worker does the search here.
-  answer = await worker.run(() => report.check(game, longest))
-  @last_findings = answer else report.check(game, longest)
+  @last_findings = await off_page.run(() => report.check(game, longest))
   @searched_for = (game, longest)
 }

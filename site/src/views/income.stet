@@ -1,8 +1,8 @@
 // The screen that says how much of an item a player can earn, with the update and without it.
 import text_search
-import worker
 import widgets/combobox { Combobox }
 import widgets/tabs
+import ../off_page
 import ../place
 import ../project
 import ../rules/breakdown { PerDay }
@@ -93,13 +93,12 @@ view Answer(item: Item) {
     none
   }
 
-  // This is done on another core, as the search for loops is.
   task work_out {
     restart on project.game, item.id
 
     (game, id) = (copy project.game, item.id)
-    found = await worker.run(() => income.compare(game, id))
-    @last_answer = (game, id, found else income.compare(game, id))
+    found = await off_page.run(() => income.compare(game, id))
+    @last_answer = (game, id, found)
   }
 
   <div class="stack answer" aria-busy={@incomes is none}>

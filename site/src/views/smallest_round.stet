@@ -5,7 +5,7 @@ import ./totals { gains_text, stake_text }
 import ./words { listed }
 
 pub view SmallestRound(plan: Plan) {
-  live answer = advice.round_for(plan)
+  live answer = advice.smaller_round_for(plan)
 
   <section class="smallest" aria-busy={@answer is none}>
     if @answer is some(:found(round)) {
