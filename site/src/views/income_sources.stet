@@ -9,6 +9,7 @@ import ../rules/earnings { Earnings, Round }
 import ../rules/economy { Item }
 import ../rules/income { Income }
 import ./exchange_form { EditButton }
+import ./one_page { one_page }
 import ./step_list { StepList }
 import ./totals { Totals }
 import ./words { per_day, signed_per_day, whole_number }
@@ -55,8 +56,7 @@ view Breakdown(earnings: Earnings, item: Item) {
     data_table.actions_column("Edit"),
   ]
 
-  live one_page = data_table.Query { page_size: max(@rows.size, 1) }
-  live table = data_table.table(@rows, row => "{row.at}", @columns, @one_page)
+  live table = data_table.table(@rows, row => "{row.at}", @columns, one_page(@rows.size))
 
   <div class="stack">
     <p class="muted">"A fraction of a batch is an average over several days."</p>

@@ -3,7 +3,7 @@
 h2 { font-size: 1.8rem; }
 h3 { margin: 0; }
 hgroup { flex: 1 1 22rem; }
-hgroup .average { display: block; margin-top: 0.4rem; }
+hgroup :global(.average) { display: block; margin-top: 0.4rem; }
 
 .parts { display: grid; grid-template-columns: minmax(0, 1fr); gap: 1.25rem 2rem; margin-top: 1.25rem; }
 .stack { --gap: 0.7rem; }

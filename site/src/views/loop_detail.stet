@@ -5,58 +5,13 @@ import ../audit
 import ../following
 import ../rules/average { Run }
 import ../rules/planning { Plan }
-import ../rules/profit { Pace }
-import ./chips { name_of }
 import ./fix_list { FixList }
+import ./loop_words { LongRun, explain_pace, headline }
 import ./ring { Ring }
 import ./smallest_round { SmallestRound }
 import ./step_list { StepList }
-import ./totals { Totals, gains_text }
-import ./words { listed, two_decimals }
-
-fn pace_text(pace: Pace) -> Text {
-  match pace {
-    :endless => "a round, without limit"
-    :every(1) => "a day"
-    :every(days) => "every {days.with_commas()} days"
-    :once(1) => "in all, once only"
-    :once(days) => "over {days.with_commas()} days, once only"
-  }
-}
-
-pub fn headline(plan: Plan) -> Text {
-  hedge = if plan.may_pay_more { "At least " } else { "" }
-  "{hedge}{gains_text(plan.round, plan.prize, most: 3)} {pace_text(plan.round.pace)}"
-}
-
-fn explain_pace(plan: Plan) -> Text {
-  match plan.round.pace {
-    :once(_) if plan.may_pay_more => "A player can only go round this once. The best round couldn't be settled, so it may pay more."
-    :once(_) => "A player can only go round this once. This is the most {name_of(plan.prize)} that these exchanges can ever make."
-    _ if plan.may_pay_more => "These batches keep to the daily limits, and carry no leftovers. The best day couldn't be settled, so it may pay more."
-    :endless => "No daily limit touches this loop, so a player can go round it for ever."
-    :every(1) => "This is the most {name_of(plan.prize)} that these exchanges can make within one day's limits, if a player carries no leftovers from day to day."
-    :every(_) => "One day's limits are too tight for a profit, but a patient player can spread a round out. This carries no leftovers from round to round."
-  }
-}
-
-pub view LongRun(plan: Plan) {
-  average = plan.average else return
-
-  <span class="average">
-    "Keeping leftovers, a player can average "
-    <strong>"{two_decimals(average.hundredths())} {name_of(plan.prize)} a day"</strong>
-    "."
-  </span>
-}
-
-pub view Origin(plan: Plan) {
-  if plan.round.steps.any(step => step.exchange.is_new) {
-    <span class="badge primary">"Uses the update"</span>
-  } else {
-    <span class="badge">"Already live"</span>
-  }
-}
+import ./totals { Totals }
+import ./words { listed }
 
 pub view LoopDetail(plan: Plan) {
   task ask_for_advice {

@@ -6,7 +6,8 @@ import ../rules/leak { unplanned_groups }
 import ../rules/planning { Plan }
 import ./chips { Terms }
 import ./exchange_form { EditButton }
-import ./loop_detail { LongRun, LoopDetail, Origin, headline }
+import ./loop_detail { LoopDetail }
+import ./loop_words { LongRun, Origin, headline, route }
 import ./words { listed }
 
 pub view Loops() {
@@ -83,13 +84,6 @@ view Caveats() {
       }
     </p>
   }
-}
-
-// A long loop is told from the others by where it ends.
-fn route(plan: Plan) -> Text {
-  names = plan.round.steps.map(step => step.exchange.name)
-  if not plan.is_long() { return names.join(" → ") }
-  "{names.size} exchanges: {names[0]} → … → {names[names.size - 3..].join(" → ")}"
 }
 
 view LoopButton(plan: Plan) {

@@ -1,7 +1,7 @@
 // The smallest round that pays, for a loop whose replay is larger.
 import ../advice
 import ../rules/planning { Plan }
-import ./totals { gains_text, stake_text }
+import ./loop_words { gains_text, stake_text }
 import ./words { listed }
 
 pub view SmallestRound(plan: Plan) {

@@ -1,12 +1,12 @@
 // What some steps pay and gain, item by item, and what a player needs before starting on them.
 import fields
 import extra/data_table { column }
-import ../project
 import ../rules/exchange { ItemId }
-import ../rules/profit { Loop }
 import ../rules/replay { Step }
 import ./chips { ItemChip, name_of }
-import ./words { listed, signed }
+import ./loop_words { stake_text }
+import ./one_page { one_page }
+import ./words { signed }
 
 data Row { id: Int, name: Text, paid: Int, gained: Int, net: Int }
 
@@ -28,9 +28,7 @@ pub view Totals(steps: [Step]) {
     column("net", "Net", sortable: false),
   ]
 
-  // An unpaged table has wide, fixed columns. One long page fits them to their numbers.
-  live one_page = data_table.Query { page_size: max(@rows.size, 1) }
-  live table = data_table.table(@rows, row => "{row.id}", @columns, @one_page)
+  live table = data_table.table(@rows, row => "{row.id}", @columns, one_page(@rows.size))
 
   <data_table.Table table={@table} label="Paid and gained" cards={false} class="totals">
     view cell(row, field) {
@@ -43,25 +41,4 @@ pub view Totals(steps: [Step]) {
     }
   </data_table.Table>
   <p class="stake muted">"In this order, a player needs {stake_text(steps)} to start with."</p>
-}
-
-// The prize comes first. Of over `most` gains, only it and the currencies are named.
-pub fn gains_text(round: Loop, prize: ItemId, most: Int = Int.max_value()) -> Text {
-  gains = round.gains().sorted_by(gain => gain.item != prize)
-  named = gains.filter(it => gains.size <= most or it.item == prize or is_currency(it.item))
-  var parts = named.map(gain => "{signed(gain.net())} {name_of(gain.item)}")
-  rest = gains.size - named.size
-  if rest > 0 { parts.push(rest.with_noun("other item", "other items")) }
-  listed(parts)
-}
-
-fn is_currency(id: ItemId) -> Bool { project.game.item(id) is some(item) and item.is_currency }
-
-pub fn stake_text(steps: [Step]) -> Text {
-  needs = replay.items_in(steps).filter_map(item => {
-    count = replay.stake(steps, item)
-    if count > 0 { some("{count.with_commas()} {name_of(item)}") } else { none }
-  })
-
-  if needs.is_empty() { "nothing" } else { listed(needs) }
 }
