@@ -1,7 +1,8 @@
 import test_tabs { BrowserTab, css, open_tab }
 import ./reading { are_whole, finish_search, open_game }
-import ./rules/crafting { add }
 import ./rules/economy { Economy }
+import ./rules/games
+import ./rules/helpers { add }
 
 with test_tabs
 
@@ -24,7 +25,7 @@ test "the page opens on gold, with every way to get and spend it" {
 }
 
 test "a once-only free reward is tagged, has a dotted wire, and gets no warning" {
-  tab = open_game(crafting.starter_game(), "/")
+  tab = open_game(games.starter_game(), "/")
   expect tab.texts(css(".sources .badge")) == ["Once only", "1 a day"]
   expect tab.count(css(".wires .limited")) == 2
   expect tab.texts(css(".summary a")) == ["No free profit at any length", "2 items are dead ends"]
@@ -103,7 +104,7 @@ test "the top bar's five screens and its buttons fit a narrow window" {
 
 // It has many loops, many free rewards with no limit, and a warning that names 62 exchanges.
 fn crowded_game() -> Economy {
-  var game = crafting.ore_shops(20)
+  var game = games.ore_shops(20)
   for n in 1..=12 { add(edit game, "Treat {n}", [], [(1, "Candy {n}")]) }
   add(edit game, "Offer", [(1, "Gold")], [(1, "Link 0")], is_once_only: true)
   for n in 1..=60 {

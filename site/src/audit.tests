@@ -2,38 +2,33 @@ import random
 import test_tabs { BrowserTab, css, open_tab }
 import ./reading { finish_search, headlines, open_game }
 import ./rules/crafting
-import ./rules/economy { Item }
 import ./rules/exchange { Amount }
-import ./rules/helpers { gold, trade }
+import ./rules/helpers { add }
 import ./rules/markets
 
 with test_tabs
 
-fn add(edit game: Economy, pays: [(ItemId, Amount)], gets: [(ItemId, Amount)]) {
-  game.put_exchange(trade(game.exchanges.size, pays, gets))
-}
+fn item(number: Int) -> Text { "Item {number}" }
 
 // A shop buys and sells a third of the items. The rest are crafted from two earlier ones and sold,
 // and a few can be salvaged. Every exchange gives no more than it takes, so there's no loop.
 fn large_game(size: Int) -> Economy {
   var game = Economy(), rng = random.new(1)
   var worth: List<Int> = [1]
-  for id in 0..size { game.put_item(Item { id: ItemId(id), name: "Item {id}" }) }
-  for id in 1..size {
-    item = ItemId(id)
-    if id < size / 3 {
-      worth.push(10 + id)
-      add(edit game, [(gold, 5 * worth[id])], [(item, 5)])
+  for n in 1..size {
+    if n < size / 3 {
+      worth.push(10 + n)
+      add(edit game, "Buy {n}", [(5 * worth[n], item(0))], [(5, item(n))])
     } else {
-      (main, side) = (size / 6 + rng.below(id - size / 6), 1 + rng.below(size / 6 - 1))
+      (main, side) = (size / 6 + rng.below(n - size / 6), 1 + rng.below(size / 6 - 1))
       worth.push(2 * worth[main] + 3 * worth[side])
-      add(edit game, [(ItemId(main), 2), (ItemId(side), 3)], [(item, 1)])
-      if id % 5 == 0 {
-        add(edit game, [(item, 1)], [(ItemId(main), 1), (ItemId(side), 2)])
+      add(edit game, "Make {n}", [(2, item(main)), (3, item(side))], [(1, item(n))])
+      if n % 5 == 0 {
+        add(edit game, "Salvage {n}", [(1, item(n))], [(1, item(main)), (2, item(side))])
       }
     }
 
-    add(edit game, [(item, 1)], [(gold, worth[id] * 4 / 5)])
+    add(edit game, "Sell {n}", [(1, item(n))], [(worth[n] * 4 / 5, item(0))])
   }
 
   game
@@ -43,10 +38,9 @@ test "one bad price is found among hundreds of sound ones" {
   set_time_limit(300s)
   var game = large_game(200)
 
-  // A wrapping that adds one gold to what five of the first item cost.
-  game.put_item(Item { id: ItemId(200), name: "Hamper" })
-  add(edit game, [(ItemId(1), 5)], [(ItemId(200), 1)])
-  add(edit game, [(ItemId(200), 1)], [(gold, 56)])
+  // The hamper sells for one more than five of the first item cost.
+  add(edit game, "Wrap", [(5, item(1))], [(1, "Hamper")])
+  add(edit game, "Sell hamper", [(1, "Hamper")], [(56, item(0))])
   tab = open_game(game, "/?view=loops")
   expect headlines(tab) == ["+1 Item 0 a round, without limit"]
   expect tab.texts(css(".alert")).is_empty()
@@ -55,10 +49,12 @@ test "one bad price is found among hundreds of sound ones" {
 test "asking for longer loops doesn't lose one that was found" {
   set_time_limit(300s)
   var game = large_game(200)
-  for id in 200..205 { game.put_item(Item { id: ItemId(id), name: "Item {id}" }) }
-  add(edit game, [(gold, 1)], [(ItemId(200), 1)])
-  for id in 201..205 { add(edit game, [(ItemId(id - 1), 1)], [(ItemId(id), 1)]) }
-  add(edit game, [(ItemId(204), 1)], [(gold, 2)])
+  add(edit game, "Buy 200", [(1, item(0))], [(1, item(200))])
+  for n in 201..205 {
+    add(edit game, "Make {n}", [(1, item(n - 1))], [(1, item(n))])
+  }
+
+  add(edit game, "Sell 204", [(1, item(204))], [(2, item(0))])
   tab = open_game(game, "/?view=loops")
   expect headlines(tab) == ["+1 Item 0 a round, without limit"]
   tab.type("Longest loop to look for", "8 exchanges")
@@ -69,11 +65,10 @@ test "asking for longer loops doesn't lose one that was found" {
 test "a market where everything trades for everything is cleared, though it has too many groups to search" {
   set_time_limit(300s)
   var game = Economy()
-  for id in 0..14 { game.put_item(Item { id: ItemId(id), name: "Item {id}" }) }
   for from in 0..14 {
     for to in 0..14 {
       if from != to {
-        add(edit game, [(ItemId(from), 101 + to)], [(ItemId(to), 100 + from)])
+        add(edit game, "Swap {from} for {to}", [(101 + to, item(from))], [(100 + from, item(to))])
       }
     }
   }
@@ -95,10 +90,12 @@ test "a market that's too tangled to settle is searched in part, with no all cle
 // Each item buys one of the next, and the last buys back this many of the first.
 fn ring_game(size: Int, returned: Amount) -> Economy {
   var game = Economy()
-  for id in 0..size { game.put_item(Item { id: ItemId(id), name: "Item {id}" }) }
-  add(edit game, [(gold, 9_999_999)], [(ItemId(1), 1)])
-  for id in 2..size { add(edit game, [(ItemId(id - 1), 1)], [(ItemId(id), 1)]) }
-  add(edit game, [(ItemId(size - 1), 1)], [(gold, returned)])
+  add(edit game, "Buy", [(9_999_999, item(0))], [(1, item(1))])
+  for n in 2..size {
+    add(edit game, "Make {n}", [(1, item(n - 1))], [(1, item(n))])
+  }
+
+  add(edit game, "Cash in", [(1, item(size - 1))], [(returned, item(0))])
   game
 }
 
@@ -126,7 +123,7 @@ test "an all clear goes when another tab raises a price by one" {
   tab = open_game(ring_game(6, 9_999_999), "/?view=loops")
   expect tab.is_visible("No free profit found")
   other = open_tab("/")
-  other.click("Edit Trade 5")
+  other.click("Edit Cash in")
   other.type("Count gained 1", "10000000")
   other.click("Save")
   expect headlines(tab) == ["+1 Item 0 a round, without limit"]
@@ -137,7 +134,7 @@ test "an all clear isn't left standing while a changed game is searched" {
   tab = open_game(ring_game(6, 9_999_999), "/")
   all_clear = css(".summary a:first-child.sound")
   expect tab.count(all_clear) == 1
-  tab.click("Edit Trade 5")
+  tab.click("Edit Cash in")
   tab.type("Count gained 1", "10000000")
   tab.click("Save")
   expect tab.is_visible("Searching for loops…") and tab.count(all_clear) == 0
@@ -145,11 +142,11 @@ test "an all clear isn't left standing while a changed game is searched" {
 
 test "a loop that has just been closed isn't still called free profit" {
   tab = open_game(ring_game(6, 10_000_000), "/")
-  expect tab.is_visible("Loop through Trade 5")
-  tab.click("Edit Trade 5")
+  expect tab.is_visible("Loop through Cash in")
+  tab.click("Edit Cash in")
   tab.type("Count gained 1", "1")
   tab.click("Save")
-  expect tab.is_visible("Searching for loops…") and not tab.is_visible("Loop through Trade 5")
+  expect tab.is_visible("Searching for loops…") and not tab.is_visible("Loop through Cash in")
 }
 
 // All that the page says about loops, apart from the screen that's dimmed during a search.

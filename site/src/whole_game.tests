@@ -1,7 +1,7 @@
 import test_tabs { css, open_tab, wait }
 import ./place { Screen }
 import ./reading { headlines, open_game, totals }
-import ./rules/crafting
+import ./rules/games
 import ./rules/helpers { economy_of, gold, ore, trade }
 
 with test_tabs
@@ -97,7 +97,7 @@ test "a file that's refused is told what's really wrong with it" {
 
 test "once only survives a reload and a download, and a file that adds a limit to it is refused" {
   set_time_limit(120s)
-  game = crafting.starter_game()
+  game = games.starter_game()
   tab = open_game(game, "/")
   tab.reload()
   tab.click("Download")

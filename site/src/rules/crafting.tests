@@ -1,112 +1,10 @@
 // Crafting games, whose loops are too long for the search of small groups.
 import random
 import ./economy { Economy, Item }
-import ./exchange { Amount, Exchange, ItemId, Kind }
-import ./helpers { gold, trade }
+import ./exchange { Amount, Exchange, ItemId }
+import ./helpers { add, gold, trade }
 
-type Lines = [(Amount, Str)]
-
-// Adds an exchange, and any items that it's the first to name.
-pub fn add(
-  edit game: Economy,
-  name: Str,
-  pays: Lines,
-  gets: Lines,
-  limit: Amount? = none,
-  is_once_only: Bool = false,
-  is_new: Bool = false,
-) {
-  (paid, got) = (side(edit game, pays), side(edit game, gets))
-  kind = if pays.is_empty() { Kind.reward } else { Kind.recipe }
-  game.put_exchange(Exchange {
-    ..trade(game.exchanges.size, paid, got, limit),
-    name,
-    kind,
-    is_once_only,
-    is_new,
-  })
-}
-
-fn side(edit game: Economy, lines: Lines) -> List<(ItemId, Amount)> {
-  lines.map(((count, name)) => {
-    if game.items.first_where(item => item.name == name) is some(item) { return (item.id, count) }
-    id = ItemId(game.items.size)
-    game.put_item(Item { id, name, is_currency: name is "Gold" | "Gems" })
-    (id, count)
-  })
-}
-
-pub fn starter_game() -> Economy {
-  var game = Economy()
-  add(edit game, "Starter pack", [], [(5000, "Gold"), (1, "Pick")], is_once_only: true)
-  add(edit game, "Login", [], [(100, "Gold")], limit: 1)
-  game
-}
-
-// Each ore is a loop of its own, and only the fourth uses the update.
-pub fn ore_shops(count: Int) -> Economy {
-  var game = Economy()
-  for n in 1..=count {
-    add(edit game, "Buy ore {n}", [(10, "Gold")], [(1, "Ore {n}")])
-    add(edit game, "Sell ore {n}", [(1, "Ore {n}")], [(12, "Gold")], limit: 3, is_new: n == 4)
-  }
-
-  game
-}
-
-// Seven exchanges turn 10 Gold into 1,000, with no limit.
-pub fn add_gold_mine(edit game: Economy) {
-  add(edit game, "Buy", [(10, "Gold")], [(1, "T1")])
-  for n in 2..=6 {
-    add(edit game, "Make T{n}", [(1, "T{n - 1}")], [(1, "T{n}")])
-  }
-
-  add(edit game, "Sell", [(1, "T6")], [(1000, "Gold")])
-}
-
-// Ore smelts into a Bar that sells at a profit, and each quest buys Ore once.
-pub fn quest_game(quests: Int) -> Economy {
-  var game = Economy()
-  add(edit game, "Daily deal", [(5, "Gold")], [(1, "Bar")], limit: 1)
-  add(edit game, "Sell bar", [(1, "Bar")], [(50, "Gold")])
-  add(edit game, "Buy ore", [(10, "Gold")], [(1, "Ore")])
-  add(edit game, "Smelt", [(1, "Ore")], [(1, "Bar")])
-  for n in 1..=quests {
-    add(edit game, "Quest {n}", [(1, "Ore")], [(100, "Gold")], is_once_only: true)
-  }
-
-  game
-}
-
-// It has a once-only loop, two daily ones and one without limit, entered in that order.
-pub fn every_limit_game() -> Economy {
-  var game = Economy()
-  add(edit game, "Offer", [(10, "Gold")], [(1, "Key")], is_once_only: true)
-  add(edit game, "Chest", [(1, "Key")], [(50, "Gold")])
-  add(edit game, "Buy ore", [(10, "Gold")], [(1, "Ore")])
-  add(edit game, "Smelt", [(1, "Ore")], [(1, "Bar")])
-  add(edit game, "Sell bar", [(1, "Bar")], [(13, "Gold")], limit: 2)
-  add(edit game, "Buy egg", [(5, "Gold")], [(1, "Egg")])
-  add(edit game, "Sell egg", [(1, "Egg")], [(6, "Gold")], limit: 4)
-  add(edit game, "Buy log", [(4, "Gold")], [(1, "Log")])
-  add(edit game, "Saw", [(1, "Log")], [(1, "Plank")])
-  add(edit game, "Sell plank", [(1, "Plank")], [(7, "Gold")])
-  game
-}
-
-// The gold mine comes first, and then enough short daily loops to fill the list.
-pub fn full_list_game() -> Economy {
-  var game = Economy()
-  add_gold_mine(edit game)
-  for n in 1..=60 {
-    add(edit game, "Buy A{n}", [(10, "Gold")], [(1, "A{n}")])
-    add(edit game, "Make B{n}", [(1, "A{n}")], [(1, "B{n}")])
-    add(edit game, "Sell B{n}", [(1, "B{n}")], [(11, "Gold")], limit: 1)
-  }
-
-  game
-}
-
+// Eleven exchanges make and sell a Sword, for 5 Gold over its cost.
 pub fn sword_game(sales: Amount? = none) -> Economy {
   var game = Economy()
   for (price, name) in [(10, "Ore"), (5, "Coal"), (4, "Log"), (6, "Hide")] {
@@ -136,6 +34,7 @@ pub fn bundled_chain(links: Int, price: Amount, sales: Amount) -> Economy {
   game
 }
 
+// The update adds a Shield, made of the Sword's parts. Its sale has no limit, and the Sword's has.
 pub fn shield_game() -> Economy {
   var game = sword_game(sales: 3)
   parts: List<(Amount, Str)> = [(1, "Bar"), (1, "Plank"), (1, "Strap")]

@@ -1,4 +1,4 @@
-// Short ways to write the exchanges that the rules' tests need.
+// Short ways for the tests to write exchanges and games, and to compare the loops that are found.
 import random
 import ./economy { Economy, Item }
 import ./exchange { Amount, Exchange, ExchangeId, ItemId, Kind }
@@ -61,4 +61,36 @@ pub fn economy_of(exchanges: [Exchange]) -> Economy {
 
   for exchange in exchanges { economy.put_exchange(exchange) }
   economy
+}
+
+type Lines = [(Amount, Str)]
+
+// Adds an exchange, and any items that it's the first to name.
+pub fn add(
+  edit game: Economy,
+  name: Str,
+  pays: Lines,
+  gets: Lines,
+  limit: Amount? = none,
+  is_once_only: Bool = false,
+  is_new: Bool = false,
+) {
+  (paid, got) = (side(edit game, pays), side(edit game, gets))
+  kind = if pays.is_empty() { Kind.reward } else { Kind.recipe }
+  game.put_exchange(Exchange {
+    ..trade(game.exchanges.size, paid, got, limit),
+    name,
+    kind,
+    is_once_only,
+    is_new,
+  })
+}
+
+fn side(edit game: Economy, lines: Lines) -> List<(ItemId, Amount)> {
+  lines.map(((count, name)) => {
+    if game.items.first_where(item => item.name == name) is some(item) { return (item.id, count) }
+    id = ItemId(game.items.size)
+    game.put_item(Item { id, name, is_currency: name is "Gold" | "Gems" })
+    (id, count)
+  })
 }

@@ -1,6 +1,7 @@
 import random
 import ./crafting
-import ./helpers { coal, economy_of, gold, ingot, once, ore, random_trade, trade }
+import ./games
+import ./helpers { economy_of, gold, once, ore, random_trade, trade }
 import ./markets
 import ./model
 
@@ -97,13 +98,8 @@ test "a limited bundle is left out, if singles at the same price do as well alon
 }
 
 test "a round that's too large for the tally is given all the same" {
-  game = economy_of([
-    trade(1, [(gold, 10_000_000)], [(ore, 10_000_000)]),
-    trade(2, [(ore, 1)], [(coal, 10_000_000)]),
-    trade(3, [(coal, 1)], [(ingot, 1)]),
-    trade(4, [(ingot, 9_999_999)], [(gold, 1)]),
-  ])
-  :endless(round) = compare(game, gold).with_update else panic("nothing limits it")
+  :endless(round) =
+    compare(games.too_large_to_replay(), gold).with_update else panic("nothing limits it")
   expect round.runs.size == 4 and round.steps() is none
 }
 

@@ -1,5 +1,6 @@
 import ./crafting
-import ./helpers { coal, economy_of, gold, id_lists, ingot, once, ore, trade }
+import ./games
+import ./helpers { gold, id_lists, once, ore, trade }
 import ./leak { plans_of, unplanned_groups }
 import ./listing { long_loops }
 import ./markets
@@ -77,13 +78,9 @@ test "in a crafting game, the model agrees that each loop needs all its steps, a
 }
 
 test "a loop that's too large to replay doesn't hide one with another payout" {
-  findings = long_loops(economy_of([
-    trade(1, [(gold, 10_000_000)], [(ore, 10_000_000)]),
-    trade(2, [(ore, 1)], [(coal, 10_000_000)]),
-    trade(3, [(coal, 1)], [(ingot, 1)]),
-    trade(4, [(ingot, 9_999_999)], [(gold, 1)]),
-    trade(5, [(ore, 1)], [(gold, 2)]),
-  ]))
+  var game = games.too_large_to_replay()
+  game.put_exchange(trade(5, [(ore, 1)], [(gold, 2)]))
+  findings = long_loops(game)
   expect id_lists(findings.leaks.filter(it => it is :unplanned(_, _))) == [[1, 2, 3, 4]]
   expect id_lists(findings.leaks.filter(it => it is :planned(_))) == [[1, 5]]
 }

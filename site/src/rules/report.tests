@@ -1,7 +1,8 @@
 import random
-import ./crafting { add }
+import ./crafting
 import ./exchange { Exchange, max_amount }
-import ./helpers { id_lists, once }
+import ./games
+import ./helpers { add, id_lists, once }
 import ./leak { plans_of, unplanned_groups }
 import ./markets
 import ./model
@@ -45,7 +46,7 @@ test "the list stops at 60, with the short loops kept, and says that it's cut sh
 
 test "a list that's full of daily loops still begins with the one that has no limit" {
   set_time_limit(5m)
-  expect plans_of(check(crafting.full_list_game(), each(2, 6, 8)).leaks)[0].round.pace == :endless
+  expect plans_of(check(games.full_list_game(), each(2, 6, 8)).leaks)[0].round.pace == :endless
 }
 
 fn has_no_limit(exchange: Exchange) -> Bool {

@@ -1,4 +1,5 @@
 import random
+import ./games
 import ./helpers {
   coal, economy_of, free_reward, gold, hammer, id_lists, ingot, ore, random_trade, trade,
 }
@@ -46,13 +47,7 @@ test "a search that's cut short says how far it got" {
 }
 
 test "a loop too large to replay is set apart, and isn't called free profit" {
-  economy = economy_of([
-    trade(1, [(gold, 10_000_000)], [(ore, 10_000_000)]),
-    trade(2, [(ore, 1)], [(coal, 10_000_000)]),
-    trade(3, [(coal, 1)], [(ingot, 1)]),
-    trade(4, [(ingot, 9_999_999)], [(gold, 1)]),
-  ])
-  findings = find_loops(economy, 4)
+  findings = find_loops(games.too_large_to_replay(), 4)
   expect findings.leaks is [:unplanned(_, _)]
 }
 

@@ -1,6 +1,7 @@
 import test_tabs { css, open_tab, wait }
 import ../reading { open_game }
-import ../rules/crafting
+import ../rules/games
+import ../rules/helpers { add }
 
 with test_tabs
 
@@ -30,9 +31,9 @@ test "a shop price that's entered here appears as it was typed" {
 }
 
 test "once only stands in place of a limit, sorts below any, and can be searched for" {
-  var game = crafting.starter_game()
-  crafting.add(edit game, "Ad", [], [(2, "Gems")], limit: 10)
-  crafting.add(edit game, "Chest", [], [(1, "Gems")], limit: 2)
+  var game = games.starter_game()
+  add(edit game, "Ad", [], [(2, "Gems")], limit: 10)
+  add(edit game, "Chest", [], [(1, "Gems")], limit: 2)
   tab = open_game(game, "/?view=exchanges")
   tab.click(css("th button", text: "Daily limit"))
   expect tab.texts(css("td:nth-child(5)")) == ["Once only", "1", "2", "10"]

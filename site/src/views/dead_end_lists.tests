@@ -1,7 +1,7 @@
 import test_tabs { css, open_tab }
 import ../reading { open_game }
-import ../rules/crafting { add }
 import ../rules/economy { Economy, Item }
+import ../rules/helpers { add }
 
 with test_tabs
 

@@ -1,9 +1,10 @@
 import test_tabs { BrowserTab, css, open_tab }
 import ../reading { finish_search, headlines, open_game, totals }
-import ../rules/crafting { add }
+import ../rules/crafting
 import ../rules/economy_file
 import ../rules/exchange { Amount, Exchange }
-import ../rules/helpers { coal, economy_of, gold, ingot, ore, trade }
+import ../rules/games
+import ../rules/helpers { add, ore, trade }
 import ../rules/markets
 
 with test_tabs
@@ -165,13 +166,7 @@ test "200 tiers that break even add nothing to the daily reward" {
 }
 
 test "a round that doesn't fit in the tally is given, but can't be replayed" {
-  game = economy_of([
-    trade(1, [(gold, 10_000_000)], [(ore, 10_000_000)]),
-    trade(2, [(ore, 1)], [(coal, 10_000_000)]),
-    trade(3, [(coal, 1)], [(ingot, 1)]),
-    trade(4, [(ingot, 9_999_999)], [(gold, 1)]),
-  ])
-  tab = open_game(game, "/?view=income")
+  tab = open_game(games.too_large_to_replay(), "/?view=income")
   expect tab.texts(css(".step"))[2] == "999,999,900,000,000,000,000 × Trade 3"
   expect tab.is_visible("It's too large to replay in the tally.")
   expect not tab.is_visible("Replay in the tally")
@@ -197,7 +192,7 @@ test "with no currency it starts on the first item, and with no items it says wh
 const once_note = "Once-only exchanges are left out of both figures and their breakdowns."
 
 test "a starter pack is left out, and the screen says so" {
-  tab = open_game(crafting.starter_game(), "/?view=income")
+  tab = open_game(games.starter_game(), "/?view=income")
   expect figures(tab) == ["100", "100", "0"] and tab.is_visible(once_note)
   expect lines(tab) == ["Login | 1 | +100 | 1 a day At its limit | Live"]
   choose(tab, "Pick")

@@ -1,9 +1,10 @@
 import test_tabs { css, open_tab, wait }
 import ../reading { are_whole, finish_search, headlines, open_game, totals }
-import ../rules/crafting { add }
+import ../rules/crafting
 import ../rules/economy { Economy, Item }
 import ../rules/exchange { Amount, Exchange, ItemId }
-import ../rules/helpers { coal, economy_of, free_reward, gold, ingot, once, ore, trade }
+import ../rules/games
+import ../rules/helpers { add, coal, economy_of, free_reward, gold, ingot, once, ore, trade }
 
 with test_tabs
 
@@ -153,13 +154,7 @@ test "the explorer sums up the findings, and marks the exchanges that are in loo
 }
 
 test "there's no all clear while a loop is too large to replay" {
-  game = economy_of([
-    trade(1, [(gold, 10_000_000)], [(ore, 10_000_000)]),
-    trade(2, [(ore, 1)], [(coal, 10_000_000)]),
-    trade(3, [(coal, 1)], [(ingot, 1)]),
-    trade(4, [(ingot, 9_999_999)], [(gold, 1)]),
-  ])
-  tab = open_game(game, "/")
+  tab = open_game(games.too_large_to_replay(), "/")
   tab.click("Some loops couldn't be checked")
   expect tab.has_text(css(".alert"), "Check Trade 1, Trade 2, Trade 3 and Trade 4.")
   expect not tab.is_visible("No free profit found")
@@ -380,7 +375,7 @@ test "a once-only loop's gain that couldn't be settled isn't called the most" {
 
 test "eight loops each show their whole route and badge on a desktop" {
   set_time_limit(120s)
-  tab = open_game(crafting.ore_shops(8), "/?view=loops")
+  tab = open_game(games.ore_shops(8), "/?view=loops")
   tab.resize(1366, 768)
   expect headlines(tab) == List.filled(8, "+6 Gold a day")
   expect tab.texts(css(".loop:has(.primary) > *"))
@@ -390,7 +385,7 @@ test "eight loops each show their whole route and badge on a desktop" {
 
 test "ten loops and two warnings can be read in full, in a list that scrolls" {
   set_time_limit(120s)
-  var game = crafting.ore_shops(10)
+  var game = games.ore_shops(10)
   add(edit game, "Offer", [(1, "Gold")], [(5, "Shard")], is_once_only: true)
   add(edit game, "Sale", [(10, "Shard")], [(90, "Gold")])
   add(edit game, "Treat", [], [(1, "Candy")])
@@ -411,9 +406,9 @@ test "a daily deal doesn't hide the loop without limit that has the same sale" {
   set_time_limit(120s)
   is_deal_first = each(true, false)
   var game = Economy()
-  if not is_deal_first { crafting.add_gold_mine(edit game) }
+  if not is_deal_first { games.add_gold_mine(edit game) }
   add(edit game, "Deal", [(5, "Gold")], [(1, "T6")], limit: 1)
-  if is_deal_first { crafting.add_gold_mine(edit game) }
+  if is_deal_first { games.add_gold_mine(edit game) }
   tab = open_game(game, "/?view=loops")
   for longest in [6, 2, 8] {
     tab.type("Longest loop to look for", "{longest} exchanges")
@@ -425,7 +420,7 @@ test "a daily deal doesn't hide the loop without limit that has the same sale" {
 
 test "story quests come after the loops that can be repeated, and hide neither" {
   set_time_limit(120s)
-  tab = open_game(crafting.quest_game(each(59, 200)), "/?view=loops")
+  tab = open_game(games.quest_game(each(59, 200)), "/?view=loops")
   expect headlines(tab)[..2] == ["+40 Gold a round, without limit", "+45 Gold a day"]
   expect tab.texts(css(".loop .muted"))[..2]
     == ["Buy ore → Smelt → Sell bar", "Daily deal → Sell bar"]
@@ -569,7 +564,7 @@ test "with any mix of gains, a headline names its prize and currencies, and leav
 
 test "loops are listed by their kind of limit, and then the shorter first, at any length of search" {
   set_time_limit(120s)
-  tab = open_game(crafting.every_limit_game(), "/?view=loops")
+  tab = open_game(games.every_limit_game(), "/?view=loops")
   for longest in [6, 2] {
     tab.type("Longest loop to look for", "{longest} exchanges")
     expect headlines(tab) == [
@@ -584,7 +579,7 @@ test "loops are listed by their kind of limit, and then the shorter first, at an
 
 test "the open loop stays open when one of its prices is edited" {
   set_time_limit(120s)
-  tab = open_game(crafting.every_limit_game(), "/?view=loops")
+  tab = open_game(games.every_limit_game(), "/?view=loops")
   tab.click(css(".loop b", text: "+6 Gold a day"))
   tab.click("Edit Sell bar")
   tab.type("Count gained 1", "15")
@@ -617,7 +612,7 @@ test "a loop that can't keep to its two once-only offers gets one warning, at an
 
 test "a loop without limit is listed on top of sixty daily ones" {
   set_time_limit(120s)
-  tab = open_game(crafting.full_list_game(), "/?view=loops")
+  tab = open_game(games.full_list_game(), "/?view=loops")
   expect headlines(tab)[0] == "+990 Gold a round, without limit"
   expect headlines(tab)[1..] == List.filled(60, "+1 Gold a day")
   expect tab.texts(css(".warning"))

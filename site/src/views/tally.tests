@@ -1,9 +1,9 @@
 import json
 import test_tabs { BrowserTab, css, open_tab }
 import ../reading { open_game, totals }
-import ../rules/crafting
 import ../rules/economy { Economy }
-import ../rules/helpers { economy_of, free_reward, gold, ore, times, trade }
+import ../rules/games
+import ../rules/helpers { add, economy_of, free_reward, gold, ore, times, trade }
 import ../rules/trail { Trail }
 
 with test_tabs
@@ -50,7 +50,7 @@ test "a profit past a daily limit is said to take more days" {
 
 test "past a once-only exchange's batch, the tally names it and gives no number of days" {
   set_time_limit(120s)
-  tab = open_game(crafting.starter_game(), "/")
+  tab = open_game(games.starter_game(), "/")
   for name in ["Starter pack", "Login", "Login", "Login"] { tab.click("Follow {name}") }
   expect totals(tab) == ["Gold 0 5,300 +5,300", "Pick 0 1 +1"]
   expect outcome(tab)[1..] == ["This takes 3 days. Login is limited to 1 a day."]
@@ -64,8 +64,8 @@ test "past a once-only exchange's batch, the tally names it and gives no number 
 test "a once-only offer that's followed twice is not possible, and not free profit" {
   set_time_limit(120s)
   var game = Economy()
-  crafting.add(edit game, "Key offer", [(10, "Gold")], [(1, "Key")], is_once_only: true)
-  crafting.add(edit game, "Chest", [(2, "Key")], [(500, "Gold")])
+  add(edit game, "Key offer", [(10, "Gold")], [(1, "Key")], is_once_only: true)
+  add(edit game, "Chest", [(2, "Key")], [(500, "Gold")])
   tab = open_game(game, "/")
   for name in ["Key offer", "Key offer", "Chest"] { tab.click("Follow {name}") }
   expect totals(tab) == ["Gold 20 500 +480", "Key 2 2 0"]
@@ -82,7 +82,7 @@ test "a once-only offer that's followed twice is not possible, and not free prof
 
 test "a starter pack puts a player ahead once, and is not possible twice" {
   var game = Economy()
-  crafting.add(edit game, "Starter pack", [], [(5000, "Gold")], is_once_only: true)
+  add(edit game, "Starter pack", [], [(5000, "Gold")], is_once_only: true)
   tab = open_game(game, "/")
   tab.click("Follow Starter pack")
   expect outcome(tab) == ["Ahead, thanks to rewards that cost nothing."]
@@ -92,9 +92,9 @@ test "a starter pack puts a player ahead once, and is not possible twice" {
 }
 
 test "each once-only exchange that's overdone is named, and no other" {
-  var game = crafting.starter_game()
+  var game = games.starter_game()
   for name in ["Prologue", "Finale"] {
-    crafting.add(edit game, name, [], [(10, "Gold")], is_once_only: true)
+    add(edit game, name, [], [(10, "Gold")], is_once_only: true)
   }
 
   tab = open_game(game, "/")
@@ -105,9 +105,9 @@ test "each once-only exchange that's overdone is named, and no other" {
 
 test "a long name that's overdone fits a phone" {
   set_time_limit(120s)
-  var game = crafting.starter_game()
+  var game = games.starter_game()
   name = "W".repeat(60)
-  crafting.add(edit game, name, [], [(10, "Gold")], is_once_only: true)
+  add(edit game, name, [], [(10, "Gold")], is_once_only: true)
   tab = open_game(game, "/")
   for _ in 0..2 { tab.click("Follow {name}") }
   tab.resize(360, 740)
@@ -197,8 +197,8 @@ test "the totals fit beside the item" {
 test "a full tally refuses another step, but takes another batch of its last" {
   set_time_limit(5m)
   var game = Economy()
-  crafting.add(edit game, "Buy", [(10, "Gold")], [(1, "Ore")])
-  crafting.add(edit game, "Sell", [(1, "Ore")], [(8, "Gold")])
+  add(edit game, "Buy", [(10, "Gold")], [(1, "Ore")])
+  add(edit game, "Sell", [(1, "Ore")], [(8, "Gold")])
   full = Trail.of(List.filled_by(500, at => times(1, game.exchanges[at % 2])))
   tab = open_tab("/")
   tab.store(:local, "gold-project", json.encode(project.Project { economy: game, trail: full }))
