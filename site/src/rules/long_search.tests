@@ -1,3 +1,4 @@
+// These run the whole game's check as the page does, by way of listing.stet.
 import ./crafting
 import ./games
 import ./helpers { gold, id_lists, once, ore, trade }
