@@ -15,7 +15,7 @@ import ./views/income { IncomeScreen }
 import ./views/item_form { ItemDialog }
 import ./views/loops { Loops }
 import ./views/toolbar { Toolbar }
-import ./whole_game
+import ./game_commands
 
 const config = site.Config { base: "./", wasm: ["site/src/rules/simplex"] }
 
@@ -49,7 +49,7 @@ view UnreadableWarning() {
   <p class="alert warning unreadable" role="alert">
     <span>
       "The work that was saved in this browser couldn't be read, so this is the sample game. Any change will replace that work. "
-      <button class="link" on.click={whole_game.download_saved_text()}>
+      <button class="link" on.click={game_commands.download_saved_text()}>
         "Download what was saved"
       </button>
     </span>

@@ -8,20 +8,22 @@ import ./rules/leak { plans_of }
 import ./rules/planning { Plan }
 import ./rules/report { Report }
 
-// These may be for an earlier game. They keep the list of loops in place, dimmed, during a search.
-pub var last_findings = Report {}
+// This may be for an earlier game. It keeps the list of loops in place, dimmed, during a search.
+pub var last_report = Report {}
 
-// What `last_findings` is the answer to.
+// What `last_report` is the answer to.
 var searched_for: (Economy, Int)? = none
 var chosen = List<ExchangeId>()
 
 pub live is_searching = @searched_for != some((project.game, Int(project.longest)))
-pub live findings = if @is_searching { Report {} } else { @last_findings }
-pub live last_plans = plans_of(@last_findings.leaks)
+pub live last_plans = plans_of(@last_report.leaks)
+
+// These are only ever about the game as it is now, so they're empty during a search.
+pub live report = if @is_searching { Report {} } else { @last_report }
 pub live plans: List<Plan> = if @is_searching { [] } else { @last_plans }
-pub live is_complete = @findings.is_complete
-pub live has_no_loop = @findings.rules_out_loops(project.game)
-pub live is_all_clear = @findings.is_all_clear(project.game)
+pub live is_complete = @report.is_complete
+pub live has_no_loop = @report.rules_out_loops(project.game)
+pub live is_all_clear = @report.is_all_clear(project.game)
 
 pub live unlimited_gifts = project.game.unlimited_gifts()
 pub live dead_end_of: Map<ItemId, DeadEnd> = dead_ends.by_item(project.game)
@@ -40,6 +42,6 @@ task keep_searching {
   restart on project.game, project.longest
 
   (game, longest) = (copy project.game, Int(project.longest))
-  @last_findings = await off_page.run(() => report.check(game, longest))
+  @last_report = await off_page.run(() => report.check(game, longest))
   @searched_for = (game, longest)
 }

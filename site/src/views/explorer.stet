@@ -6,7 +6,7 @@ import ../place
 import ../project
 import ../rules/economy { Economy }
 import ../rules/entry { Entry }
-import ../whole_game
+import ../game_commands
 import ./crossroads { Crossroads }
 import ./exchange_form
 import ./item_form
@@ -17,10 +17,10 @@ pub view Explorer() {
   <main class="explorer">
     <ItemRail/>
     <div class="middle">
-      if whole_game.is_sample {
+      if game_commands.is_sample {
         <p class="intro muted">
           "This sample game is about to ship an update, and there are leaks in it. "
-          <button class="link" on.click={whole_game.replace_with(Economy())}>
+          <button class="link" on.click={game_commands.replace_with(Economy())}>
             "Start your own"
           </button>
         </p>

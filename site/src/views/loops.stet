@@ -25,7 +25,7 @@ pub view Loops() {
       </label>
       <p class="muted longer">
         "The whole game is checked for longer loops too."
-        if not audit.last_findings.leaks.is_empty() {
+        if not audit.last_report.leaks.is_empty() {
           " Those that share a listed loop's payout may be left out, so closing one may reveal another."
         }
       </p>
@@ -70,10 +70,10 @@ view UnlimitedGifts() {
 view Caveats() {
   if not audit.is_complete {
     <p class="alert warning">
-      "There was too much to search. Some loops of more than {audit.findings.searched.with_noun("exchange", "exchanges")} may be missing."
+      "There was too much to search. Some loops of more than {audit.report.searched.with_noun("exchange", "exchanges")} may be missing."
     </p>
   }
-  for i, group in unplanned_groups(audit.findings.leaks) key i {
+  for i, group in unplanned_groups(audit.report.leaks) key i {
     once_only = group.filter(it => it.is_once_only).map(it => it.name)
     <p class="alert warning unplayed">
       "Check {listed(group.map(it => it.name))}. Their rates add up to a profit, but "

@@ -6,7 +6,7 @@ import ../commands
 import ../project
 import ../rules/economy { Economy }
 import ../rules/sample
-import ../whole_game
+import ../game_commands
 
 pub view Toolbar() {
   <div class="row toolbar">
@@ -42,7 +42,7 @@ pub view Toolbar() {
       data-tip="Open a file"
       accept=".json"
       multiple={false}
-      on.files={for file in value { whole_game.open_file(file) }}
+      on.files={for file in value { game_commands.open_file(file) }}
     >
       <Icon name={icons.folder_open}/>
     </uploads.FileButton>
@@ -50,17 +50,17 @@ pub view Toolbar() {
       class="ghost icon"
       aria-label="Download"
       data-tip="Download"
-      on.click={whole_game.download()}
+      on.click={game_commands.download()}
     >
       <Icon name={icons.download}/>
     </button>
     <Menu class="ghost icon" aria-label="Economy">
       view label() { <Icon name={icons.ellipsis}/> }
-      <MenuItem on.click={whole_game.replace_with(Economy())}>"Start an empty economy"</MenuItem>
-      <MenuItem on.click={whole_game.replace_with(sample.economy())}>
+      <MenuItem on.click={game_commands.replace_with(Economy())}>"Start an empty economy"</MenuItem>
+      <MenuItem on.click={game_commands.replace_with(sample.economy())}>
         "Load the sample game"
       </MenuItem>
-      <MenuItem on.click={whole_game.mark_shipped()}>"Mark the update as shipped"</MenuItem>
+      <MenuItem on.click={game_commands.mark_shipped()}>"Mark the update as shipped"</MenuItem>
     </Menu>
   </div>
 }
