@@ -83,7 +83,10 @@ pub type Verdict =
 pub fn judge(steps: [Step]) -> Verdict {
   spec unaided = steps.filter(step => not is_free_reward(step))
   spec is_possible = keeps_to_once(steps)
+
+  // No player is said to gain by doing a once-only exchange more than once.
   claim (result == :impossible) == not is_possible
+
   claim (result == :free_profit)
     == (is_possible and leaves_richer(steps) and leaves_richer(unaided))
   claim (result == :rewarded)
@@ -92,9 +95,6 @@ pub fn judge(steps: [Step]) -> Verdict {
     == (is_possible and every item: ItemId { gained_in(steps, item) == paid_in(steps, item) })
   claim (result == :costly)
     == (is_possible and any item: ItemId { gained_in(steps, item) < paid_in(steps, item) })
-
-  // No player is said to gain by doing a once-only exchange more than once.
-  claim if result is :free_profit | :rewarded { keeps_to_once(steps) }
 
   // A leak is never put down to rewards that the player didn't take.
   claim if result == :rewarded {
