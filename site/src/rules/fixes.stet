@@ -151,6 +151,9 @@ fn smallest(
   Fix { exchange: repriced(exchange, lever, item, closed), lever, item, from, to: closed }
 }
 
+// The claims speak of the page's answer "within some amount of work", so `is_judged` needs a
+// function that takes that amount as a plain number. Going through the same one here, and not
+// straight to the budget, keeps those claims about the very judgment that the page made.
 fn is_open(group: [Exchange], edit budget: Budget) -> Bool fails OutOfWork {
   claim if succeeds { is_judged(group, result) }
 

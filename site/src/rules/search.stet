@@ -10,7 +10,7 @@ pub data Effort {
   max_groups: Int = 200_000,
   max_trials: Int = 15_000,
   max_loops: Int = 60,
-  max_sums: Int = 40_000_000,  // This is the Budget of the search for long loops.
+  max_sums: Int = 40_000_000,  // This is the Budget of the whole game's check.
 }
 
 pub data Findings {

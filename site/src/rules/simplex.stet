@@ -81,8 +81,9 @@ fn Row.substitute(edit self, other: Row, edit budget: Budget) {
   }
 }
 
-// The variables are the counts, then what each condition has to spare, and then two for `meet`.
-// None is ever negative. The rows in `settled` can't go negative, so they're no longer updated.
+// The variables are the counts, then what each condition has to spare, and then `best_outcome`'s
+// share and what that lacks of 1. None is ever negative. The rows in `settled` can't go negative,
+// so they're no longer updated.
 type Tableau { rows: List<Row>, goals: List<Row>, settled: List<Row> = [], variable_count: Int }
 
 // Raises the first goal as far as it goes, then the second without lowering the first, and so on.

@@ -50,7 +50,8 @@ pub view IncomeScreen() {
 view ItemChoice(item: Item) {
   var typed: Text? = none
 
-  // The shortest match comes first, so that typing a whole name and Enter picks that item.
+  // Enter picks the first match, so the shortest comes first. That's usually the item whose whole
+  // name was typed. But matching ignores accents, so "Rosé" picks Rose if the game has both.
   live matches = if @typed is some(text) and not text.is_blank() {
     project.game.items
       .filter(it => text_search.contains(it.name, text))
