@@ -57,6 +57,7 @@ pub fn find_loops(
     group = left.filter(it => needed.any(other => other.id == it.id))
     prove every it in group { economy.exchanges.has(it) }
     leak = Leak.of(group, ranking)
+    prove leak.is_made_of(economy.exchanges)
     payouts = leak.payouts()
     left.retain(it => not payouts.has(it.id))
     leaks.push(leak)

@@ -157,6 +157,7 @@ fn search_up_to(economy: Economy, longest: Int, effort: Effort) -> Search {
   var search = Search { graph: Graph(economy), ranking, effort }
   var groups: List<Group> = List.filled_by(search.graph.nodes.size, at => [at])
   for _ in 0..longest { groups = search.next_size(groups, longest) else break }
+  prove every it in search.graph.nodes.map(node => node.exchange) { economy.exchanges.has(it) }
   search
 }
 
