@@ -1,5 +1,5 @@
 import test_tabs { BrowserTab, css, open_tab }
-import ./reading { are_whole, finish_search, open_game }
+import ./reading { are_whole, finish_search, headlines, open_game, totals }
 import ./rules/economy { Economy }
 import ./rules/games
 import ./rules/helpers { add }
@@ -151,4 +151,23 @@ test "clicking and typing at random never breaks the page" {
   for screen in Screen.all {
     open_tab("/?view={screen.name}", browser: screen.name).run_random_steps(60)
   }
+}
+
+test "README.md's example runs as shown" {
+  tab = open_tab("/")
+  tab.click("Free profit")
+  expect headlines(tab) == ["+30 Gold a round, without limit", "+6 Gold a day", "+280 Gold a day"]
+  expect tab.texts(css(".step"))
+    == ["2 × Buy jars", "3 × Buy moonleaf", "6 × Brew an elixir", "6 × Sell an elixir"]
+  expect totals(tab) == ["Gold 138 168 +30", "Jar 6 6 0", "Moonleaf 12 12 0", "Elixir 6 6 0"]
+  expect tab.is_visible("Any one of these would close it")
+  expect tab.texts(css(".fixes li:last-child > *"))
+    == ["Sell an elixir", "Give 23 Gold, not 28.", "Apply"]
+  tab.click("Apply to Sell an elixir")
+  expect headlines(tab) == ["+6 Gold a day", "+280 Gold a day"]
+  tab.click("Undo")
+  expect headlines(tab).size == 3
+  tab.click("Explore")
+  tab.click("Start your own")
+  expect tab.is_visible("Where does your gold come from?")
 }
